@@ -1,0 +1,39 @@
+// Generated clients, for the tests of the other rules.
+import ./catalog { Feature, Line }
+import ./intake { Intake }
+import ./language { Language }
+import ./scheme { Limit, Role, rgb }
+import ./template { Part }
+
+// The values of a test's parameters lean toward small numbers, so they're scattered over the
+// colors.
+pub fn scattered(seed: u32) -> scheme.Solid { rgb((seed *% 2654435761) >> 8) }
+
+pub type Entry =
+  | name(Text)
+  | feature(Feature, Bool)
+  | language(Language, Bool)
+  | limit(Limit)
+  | color(Role, u32)
+  | wording(Line, List<Part>)
+  | long_wording(Line)
+
+pub fn intake_of(entries: [Entry]) -> Intake {
+  var intake = Intake { ..Intake.blank(), name: "Bar Mleczny" }
+  for entry in entries {
+    match entry {
+      :name(name) => intake.name = name
+      :feature(feature, is_enabled) => intake.set_enabled(feature, is_enabled)
+      :language(language, is_chosen) => intake.set_chosen(language, is_chosen)
+      :limit(limit) => intake.limit = limit
+      :color(role, seed) => intake.scheme.color(role) = scattered(seed)
+      :wording(line, parts) => intake.type_in(line, template.spell(parts))
+      :long_wording(line) => {
+        intake.copy_standard(line.message, line.language)
+        intake.type_in(line, "{intake.typed_in(line)} i jeszcze trochę więcej")
+      }
+    }
+  }
+
+  intake
+}

@@ -1,0 +1,84 @@
+// All that a client has entered. It may be full of mistakes, which problems.stet finds.
+import json { Json }
+import ./catalog { Feature, Line, Message }
+import ./language { Language }
+import ./scheme { Limit, Pair, Scheme, plain_scheme }
+import ./standard
+import ./template { looks_blank, tidy }
+
+pub type Languages = List<Language> where not it.is_empty(), "must have a language"
+
+pub data Intake is Json {
+  name: Text,
+  extras: List<Feature>,
+  languages: Languages,
+  limit: Limit,
+  scheme: Scheme,
+  // This is kept even for a feature or a language that's been switched off.
+  typed: Map<Line, Text>,
+}
+
+pub fn Intake.blank() -> Intake {
+  Intake {
+    name: "",
+    extras: [],
+    languages: [:polish],
+    limit: :standard,
+    scheme: plain_scheme,
+    typed: Map(),
+  }
+}
+
+pub fn Intake.is_enabled(self, feature: Feature) -> Bool {
+  feature == :ordering or @extras.has(feature)
+}
+
+pub fn Intake.set_enabled(edit self, feature: Feature, is_enabled: Bool) {
+  @extras.retain(other => other != feature)
+  if is_enabled { @extras.push(feature) }
+}
+
+// The chosen languages, once each and in the usual order.
+pub fn Intake.chosen_languages(self) -> List<Language> {
+  Language.all.filter(language => @languages.has(language))
+}
+
+// The last language can't be removed.
+pub fn Intake.set_chosen(edit self, language: Language, is_chosen: Bool) {
+  var languages = @languages.filter(other => other != language)
+  if is_chosen { languages.push(language) }
+  @languages = Languages.of(languages) else return
+}
+
+pub fn Intake.passes(self, pair: Pair) -> Bool { @scheme.passes(pair, @limit) }
+
+pub fn Intake.app_name(self) -> Text { tidy(@name) }
+
+pub fn Intake.typed_in(self, line: Line) -> Text { @typed.get(line) else "" }
+
+pub fn Intake.type_in(edit self, line: Line, text: Str) {
+  if text.is_empty() { _ = @typed.swap_remove(line) } else { @typed[line] = text }
+}
+
+// Typing in any one form makes the whole message the client's own. Falling back form by form would
+// have the app say "1 gwiazdka" and then "2 pieczątki".
+pub fn Intake.is_custom(self, message: Message, language: Language) -> Bool {
+  message.lines(language).any(line => not looks_blank(@typed_in(line)))
+}
+
+// What the app would ship for this line.
+pub fn Intake.wording(self, line: Line) -> Text {
+  if @is_custom(line.message, line.language) {
+    tidy(@typed_in(line))
+  } else {
+    standard.wording(line)
+  }
+}
+
+pub fn Intake.copy_standard(edit self, message: Message, language: Language) {
+  for line in message.lines(language) { @type_in(line, standard.wording(line)) }
+}
+
+pub fn Intake.use_standard(edit self, message: Message, language: Language) {
+  for line in message.lines(language) { @type_in(line, "") }
+}

@@ -1,0 +1,107 @@
+// A brand's colors, and the contrast that's asked of them.
+import colors { Color }
+import json { Json }
+import palette
+
+// The app is designed in two tones, and a deep color only ever has to stand out from a pale one. A
+// dark theme swaps the two. That's why there's always a scheme that passes.
+pub table Role | title: Str       | usage: Str                       | is_deep: Bool {
+  brand        | "Brand"          | "Headers, buttons and prices"    | true
+  on_brand     | "Text on brand"  | "Words on headers and buttons"   | false
+  accent       | "Accent"         | "Badges, coupons and the route"  | true
+  on_accent    | "Text on accent" | "Words on badges and coupons"    | false
+  background   | "Background"     | "Behind everything"              | false
+  card         | "Cards"          | "Dishes, panels and the tab bar" | false
+  text         | "Text"           | "Headings and names"             | true
+  muted        | "Quiet text"     | "Details and idle tabs"          | true
+  stamp_card   | "Stamp card"     | "The loyalty card"               | true
+  stamp        | "Stamps"         | "Stamps and words on that card"  | false
+}
+
+// What shows through a see-through color would change its contrast.
+pub type Solid = Color where it.alpha() == 255
+
+pub data Scheme is Json {
+  brand: Solid,
+  on_brand: Solid,
+  accent: Solid,
+  on_accent: Solid,
+  background: Solid,
+  card: Solid,
+  text: Solid,
+  muted: Solid,
+  stamp_card: Solid,
+  stamp: Solid,
+}
+
+pub fn Scheme.color(self, role: Role) -> edit Solid {
+  match role {
+    :brand => @brand
+    :on_brand => @on_brand
+    :accent => @accent
+    :on_accent => @on_accent
+    :background => @background
+    :card => @card
+    :text => @text
+    :muted => @muted
+    :stamp_card => @stamp_card
+    :stamp => @stamp
+  }
+}
+
+pub fn Scheme.with_color(self, role: Role, color: Solid) -> Scheme {
+  claim every other: Role {
+    result.color(other) == if other == role { color } else { @color(other) }
+  }
+
+  var changed = self
+  changed.color(role) = color
+  changed
+}
+
+// Two colors that meet: `ink` is drawn on `ground`.
+pub data Pair { ink: Role, ground: Role }
+
+pub fn Pair.has(self, role: Role) -> Bool { @ink == role or @ground == role }
+
+pub table Limit | ratio: F64 | title: Str | summary: Str {
+  basic         | 3.0        | "3:1"      | "Large text only"
+  standard      | 4.5        | "4.5:1"    | "WCAG AA"
+  strict        | 7.0        | "7:1"      | "WCAG AAA"
+}
+
+pub Limit is Json
+
+pub fn Scheme.contrast(self, pair: Pair) -> F64 {
+  palette.contrast(@color(pair.ink), @color(pair.ground))
+}
+
+pub fn Scheme.passes(self, pair: Pair, limit: Limit) -> Bool { @contrast(pair) >= limit.ratio }
+
+// This rounds down, so that a pair which fails 4.5:1 is never said to have it.
+pub fn write_ratio(ratio: F64) -> Text { "{((ratio * 100.0).floor() / 100.0).to_fixed(2)}:1" }
+
+// Reads a color as a client might paste it from a brand book, with or without its "#".
+pub fn read_color(text: Str) -> Solid? {
+  Solid.of(colors.parse(text.trim()) else try colors.parse("#{text.trim()}"))
+}
+
+pub fn rgb(value: u32) -> Solid {
+  colors.rgb(u8.wrap(value >> 16), u8.wrap(value >> 8), u8.wrap(value))
+}
+
+pub fn hex(color: Solid) -> Text { "#{Int(color.rgba >> 8).hex(6)}".upper_ascii() }
+
+// The agency's own colors, which pass even the strict limit.
+pub const plain_scheme = Scheme {
+  brand: rgb(0x1f4a8a),
+  on_brand: rgb(0xffffff),
+  accent: rgb(0x8f2450),
+  on_accent: rgb(0xffffff),
+  background: rgb(0xf1f3f7),
+  card: rgb(0xffffff),
+  text: rgb(0x171b24),
+  muted: rgb(0x494f5c),
+  stamp_card: rgb(0x14284b),
+  stamp: rgb(0xffd772),
+}
