@@ -1,0 +1,28 @@
+// Arial's published widths, in thousandths of an em, are 222 for "i", 944 for "W" and 556 for a
+// digit.
+test "width depends on the letters, and not just on how many there are" {
+  expect regular(10).width("iiiiiiiiii") == 23
+  expect regular(10).width("WWWWWWWWWW") == 95
+  expect regular(20).width("0123456789") == 112
+  expect bold(10).width("iiiiiiiiii") == 28
+  expect regular(10).width("") == 0
+}
+
+test "every Polish, Ukrainian and German letter is in the table" {
+  for letter in "ąćęłńóśźżĄĆĘŁŃÓŚŹŻабвгґдеєжзиіїйклмнопрстуфхцчшщьюяҐЄІЇäöüßÄÖÜ„”’ ".chars {
+    expect widths.has(letter)
+  }
+}
+
+expect regular(100).width("z\u{307}") == regular(100).width("ż")
+expect regular(10).width("🥟") == 13
+
+test "text is cut only when it has to be" {
+  expect regular(10).cut_to(56, "0123456789") == "0123456789"
+  expect regular(10).cut_to(55, "0123456789") == "01234567…"
+}
+
+test "cut text fits" (text: Text, spare: u8) {
+  room = 12 + Int(spare)
+  expect bold(12).width(bold(12).cut_to(room, text)) <= room
+}
