@@ -1,0 +1,190 @@
+// Finds all that stands between an intake and its handoff.
+import ./catalog { Feature, Line, Message }
+import ./intake { Intake }
+import ./language { Language }
+import ./layout { Words }
+import ./scheme { Pair }
+import ./screens { meetings, slots }
+import ./standard
+import ./template { Fault, fault_in, is_exact, looks_blank }
+
+pub type Problem = no_name | long_name | low_contrast(Pair) | faulty(Line, Fault) | too_wide(Line)
+
+pub fn fits(words: Words, text: Str) -> Bool {
+  slots.all(slot => slot.words != words or slot.excess(text) <= 0)
+}
+
+// The wording as it reads with the widest count of its form.
+pub fn widest_text(line: Line, wording: Str) -> Text {
+  standard.fill(wording, line.language, line.language.widest_count(line.form))
+}
+
+pub fn is_used(intake: Intake, line: Line) -> Bool {
+  intake.is_enabled(line.message.feature)
+    and intake.languages.has(line.language)
+    and line.message.has_form(line.language, line.form)
+}
+
+pub spec fn is_sound(line: Line, wording: Str) -> Bool {
+  opaque
+  is_exact(wording, line.message.placeholders)
+    and fits(:message(line.message), widest_text(line, wording))
+}
+
+pub spec fn has_sound_wording(intake: Intake) -> Bool {
+  every line: Line {
+    if is_used(intake, line) { is_sound(line, intake.wording(line)) }
+  }
+}
+
+pub spec fn has_contrast(intake: Intake) -> Bool {
+  every meeting in meetings {
+    if intake.is_enabled(meeting.feature) { intake.passes(meeting.pair) }
+  }
+}
+
+// What it takes to finish. None of it looks at a feature that's switched off.
+pub spec fn is_ready(intake: Intake) -> Bool {
+  name_problem(intake.app_name()) is none and has_contrast(intake) and has_sound_wording(intake)
+}
+
+pub fn name_problem(name: Str) -> Problem? {
+  if looks_blank(name) { return :no_name }
+  if fits(:app_name, name) { none } else { :long_name }
+}
+
+pub fn wording_problem(line: Line, wording: Str) -> Problem? {
+  claim (result is none) == is_sound(line, wording)
+
+  if fault_in(wording, line.message.placeholders) is some(fault) { return :faulty(line, fault) }
+  if fits(:message(line.message), widest_text(line, wording)) { none } else { :too_wide(line) }
+}
+
+// Each pair of colors that meet in an enabled feature, once.
+pub fn used_pairs(intake: Intake) -> List<Pair> {
+  claim every pair: Pair {
+    result.has(pair)
+      == any meeting in meetings { meeting.pair == pair and intake.is_enabled(meeting.feature) }
+  }
+
+  var pairs = List<Pair>()
+  for meeting in meetings {
+    if intake.is_enabled(meeting.feature) and not pairs.has(meeting.pair) {
+      pairs.push(meeting.pair)
+    }
+  }
+
+  pairs
+}
+
+pub fn used_lines(intake: Intake) -> List<Line> {
+  claim every line: Line { result.has(line) == is_used(intake, line) }
+
+  var lines = List<Line>()
+  for message_index, message in Message.all {
+    invariant every line: Line {
+      lines.has(line) == (Int(line.message) < message_index and is_used(intake, line))
+    }
+
+    lines += used_lines_of(intake, message)
+  }
+
+  lines
+}
+
+fn used_lines_of(intake: Intake, message: Message) -> List<Line> {
+  claim every line: Line {
+    result.has(line) == (line.message == message and is_used(intake, line))
+  }
+
+  if not intake.is_enabled(message.feature) { return [] }
+  var lines = List<Line>()
+  for index, language in Language.all {
+    invariant every line: Line {
+      lines.has(line)
+        == (line.message == message and Int(line.language) < index and is_used(intake, line))
+    }
+
+    if intake.languages.has(language) { lines += message.lines(language) }
+  }
+
+  lines
+}
+
+fn color_problems(intake: Intake) -> List<Problem> {
+  claim result.is_empty() == has_contrast(intake)
+
+  used_pairs(intake).filter(pair => not intake.passes(pair)).map(pair => Problem.low_contrast(pair))
+}
+
+fn wording_problems(intake: Intake) -> List<Problem> {
+  claim result.is_empty() == has_sound_wording(intake)
+
+  lines = used_lines(intake)
+  var found = List<Problem>()
+  for index, line in lines {
+    invariant found.is_empty() == lines[..index].all(done => is_sound(done, intake.wording(done)))
+
+    if wording_problem(line, intake.wording(line)) is some(problem) { found.push(problem) }
+  }
+
+  found
+}
+
+pub fn problems_in(intake: Intake) -> List<Problem> {
+  claim result.is_empty() == is_ready(intake)
+
+  var found = List<Problem>()
+  if name_problem(intake.app_name()) is some(problem) { found.push(problem) }
+  found + color_problems(intake) + wording_problems(intake)
+}
+
+// The problems that switching a feature on would bring.
+pub fn waiting_in(intake: Intake, feature: Feature) -> List<Problem> {
+  if intake.is_enabled(feature) { return [] }
+  var widened = intake
+  widened.set_enabled(feature, true)
+  known = problems_in(intake)
+  problems_in(widened).filter(problem => not known.has(problem))
+}
+
+// Take an intake that's ready. Switch off any features, and then do anything at all to their
+// wording, and to the colors that only they use. It's still ready.
+pub proof fn disabled_features_never_block(before: Intake, after: Intake) {
+  require is_ready(before)
+  require after.name == before.name and after.limit == before.limit
+  require after.languages == before.languages
+  require every feature: Feature {
+    if after.is_enabled(feature) { before.is_enabled(feature) }
+  }
+
+  require every line: Line {
+    if after.is_enabled(line.message.feature) { after.typed.get(line) == before.typed.get(line) }
+  }
+
+  require every meeting in meetings {
+    if after.is_enabled(meeting.feature) {
+      after.scheme.color(meeting.pair.ink) == before.scheme.color(meeting.pair.ink)
+        and after.scheme.color(meeting.pair.ground) == before.scheme.color(meeting.pair.ground)
+    }
+  }
+
+  claim is_ready(after)
+
+  prove every line: Line {
+    if is_used(after, line) { after.wording(line) == before.wording(line) }
+  } by {
+    if is_used(after, line) { same_wording(before, after, line) }
+  }
+}
+
+proof fn same_wording(a: Intake, b: Intake, line: Line) {
+  require every other: Line {
+    if other.message == line.message { a.typed.get(other) == b.typed.get(other) }
+  }
+
+  claim a.wording(line) == b.wording(line)
+
+  prove every other in line.message.lines(line.language) { a.typed_in(other) == b.typed_in(other) }
+  prove a.is_custom(line.message, line.language) == b.is_custom(line.message, line.language)
+}
