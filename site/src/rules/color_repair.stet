@@ -1,0 +1,167 @@
+// Suggests colors. A search proposes shades of the client's own, and a check against every place
+// where they'd be used decides.
+import colors
+import palette
+import ./intake { Intake }
+import ./problems { used_pairs }
+import ./scheme { Limit, Pair, Role, Scheme, Solid, plain_scheme, rgb }
+import ./screens { meetings }
+
+const black = rgb(0x000000)
+const white = rgb(0xffffff)
+
+// How many shades lie between black and white.
+const shade_count = 250
+
+// Wherever two colors meet in an enabled feature, either they pass or neither has been changed.
+pub spec fn changes_pass(intake: Intake, suggested: Scheme) -> Bool {
+  every meeting in meetings {
+    pair = meeting.pair
+    is_untouched = suggested.color(pair.ink) == intake.scheme.color(pair.ink)
+      and suggested.color(pair.ground) == intake.scheme.color(pair.ground)
+    if intake.is_enabled(meeting.feature) { is_untouched or suggested.passes(pair, intake.limit) }
+  }
+}
+
+// Ways to mend a pair, with the smallest change first.
+pub fn suggest(intake: Intake, pair: Pair) -> List<Scheme> {
+  claim not result.is_empty()
+  claim every suggested in result { changes_pass(intake, suggested) }
+  claim if used_pairs(intake).has(pair) {
+    every suggested in result { suggested.passes(pair, intake.limit) }
+  }
+
+  pairs = used_pairs(intake)
+  var found = List<Scheme>()
+  if with_shade(intake.scheme, pair.ink, pairs, intake.limit) is some(changed) {
+    found.push(changed)
+  }
+
+  if with_shade(intake.scheme, pair.ground, pairs, intake.limit) is some(changed) {
+    found.push(changed)
+  }
+
+  if found.is_empty() { return [rebalance(intake)] }
+  if found.size == 2 and distance(intake.scheme, found[1]) < distance(intake.scheme, found[0]) {
+    found.swap(0, 1)
+  }
+
+  found
+}
+
+// The scheme with one color moved to its nearest shade that passes in all of its pairs.
+fn with_shade(scheme: Scheme, role: Role, pairs: [Pair], limit: Limit) -> Scheme? {
+  claim if result is some(changed) {
+    every pair in pairs {
+      if pair.has(role) { changed.passes(pair, limit) }
+    } and every other: Role { other == role or changed.color(other) == scheme.color(other) }
+  }
+
+  own_pairs = pairs.filter(pair => pair.has(role))
+  for shade in shades_of(scheme.color(role)) {
+    changed = scheme.with_color(role, shade)
+    if own_pairs.all(pair => changed.passes(pair, limit)) { return changed }
+  }
+
+  none
+}
+
+// The color itself, and then ever darker and lighter ones of its hue, out to black and white.
+fn shades_of(color: Solid) -> List<Solid> {
+  (lightness, a, b) = color.to_oklab()
+  var shades: List<Solid> = [color]
+  for step in 1..shade_count {
+    change = F64(step) / F64(shade_count)
+    if change < lightness {
+      shades.push(faded(lightness - change, a, b, 1.0 - change / lightness))
+    }
+
+    room = 1.0 - lightness
+    if change < room {
+      shades.push(faded(lightness + change, a, b, 1.0 - change / room))
+    }
+  }
+
+  shades + [black, white]
+}
+
+fn faded(lightness: F64, a: F64, b: F64, strength: F64) -> Solid {
+  colors.oklab(lightness, a * strength, b * strength)
+}
+
+// Squaring makes a few small changes cost less than one that loses a color altogether.
+fn distance(from: Scheme, to: Scheme) -> F64 {
+  var total = 0.0
+  for role in Role.all {
+    change = from.color(role).to_oklab().0 - to.color(role).to_oklab().0
+    total += change * change
+  }
+
+  total
+}
+
+type Foolproof = Scheme where meetings.all(meeting => it.passes(meeting.pair, :strict))
+
+// The build fails unless the agency's own colors pass everywhere.
+const last_resort: Foolproof = Foolproof.of(plain_scheme) else panic("the plain scheme fails")
+
+// Where no one color can do it alone, this moves several, so that every pair passes.
+fn rebalance(intake: Intake) -> Scheme {
+  claim every pair in used_pairs(intake) { result.passes(pair, intake.limit) }
+
+  pairs = used_pairs(intake)
+  var best: Scheme = last_resort, least = F64.max_value()
+  for proposed in proposals(intake.scheme, pairs, intake.limit) {
+    invariant pairs.all(pair => best.passes(pair, intake.limit))
+
+    moved = distance(intake.scheme, proposed)
+    if moved < least and pairs.all(pair => proposed.passes(pair, intake.limit)) {
+      (best, least) = (proposed, moved)
+    }
+  }
+
+  best
+}
+
+// Pulls the deep and the pale colors apart, as a light theme and as a dark one, and with the gap
+// between them at several heights. A color that has N:1 against white and one that has
+// 21 × limit / N against black have the limit between them.
+fn proposals(scheme: Scheme, pairs: [Pair], limit: Limit) -> List<Scheme> {
+  roles = Role.all.filter(role => pairs.any(pair => pair.has(role)))
+  shades = roles.map(role => shades_of(scheme.color(role)))
+  var found = List<Scheme>()
+  for is_dark_theme in [false, true] {
+    for height in 0..=8 {
+      against_white = limit.ratio * (21.0 / limit.ratio).pow(F64(height) / 8.0)
+      against_black = 21.0 * limit.ratio / against_white
+      var proposed = scheme
+      for index, role in roles {
+        proposed.color(role) = if role.is_deep == is_dark_theme {
+          shades[index].first_where(shade => palette.contrast(shade, black) >= against_black)
+            else white
+        } else {
+          shades[index].first_where(shade => palette.contrast(shade, white) >= against_white)
+            else black
+        }
+      }
+
+      found.push(eased(proposed, scheme, pairs, limit))
+    }
+  }
+
+  found
+}
+
+// Gives the client back each color that didn't have to move.
+fn eased(take proposed: Scheme, original: Scheme, pairs: [Pair], limit: Limit) -> Scheme {
+  for role in Role.all {
+    restored = proposed.with_color(role, original.color(role))
+    if pairs.all(pair => restored.passes(pair, limit)) { proposed = restored }
+  }
+
+  proposed
+}
+
+pub fn changed_roles(from: Scheme, to: Scheme) -> List<Role> {
+  Role.all.filter(role => from.color(role) != to.color(role))
+}
