@@ -1,0 +1,90 @@
+// What the page offers to do about each problem.
+import unicode
+import ./catalog { Line, Message }
+import ./color_repair { changes_pass }
+import ./intake { Intake }
+import ./language { Language }
+import ./polish_nouns
+import ./problems { Problem, is_sound, name_problem, wording_problem }
+import ./rewording
+import ./scheme { Scheme }
+import ./template { tidy }
+
+pub type Repair = rename(Text) | recolor(Scheme) | reword(Line, Text) | use_standard(Line)
+
+// A missing name has no repair but to type one.
+pub fn repairs_for(intake: Intake, problem: Problem) -> List<Repair> {
+  claim problem is :no_name | :long_name or not result.is_empty()
+  claim every repair in result {
+    match repair {
+      :rename(name) => name_problem(name) is none
+      :recolor(scheme) => changes_pass(intake, scheme)
+      :reword(line, wording) => is_sound(line, wording)
+      :use_standard(_) => true
+    }
+  }
+
+  match problem {
+    :no_name => []
+    :long_name => shorter_names(intake.app_name()).map(name => Repair.rename(name))
+    :low_contrast(pair) => color_repair.suggest(intake, pair).map(scheme => Repair.recolor(scheme))
+    :faulty(line, _) | :too_wide(line) =>
+      rewordings(intake, line).map(wording => Repair.reword(line, wording)) + [:use_standard(line)]
+  }
+}
+
+pub fn Repair.apply(self, edit intake: Intake) {
+  match self {
+    :rename(name) => intake.name = name
+    :recolor(scheme) => intake.scheme = scheme
+    :reword(line, wording) => intake.type_in(line, wording)
+    :use_standard(line) => intake.use_standard(line.message, line.language)
+  }
+}
+
+fn shorter_names(name: Str) -> List<Text> {
+  claim every shorter in result { name_problem(shorter) is none }
+
+  var found = List<Text>()
+  for proposals in [rewording.name_endings(name), rewording.shortenings(name)] {
+    invariant found.all(shorter => name_problem(shorter) is none)
+
+    shorter = proposals.first_where(proposal => name_problem(proposal) is none) else continue
+    if not found.has(shorter) { found.push(shorter) }
+  }
+
+  if not found.is_empty() { return found }
+  for letters in reverse 1..=60 {
+    start = tidy(unicode.first_graphemes(name, letters))
+    if name_problem(start) is none { return [start] }
+  }
+
+  []
+}
+
+fn rewordings(intake: Intake, line: Line) -> List<Text> {
+  claim every wording in result { is_sound(line, wording) }
+
+  wording = intake.wording(line)
+  if template.looks_blank(wording) {
+    return guesses(intake, line).filter(guess => wording_problem(line, guess) is none)
+  }
+
+  mended = rewording.with_placeholders(wording, line.message.placeholders)
+  for proposal in [mended] + rewording.shortenings(mended) {
+    if wording_problem(line, proposal) is none { return [proposal] }
+  }
+
+  []
+}
+
+// Guesses at a missing Polish form, from the first of the others that gives any.
+fn guesses(intake: Intake, line: Line) -> List<Text> {
+  if line.language != :polish { return [] }
+  for other in line.message.lines(:polish) {
+    found = polish_nouns.guesses(intake.wording(other), other.form, line.form)
+    if not found.is_empty() { return Set.of(found).keys() }
+  }
+
+  []
+}

@@ -1,0 +1,76 @@
+import ./catalog { Feature }
+import ./clients { Entry, intake_of }
+import ./language { Form }
+import ./problems { problems_in }
+
+// What's offered in place of this wording, besides the standard.
+fn offered(message: Message, wording: Str) -> List<Text> {
+  line = Line { message, language: :polish, form: :other }
+  var intake = Intake.blank()
+  intake.type_in(line, wording)
+  rewordings(intake, line)
+}
+
+test "a misspelled placeholder is put right" {
+  wording = each(
+    `{liczba} dania`,
+    `{count dania`,
+    `count} dania`,
+    `{ Count } dania`,
+    `{{count}} dania`,
+    `{total} dania`,
+  )
+  expect offered(:dish_count, wording) == [`{count} dania`]
+}
+
+test "a missing placeholder goes where it most likely belongs" {
+  expect offered(:basket_count, "Masz 5 dań w koszyku") == [`Masz {count} dań w koszyku`]
+  expect offered(:stamp_count, "Masz gwiazdki") == [`Masz {count} gwiazdki`]
+  expect offered(:party, "O 18:00, 2 osoby") == [`O {time} {count} osoby`]
+  expect offered(:greeting, "Dzień dobry!") == [`Dzień dobry {customer}!`]
+  expect offered(:pay_button, "Płacę") == [`Płacę {total}`]
+}
+
+test "a placeholder that doesn't belong is taken out" {
+  expect offered(:add_button, `Kup {count}`) == ["Kup"]
+  expect offered(:pay_button, `Płacę {total} {total}`) == [`Płacę {total}`]
+  expect offered(:add_button, `{count}`) == []
+}
+
+test "wording that's too wide loses the words that it can spare" {
+  expect offered(:add_button, "Dodaj do koszyka") == ["Dodaj"]
+  expect offered(:basket_title, "Twoje zamówienie") == ["Zamówienie"]
+  expect offered(:pay_button, `Zamawiam i płacę od razu {total}`) == [`Zamawiam i płacę {total}`]
+  expect offered(:dish_count, `{count} dania prosto z pieca`) == [`{count} dania prosto`]
+  expect offered(:add_button, "Konstantynopolitańczykowianeczka") == []
+}
+
+test "a missing Polish form is guessed from another" {
+  line = Line { message: :stamp_count, language: :polish, form: :one }
+  var intake = Intake.blank()
+  intake.type_in(line, `Masz {count} gwiazdkę`)
+  many = Line { ..line, form: :many }
+  expect repairs_for(intake, :faulty(many, :blank))
+    == [:reword(many, `Masz {count} gwiazdek`), :use_standard(many)]
+}
+
+expect shorter_names("Pierogarnia u Babci Zosi") == ["U Babci Zosi", "Pierogarnia u Babci"]
+expect shorter_names("Najlepszapierogarniawmiescie") == ["Najlepszapierogarnia"]
+
+test "every repair mends its problem, and brings no other" (entries: List<Entry>, is_full: Bool) {
+  var intake = intake_of(entries)
+  if is_full {
+    (intake.extras, intake.languages) = (Feature.all, Language.all)
+  }
+
+  before = problems_in(intake)
+  for problem in before {
+    for repair in repairs_for(intake, problem) {
+      var repaired = copy intake
+      repair.apply(edit repaired)
+      after = problems_in(repaired)
+      expect not after.has(problem)
+      expect after.all(other => before.has(other))
+    }
+  }
+}

@@ -1,0 +1,115 @@
+// Proposes better wording. Nothing here has to be right, since repairs.stet checks each proposal.
+import unicode
+import ./template { Part, Placeholder, parse, spell, tidy }
+
+// Puts back the placeholders that the client probably meant, and takes out any others.
+pub fn with_placeholders(wording: Str, required: [Placeholder]) -> Text {
+  parts = parse(close_braces(wording, required))
+  var missing = required.filter(placeholder => not parts.has(:hole(placeholder)))
+  var kept = List<Part>()
+  for part in parts {
+    match part {
+      :words(_) => kept.push(part)
+      :hole(placeholder) if required.has(placeholder) and not kept.has(part) => kept.push(part)
+      :hole(_) | :unknown(_) if not missing.is_empty() => kept.push(:hole(missing.remove(0)))
+      else => {}
+    }
+  }
+
+  var text = tidy(spell(kept))
+  for placeholder in missing { text = with_added(text, placeholder) }
+  text
+}
+
+// "{count", "count}" and "{ Count }" all become "{count}".
+fn close_braces(wording: Str, required: [Placeholder]) -> Text {
+  var text = spell(parse(wording).map(part => {
+    :unknown(name) = part else return part
+    :hole(Placeholder.from_name(name.trim().lower_ascii()) else return part)
+  }))
+
+  for placeholder in required {
+    (name, spelling) = (placeholder.name, placeholder.spelling())
+    if not text.contains(spelling) { text = text.replace("\{{name}", spelling) }
+    if not text.contains(spelling) { text = text.replace("{name}}", spelling) }
+  }
+
+  text
+}
+
+// A client who wrote "5 dań" or "o 18:00" gave an example where the placeholder belongs.
+fn with_added(text: Str, placeholder: Placeholder) -> Text {
+  var words = words_of(text)
+  if words.find_where(word => is_example_of(word, placeholder)) is some(index) {
+    words[index] = placeholder.spelling()
+  } else if placeholder == :count {
+    words.insert(max(0, words.size - 1), placeholder.spelling())
+  } else if text.strip_suffix("!") is some(exclaimed) {
+    return "{exclaimed} {placeholder.spelling()}!"
+  } else {
+    words.push(placeholder.spelling())
+  }
+
+  words.join(" ")
+}
+
+fn is_example_of(word: Str, placeholder: Placeholder) -> Bool {
+  word[0].is_digit() and word.has(':') == (placeholder == :time)
+}
+
+fn words_of(text: Str) -> List<Text> { text.words().list().map(word => Text(word)) }
+
+const possessives: [Str] = [
+  "twój", "twoja", "twoje", "mój", "moja", "moje", "nasz", "nasza", "nasze", "your", "my", "our",
+  "dein", "deine", "mein", "meine", "unser", "unsere", "ваш", "ваша", "ваше", "ваші",
+]
+
+// Ever shorter versions. They lose a first word such as "Your", and then words from the end, but
+// never a placeholder or the noun that's counted.
+pub fn shortenings(wording: Str) -> List<Text> {
+  var words = words_of(wording), found = List<Text>()
+  if words.size > 1 and possessives.has(unicode.lower(words[0])) {
+    words.remove(0)
+    words[0] = capitalized(words[0])
+    found.push(words.join(" "))
+  }
+
+  var last_spare = find_spare(words)
+  while last_spare is some(index) {
+    words.remove(index)
+    last_spare = find_spare(words)
+    is_dangling = last_spare is some(before) and words[before].char_count() <= 2
+    if not is_dangling { found.push(without_trailing_marks(words.join(" "))) }
+  }
+
+  found
+}
+
+// The last word that can go. The first always stays.
+fn find_spare(words: [Text]) -> Size? {
+  for index in reverse 1..words.size {
+    if not words[index].has('{') and words[index - 1] != Placeholder.count.spelling() {
+      return index
+    }
+  }
+
+  none
+}
+
+fn without_trailing_marks(text: Str) -> Text {
+  unicode.split_suffix_where(text, c => c is ',' | ':' | '-' | '–' | ' ').0
+}
+
+// A name such as "Pierogarnia u Babci Zosi" is known by its end, so this drops words from its
+// start.
+pub fn name_endings(name: Str) -> List<Text> {
+  words = words_of(name)
+  var found = List<Text>()
+  for first in 1..words.size { found.push(capitalized(words[first..].join(" "))) }
+  found
+}
+
+fn capitalized(text: Str) -> Text {
+  first = unicode.first_graphemes(text, 1)
+  unicode.upper(first) + text[first.size..]
+}
