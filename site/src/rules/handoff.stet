@@ -1,0 +1,69 @@
+// The finished branding. Only `finish` can make one, so whatever the page exports has been checked.
+import ./catalog { Feature, Line }
+import ./intake { Intake }
+import ./language { Language }
+import ./problems { is_ready, is_used, problems_in, used_lines, used_pairs }
+import ./scheme { Limit, Pair, Role, Scheme }
+import ./screens { meetings }
+import ./template { is_exact }
+
+pub type Handoff {
+  pub readonly name: Text,
+  pub readonly features: List<Feature>,
+  pub readonly languages: List<Language>,
+  pub readonly limit: Limit,
+  pub readonly scheme: Scheme,
+  pub readonly pairs: List<Pair>,
+  pub readonly wording: Map<Line, Text>,
+}
+  // Every message of every feature has all of its forms in every language, and there's nothing
+  // else.
+  claim every line: Line {
+    @wording.has(line)
+      == (@features.has(line.message.feature)
+        and @languages.has(line.language)
+        and line.message.has_form(line.language, line.form))
+  }
+  // Each has exactly its required placeholders.
+  claim every line, text in @wording { is_exact(text, line.message.placeholders) }
+  // Nothing that a customer can see falls below the limit.
+  claim every meeting in meetings {
+    if @features.has(meeting.feature) { @scheme.passes(meeting.pair, @limit) }
+  }
+
+pub fn finish(intake: Intake) -> Handoff? {
+  claim (result is not none) == is_ready(intake)
+  claim if result is some(handoff) {
+    handoff.name == intake.app_name()
+      and handoff.scheme == intake.scheme
+      and handoff.limit == intake.limit
+      and every feature: Feature { handoff.features.has(feature) == intake.is_enabled(feature) }
+      and every language: Language {
+        handoff.languages.has(language) == intake.languages.has(language)
+      }
+      and every line, text in handoff.wording { text == intake.wording(line) }
+  }
+
+  if not problems_in(intake).is_empty() { return none }
+  Handoff {
+    name: intake.app_name(),
+    features: Feature.all.filter(feature => intake.is_enabled(feature)),
+    languages: intake.chosen_languages(),
+    limit: intake.limit,
+    scheme: intake.scheme,
+    pairs: used_pairs(intake),
+    wording: used_wording(intake),
+  }
+}
+
+fn used_wording(intake: Intake) -> Map<Line, Text> {
+  claim every line: Line { result.has(line) == is_used(intake, line) }
+  claim every line, text in result { text == intake.wording(line) }
+
+  Map.of(used_lines(intake), line => (line, intake.wording(line)))
+}
+
+// A color that only a disabled feature uses hasn't been checked, so it isn't handed over.
+pub fn Handoff.roles(self) -> List<Role> {
+  Role.all.filter(role => @pairs.any(pair => pair.has(role)))
+}
