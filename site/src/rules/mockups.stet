@@ -130,7 +130,7 @@ fn street_map() -> List<Piece> {
   pieces + [
     panel(:accent, at(57, 183, 66, 4), radius: 2),
     panel(:accent, at(119, 113, 4, 74), radius: 2),
-    panel(:accent, at(119, 113, 66, 4), radius: 2),
+    panel(:accent, at(119, 113, 62, 4), radius: 2),
     panel(:accent, at(42, 170, 30, 30), radius: 15),
     icon(:bike, :on_accent, 48, 176),
     panel(:brand, at(185, 100, 30, 30), radius: 15),

@@ -1,0 +1,24 @@
+// What the labels on the sample screens say.
+import ./catalog { Line, Message }
+import ./intake { Intake }
+import ./language { Count, Language }
+import ./layout { Words }
+import ./standard
+
+// The customer whose phone is being shown: the language that they read, and how many they have of
+// everything that's counted.
+pub data Preview { language: Language, count: Count }
+
+pub fn Preview.line_of(self, message: Message) -> Line {
+  form = if message.is_counted() { @language.form_for(@count) } else { :other }
+  Line { message, language: @language, form }
+}
+
+pub fn Preview.text_of(self, words: Words, intake: Intake) -> Text {
+  match words {
+    :message(message) => standard.fill(intake.wording(@line_of(message)), @language, @count)
+    :app_name => intake.app_name()
+    :sample(text) => text
+    :price(cents) => "{cents / 100}{@language.decimal_mark}{(cents % 100).zero_pad(2)} zł"
+  }
+}

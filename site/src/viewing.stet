@@ -1,0 +1,19 @@
+// What the client is looking at. None of it is saved.
+import ./draft
+import ./rules/language { Count, Language }
+import ./rules/preview { Preview }
+
+var wanted_language = Language.polish
+pub var count = Count.whole(5)
+
+// The wanted language may have been removed from the app since.
+pub live language = if draft.intake.languages.has(@wanted_language) {
+  @wanted_language
+} else {
+  draft.intake.chosen_languages()[0]
+}
+
+pub live preview = Preview { language: @language, count: @count }
+
+pub fn choose_language(chosen: Language) { @wanted_language = chosen }
+pub fn choose_count(chosen: Count) { @count = chosen }
