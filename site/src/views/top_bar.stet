@@ -1,0 +1,28 @@
+import icons { Icon }
+import ../draft
+
+pub view TopBar() {
+  <header>
+    <h1><Icon name={icons.swatch_book}/><span>"App Branding Intake"</span></h1>
+    <div class="tools">
+      <button
+        class="ghost icon"
+        aria-label="Undo"
+        data-tip="Undo"
+        disabled={not draft.can_undo}
+        on.click={draft.undo_change()}
+      >
+        <Icon name={icons.undo_2}/>
+      </button>
+      <button
+        class="ghost icon"
+        aria-label="Redo"
+        data-tip="Redo"
+        disabled={not draft.can_redo}
+        on.click={draft.redo_change()}
+      >
+        <Icon name={icons.redo_2}/>
+      </button>
+    </div>
+  </header>
+}
