@@ -1,6 +1,10 @@
+import widgets/tabs
+import widgets/toasts
 import widgets/tooltips
 import ./draft
+import ./viewing
 import ./views/app_step { AppStep }
+import ./views/color_step { ColorStep }
 import ./views/top_bar { TopBar }
 import ./views/wall { Wall }
 
@@ -8,9 +12,17 @@ view Page() {
   <div class="page" on.focusout={draft.leave_field()}>
     <TopBar/>
     <main>
-      <div class="form"><AppStep/></div>
+      <div id="form" class="form">
+        <tabs.Panel id="steps" class="step">
+          match viewing.step {
+            :app => <AppStep/>
+            :colors => <ColorStep/>
+          }
+        </tabs.Panel>
+      </div>
       <Wall/>
     </main>
+    <toasts.ToastList/>
     <tooltips.Tooltips/>
   </div>
 }

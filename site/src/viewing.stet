@@ -3,6 +3,13 @@ import ./draft
 import ./rules/language { Count, Language }
 import ./rules/preview { Preview }
 
+pub table Step | title: Str {
+  app          | "App"
+  colors       | "Colors"
+}
+
+pub var step = Step.app
+
 var wanted_language = Language.polish
 pub var count = Count.whole(5)
 
@@ -14,6 +21,11 @@ pub live language = if draft.intake.languages.has(@wanted_language) {
 }
 
 pub live preview = Preview { language: @language, count: @count }
+
+pub fn open_step(chosen: Step) {
+  @step = chosen
+  Window.scroll("form", 0, 0)
+}
 
 pub fn choose_language(chosen: Language) { @wanted_language = chosen }
 pub fn choose_count(chosen: Count) { @count = chosen }

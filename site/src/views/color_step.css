@@ -1,0 +1,53 @@
+.limits { display: grid; grid-template-columns: repeat(3, 1fr); width: 100% }
+.limits button { display: grid; gap: 0; height: auto; padding: 0.375rem 0.25rem; line-height: 1.3 }
+.limits small { font-weight: 400 }
+
+.color {
+  display: grid;
+  grid-template-columns: auto minmax(0, 1fr) 6.25rem;
+  align-items: center;
+  gap: 0.375rem 0.625rem;
+  padding: 0.75rem 0;
+  border-top: 1px solid var(--border);
+}
+
+label { gap: 0; margin: 0 }
+label b { font-weight: 600 }
+
+input[type="color"] {
+  width: 2.5rem;
+  height: 2.5rem;
+  padding: 0;
+  border: 1px solid var(--input);
+  border-radius: 0.625rem;
+  overflow: hidden;
+  cursor: pointer;
+}
+
+input[type="color"]::-webkit-color-swatch-wrapper { padding: 0 }
+input[type="color"]::-webkit-color-swatch { border: 0; border-radius: 0 }
+input[type="color"]::-moz-color-swatch { border: 0 }
+
+.code { width: 100%; font-family: ui-monospace, monospace; scroll-margin-block: 5rem }
+
+ul {
+  grid-column: 1 / -1;
+  display: flex;
+  flex-wrap: wrap;
+  gap: 0.25rem 0.75rem;
+  margin: 0;
+  padding: 0;
+  list-style: none;
+}
+
+ul:empty { display: none }
+li { display: flex; align-items: center; gap: 0.3rem; margin: 0; font-size: 0.75rem; color: var(--muted-foreground) }
+li.failing { font-weight: 600; color: var(--flag-text) }
+
+.sample {
+  padding: 0 0.3rem;
+  border-radius: 0.3rem;
+  box-shadow: inset 0 0 0 1px rgb(128 128 128 / 0.35);
+  font-weight: 700;
+  forced-color-adjust: none;
+}

@@ -1,0 +1,108 @@
+// The second step: the contrast limit, and each color beside those that it meets.
+import icons { Icon }
+import widgets/toasts
+import ../draft
+import ../rules/places { Field }
+import ../rules/problems { used_pairs }
+import ../rules/scheme { Limit, Pair, Role, Solid, hex, read_color, write_ratio }
+
+pub view ColorStep() {
+  live pairs = used_pairs(draft.intake)
+
+  <hgroup>
+    <h2>"Colors"</h2>
+    <p>"Each color is checked against just those that it meets on your screens."</p>
+  </hgroup>
+  <div class="limits segmented" role="group" aria-label="Least contrast">
+    for limit in Limit.all {
+      <button
+        aria-pressed={limit == draft.intake.limit}
+        on.click={draft.change(intake => intake.limit = limit)}
+      >
+        <b>{limit.title}</b>
+        <small>{limit.summary}</small>
+      </button>
+    }
+  </div>
+  <div>
+    for role in Role.all {
+      <ColorField role={role} pairs={@pairs.filter(pair => pair.has(role))}/>
+    }
+  </div>
+}
+
+fn set_color(role: Role, color: Solid) {
+  draft.change(intake => intake.scheme.color(role) = color, field: :color(role))
+}
+
+view ColorField(role: Role, pairs: List<Pair>) {
+  // What's in the field while it's being typed in.
+  var typed: Text? = none
+
+  // A short code waits until the field is left, since "#EE6" is also the start of "#EE6C4D".
+  fn keep_typing(text: Str) {
+    @typed = text
+    if text.trim().replace("#", "").size == 6 and read_color(text) is some(found) {
+      set_color(role, found)
+    }
+  }
+
+  fn finish_typing() {
+    text = @typed.take() else return
+    if read_color(text) is some(found) { return set_color(role, found) }
+    toasts.show(
+      "“{text}” isn’t a solid color, so {role.title} is still {hex(draft.intake.scheme.color(role))}.",
+      kind: :warning,
+    )
+  }
+
+  <div class="color" id="role-{role.name}">
+    <input
+      type="color"
+      aria-label="Pick {role.title}"
+      value={hex(draft.intake.scheme.color(role)).lower_ascii()}
+      on.input={if read_color(value) is some(picked) { set_color(role, picked) }}
+    />
+    <label for={Field.color(role).id()}>
+      <b>{role.title}</b>
+      <small>
+        if pairs.is_empty() { "Not used by your features" } else { {role.usage} }
+      </small>
+    </label>
+    <input
+      class="code"
+      id={Field.color(role).id()}
+      aria-label="{role.title} color"
+      autocomplete="off"
+      spellcheck="false"
+      value={@typed else hex(draft.intake.scheme.color(role))}
+      aria-invalid={pairs.any(pair => not draft.intake.passes(pair))}
+      on.input={keep_typing(value)}
+      on.blur={finish_typing()}
+      on.keydown.enter={finish_typing()}
+    />
+    <ul>
+      for pair in pairs key (pair.ink.name, pair.ground.name) { <Ratio pair={pair} role={role}/> }
+    </ul>
+  </div>
+}
+
+view Ratio(pair: Pair, role: Role) {
+  scheme = draft.intake.scheme
+  passes = draft.intake.passes(pair)
+
+  <li class.failing={not passes}>
+    <span
+      class="sample"
+      aria-hidden="true"
+      style.color={scheme.color(pair.ink)}
+      style.background-color={scheme.color(pair.ground)}
+    >
+      "Aa"
+    </span>
+    <span class="ratio">
+      "{if pair.ink == role { pair.ground.title } else { pair.ink.title }} {write_ratio(scheme.contrast(pair))}"
+    </span>
+    if not passes { <Icon name={icons.triangle_alert} aria-label="Too low"/> }
+  </li>
+}
