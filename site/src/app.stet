@@ -7,6 +7,7 @@ import ./views/app_step { AppStep }
 import ./views/color_step { ColorStep }
 import ./views/top_bar { TopBar }
 import ./views/wall { Wall }
+import ./views/wording_step { WordingStep }
 
 view Page() {
   <div class="page" on.focusout={draft.leave_field()}>
@@ -17,6 +18,7 @@ view Page() {
           match viewing.step {
             :app => <AppStep/>
             :colors => <ColorStep/>
+            :wording => <WordingStep/>
           }
         </tabs.Panel>
       </div>

@@ -6,6 +6,7 @@ import ./rules/preview { Preview }
 pub table Step | title: Str {
   app          | "App"
   colors       | "Colors"
+  wording      | "Wording"
 }
 
 pub var step = Step.app

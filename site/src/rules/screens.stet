@@ -71,3 +71,8 @@ fn find_slots() -> List<Slot> {
 
 // By how many pixels the text is too wide. It's zero or less if the text fits.
 pub fn Slot.excess(self, text: Str) -> Int { @font.width(text) - @room }
+
+pub fn tightest_slot(words: Words, text: Str) -> Slot {
+  own_slots = slots.filter(slot => slot.words == words)
+  own_slots.max_by(slot => slot.excess(text)) else panic("these words are on no screen")
+}

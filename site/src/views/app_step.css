@@ -21,3 +21,4 @@ legend { margin-bottom: 0.5rem; padding: 0; font-weight: 600 }
 .choice b { font-weight: 600; color: var(--foreground) }
 .choice input { flex: none; margin: 0 }
 .choice .waiting { font-style: italic }
+.heading { display: flex; justify-content: space-between; font-weight: 600 }

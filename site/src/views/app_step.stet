@@ -4,6 +4,7 @@ import ../rules/catalog { Feature }
 import ../rules/language { Language }
 import ../rules/places { Field }
 import ../rules/problems { waiting_in }
+import ./room_meter { RoomMeter }
 
 pub view AppStep() {
   <hgroup>
@@ -11,8 +12,11 @@ pub view AppStep() {
     <p>"Everything you enter shows on the sample screens at once, and is checked there."</p>
   </hgroup>
   <label>
-    "App name"
+    <span class="heading">
+      "App name" <RoomMeter words={:app_name} text={draft.intake.app_name()}/>
+    </span>
     <input
+      aria-label="App name"
       id={Field.name.id()}
       autocomplete="off"
       value={draft.intake.name}

@@ -1,0 +1,53 @@
+import test_tabs { BrowserTab, css, open_tab, role }
+import ../reading { labels_on }
+
+with test_tabs
+
+fn open_wording() -> BrowserTab {
+  tab = open_tab("/")
+  tab.click(role(:tab, "Wording"))
+  tab
+}
+
+test "Polish asks for four forms and English for two, and each keeps its own wording" {
+  tab = open_wording()
+  expect tab.texts(css("#message-dish_count label b")) == ["one", "few", "many", "other"]
+  expect tab.texts(css("#message-dish_count label small")) == ["1", "2, 4, 22", "5, 12, 21", "1,5"]
+  tab.click(css("[aria-label='Language of the wording'] button", text: "English"))
+  expect tab.texts(css("#message-dish_count label b")) == ["one", "other"]
+  expect tab.value("Dishes on the menu, one") == ""
+  expect labels_on(tab, "menu")[4] == "5 dishes"
+}
+
+test "writing one form leaves the others missing, and Reset brings back the standard" {
+  tab = open_wording()
+  tab.type("Stamps collected, many", `Masz {count} gwiazdek`)
+  expect labels_on(tab, "stamps").has("Masz 5 gwiazdek")
+  expect tab.count(css("#message-stamp_count [aria-invalid=true]")) == 3
+  tab.click("Reset Stamps collected")
+  expect labels_on(tab, "stamps").has("Masz 5 pieczątek")
+  expect tab.count(css("#message-stamp_count [aria-invalid=true]")) == 0
+}
+
+test "Adapt fills every form with the standard wording" {
+  tab = open_wording()
+  tab.click("Adapt Minutes left")
+  expect tab.value("Minutes left, few") == `Zostały {count} minuty`
+  expect tab.count(css("#message-minutes_left [aria-invalid=true]")) == 0
+}
+
+// In bold, a digit is 0.556 em wide. The Add button has 50 px, at a size of 11.
+test "the meter shows the room that a label takes, and the screen cuts one that's too wide" {
+  tab = open_wording()
+  tab.type("Add button", "12345678")
+  expect tab.texts(css("#message-add_button .room")) == ["49 of 50 px"]
+  expect labels_on(tab, "menu").has("12345678")
+  tab.type("Add button", "123456789")
+  expect tab.texts(css("#message-add_button .room.over")) == ["56 of 50 px"]
+  expect labels_on(tab, "menu").has("123456…")
+}
+
+test "only enabled features are asked about" {
+  expect open_wording().texts(css("#form h3"))
+    == ["Ordering", "Delivery", "Loyalty stamps", "Coupons"]
+}
