@@ -10,3 +10,20 @@
   --flag: #c9134f;
   --flag-text: light-dark(#b10f45, #ff8fb0);
 }
+
+/* A problem's number, which is the same on the screens, in the form and in the list. */
+.flag {
+  flex: none;
+  display: inline-grid;
+  place-items: center;
+  min-width: 1.375rem;
+  height: 1.375rem;
+  min-height: 0;
+  padding: 0 0.3rem;
+  border-radius: 1rem;
+  background: var(--flag);
+  color: white;
+  font-size: 0.75rem;
+  font-weight: 700;
+  line-height: 1;
+}

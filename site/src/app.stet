@@ -5,6 +5,7 @@ import ./draft
 import ./viewing
 import ./views/app_step { AppStep }
 import ./views/color_step { ColorStep }
+import ./views/problem_list { ProblemList }
 import ./views/top_bar { TopBar }
 import ./views/wall { Wall }
 import ./views/wording_step { WordingStep }
@@ -23,6 +24,7 @@ view Page() {
         </tabs.Panel>
       </div>
       <Wall/>
+      <ProblemList/>
     </main>
     <toasts.ToastList/>
     <tooltips.Tooltips/>

@@ -4,6 +4,7 @@ import extra/undo
 import ./rules/examples
 import ./rules/intake { Intake }
 import ./rules/places { Field }
+import ./rules/problems { problems_in }
 
 var history = undo.History<Intake>.new(max_steps: 200)
 
@@ -14,6 +15,7 @@ var field_being_changed: Field? = none
 live saved = storage.slot("intake", examples.pierogi_shop(), on.outside_change: forget_history())
 
 pub live intake = @saved.value
+pub live problems = problems_in(@intake)
 pub live can_undo = @history.can_undo()
 pub live can_redo = @history.can_redo()
 

@@ -22,3 +22,12 @@ pub fn Preview.text_of(self, words: Words, intake: Intake) -> Text {
     :price(cents) => "{cents / 100}{@language.decimal_mark}{(cents % 100).zero_pad(2)} zł"
   }
 }
+
+pub fn Preview.shows(self, line: Line) -> Bool { @line_of(line.message) == line }
+
+// Changes the language, and the count too if it has to.
+pub fn Preview.showing(self, line: Line) -> Preview {
+  translated = Preview { ..self, language: line.language }
+  if translated.shows(line) { return translated }
+  Preview { ..translated, count: line.language.examples(line.form)[0] }
+}

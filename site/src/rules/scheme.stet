@@ -5,17 +5,17 @@ import palette
 
 // The app is designed in two tones, and a deep color only ever has to stand out from a pale one. A
 // dark theme swaps the two. That's why there's always a scheme that passes.
-pub table Role | title: Str       | usage: Str                       | is_deep: Bool {
-  brand        | "Brand"          | "Headers, buttons and prices"    | true
-  on_brand     | "Text on brand"  | "Words on headers and buttons"   | false
-  accent       | "Accent"         | "Badges, coupons and the route"  | true
-  on_accent    | "Text on accent" | "Words on badges and coupons"    | false
-  background   | "Background"     | "Behind everything"              | false
-  card         | "Cards"          | "Dishes, panels and the tab bar" | false
-  text         | "Text"           | "Headings and names"             | true
-  muted        | "Quiet text"     | "Details and idle tabs"          | true
-  stamp_card   | "Stamp card"     | "The loyalty card"               | true
-  stamp        | "Stamps"         | "Stamps and words on that card"  | false
+pub table Role | title: Str    | usage: Str                       | is_deep: Bool {
+  brand        | "Brand"       | "Headers, buttons and prices"    | true
+  on_brand     | "Button text" | "Words on headers and buttons"   | false
+  accent       | "Accent"      | "Badges, coupons and the route"  | true
+  on_accent    | "Badge text"  | "Words on badges and coupons"    | false
+  background   | "Background"  | "Behind everything"              | false
+  card         | "Cards"       | "Dishes, panels and the tab bar" | false
+  text         | "Text"        | "Headings and names"             | true
+  muted        | "Quiet text"  | "Details and idle tabs"          | true
+  stamp_card   | "Stamp card"  | "The loyalty card"               | true
+  stamp        | "Stamps"      | "Stamps and words on that card"  | false
 }
 
 // What shows through a see-through color would change its contrast.

@@ -115,3 +115,19 @@ table drawing_of(glyph: Glyph) -> icons.Drawing {
   :ticket   => icons.ticket_percent
   :stamp(_) => icons.star
 }
+
+// Rings a piece. The white line under the colored one lets it show on any color.
+pub view Outline(area: Area, is_problem: Bool) {
+  for is_halo in [true, false] {
+    <rect
+      class="outline"
+      class.halo={is_halo}
+      class.problem-outline={is_problem and not is_halo}
+      x={area.x - 2}
+      y={area.y - 1}
+      width={area.width + 4}
+      height={area.height + 2}
+      rx="4"
+    />
+  }
+}

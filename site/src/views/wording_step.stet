@@ -1,6 +1,7 @@
 // The third step: the client's own wording, with a field for each plural form.
 import ../draft
 import ../rules/catalog { Feature, Line, Message }
+import ../rules/explanations { examples }
 import ../rules/language { Language }
 import ../rules/places { Field }
 import ../rules/problems { widest_text, wording_problem }
@@ -68,11 +69,12 @@ view LineField(line: Line, is_custom: Bool) {
   live wording = draft.intake.wording(line)
 
   message = line.message
-  examples = line.language.examples(line.form).map(count => line.language.write(count)).join(", ")
 
   <div class="line">
     if message.is_counted() {
-      <label for={Field.wording(line).id()}><b>{line.form.name}</b><small>{examples}</small></label>
+      <label for={Field.wording(line).id()}>
+        <b>{line.form.name}</b><small>{examples(line)}</small>
+      </label>
     }
     <input
       id={Field.wording(line).id()}

@@ -1,0 +1,66 @@
+// Every problem, with a close-up of what it spoils and the repairs for it.
+import icons { Icon }
+import ../draft
+import ../rules/explanations { detail, headline }
+import ../rules/layout { at, screen_height, screen_width }
+import ../rules/places { clearest, revealing, spoiled_spots }
+import ../rules/problems { Problem }
+import ../rules/screens { Spot }
+import ../viewing
+import ./drawing { Drawing, Outline }
+import ./repair_buttons { RepairButtons }
+
+const close_up_height = 50
+
+pub view ProblemList() {
+  <aside aria-label="Problems" tabindex="-1">
+    <h2 role="status">
+      if draft.problems.is_empty() {
+        "No problems"
+      } else {
+        "{draft.problems.size.with_noun("problem", "problems")} to fix"
+      }
+    </h2>
+    if draft.problems.is_empty() {
+      <div class="all-clear">
+        <Icon name={icons.circle_check}/>
+        <p>
+          "Every label fits, every message is complete, and your colors pass {draft.intake.limit.title}."
+        </p>
+      </div>
+    }
+    <ol>
+      for index, problem in draft.problems key "{problem}" {
+        <ProblemCard problem={problem} number={index + 1}/>
+      }
+    </ol>
+  </aside>
+}
+
+view ProblemCard(problem: Problem, number: Int) {
+  <li class="problem">
+    <h3><span class="flag">"{number}"</span><span>{headline(problem)}</span></h3>
+    if clearest(spoiled_spots(draft.intake, problem)) is some(spot) {
+      <CloseUp problem={problem} spot={spot}/>
+    }
+    <p>{detail(draft.intake, problem)}</p>
+    <RepairButtons problem={problem}/>
+  </li>
+}
+
+view CloseUp(problem: Problem, spot: Spot) {
+  area = spot.piece().area
+  top = (area.y + (area.height - close_up_height) / 2).clamp(0, screen_height - close_up_height)
+
+  <div class="close-up">
+    <Drawing
+      screen={spot.screen}
+      intake={draft.intake}
+      preview={revealing(problem, viewing.preview)}
+      window={at(0, top, screen_width, close_up_height)}
+      aria-hidden="true"
+    >
+      <Outline area={area} is_problem={true}/>
+    </Drawing>
+  </div>
+}

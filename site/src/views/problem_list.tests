@@ -1,0 +1,58 @@
+import test_tabs { BrowserTab, css, open_tab }
+import ../reading { labels_on }
+
+with test_tabs
+
+fn headlines(tab: BrowserTab) -> List<Text> { tab.texts(css(".problem h3 span:last-child")) }
+
+test "the example's problems are listed and explained" {
+  tab = open_tab("/")
+  expect tab.texts(css("aside h2")) == ["6 problems to fix"]
+  expect headlines(tab) == [
+    "Brand is too faint on Background",
+    "Button text is too faint on Brand",
+    "Brand is too faint on Cards",
+    "The “many” form is missing",
+    "A label doesn’t fit",
+    `{godzina} isn’t a placeholder`,
+  ]
+  expect tab.texts(css(".problem > p"))[2..] == [
+    "They meet in 9 places at 3.04:1, and need 4.5:1.",
+    "Polish needs it for counts such as 5, 12, 21.",
+    "“Dodaj do koszyka” needs 93 px, and has 50.",
+    `This message takes just {time} for a time of day.`,
+  ]
+}
+
+test "one suggested color mends all three of the brand's problems, and can be undone" {
+  tab = open_tab("/")
+  tab.click(css(".problem:nth-child(3) .repair"))
+  expect headlines(tab).size == 3 and headlines(tab)[0] == "The “many” form is missing"
+  tab.click("Undo")
+  expect headlines(tab).size == 6
+}
+
+test "the first suggestions leave the screens whole" {
+  tab = open_tab("/")
+  for _ in 0..4 { tab.click(css(".problem:first-child .repair:first-child")) }
+  expect tab.texts(css("aside h2")) == ["No problems"]
+  expect labels_on(tab, "menu").has("5 pierogów") and labels_on(tab, "menu").has("Dodaj")
+  expect labels_on(tab, "delivery").has("Będziemy o 18:45")
+}
+
+test "a close-up shows its problem, whatever the screens are showing" {
+  tab = open_tab("/")
+  tab.click(css("[aria-label='Language of the screens'] button", text: "English"))
+  expect tab.texts(css(".problem:nth-child(4) .close-up text")).has("? ? ?")
+  expect tab.texts(css(".problem:nth-child(5) .close-up text")).has("Dodaj…")
+}
+
+test "a feature's problems come and go with it" {
+  tab = open_tab("/")
+  expect tab.texts(css(".waiting")) == ["1 problem set aside while this is off."]
+  tab.click("Table booking")
+  expect headlines(tab).size == 7 and tab.count(css(".waiting")) == 0
+  tab.click("Delivery")
+  expect not headlines(tab).has(`{godzina} isn’t a placeholder`)
+  expect tab.count(css(".waiting")) == 1
+}

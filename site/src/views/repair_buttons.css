@@ -1,0 +1,27 @@
+.repairs { display: grid; gap: 0.3rem }
+.repairs:empty { display: none }
+
+.repair {
+  justify-content: start;
+  align-items: start;
+  gap: 0.5rem;
+  width: 100%;
+  height: auto;
+  min-height: 0;
+  padding: 0.4rem 0.55rem;
+  font-size: 0.8125rem;
+  line-height: 1.35;
+  text-align: start;
+  white-space: normal;
+  overflow-wrap: anywhere;
+}
+
+.repair > :global(svg) { flex: none; margin-top: 0.1rem; color: var(--primary-text) }
+.what { flex: 1; display: grid; gap: 0.1rem }
+small { font-size: 0.71875rem; font-weight: 400; color: var(--muted-foreground) }
+
+/* The old color and the new one are the two halves of a pill. */
+.recoloring { display: flex; align-items: center }
+i { flex: none; width: 1.125rem; height: 1.125rem; box-shadow: inset 0 0 0 1px rgb(128 128 128 / 0.35); forced-color-adjust: none }
+i:first-of-type { margin-inline-start: auto; border-radius: 0.5rem 0 0 0.5rem }
+i:last-of-type { border-radius: 0 0.5rem 0.5rem 0 }

@@ -1,0 +1,53 @@
+// The suggested repairs for a problem. Each is made by one press.
+import icons { Icon }
+import ../draft
+import ../rules/color_repair { changed_roles }
+import ../rules/problems { Problem }
+import ../rules/repairs { Repair, repairs_for }
+import ../rules/scheme { Scheme, hex }
+import ../rules/standard
+
+pub view RepairButtons(problem: Problem) {
+  live repairs = repairs_for(draft.intake, problem)
+
+  <div class="repairs">
+    for index, repair in @repairs key index {
+      <button class="repair" on.click={draft.change(intake => repair.apply(edit intake))}>
+        <Icon name={icons.wand_sparkles}/>
+        <span class="what"><Description problem={problem} repair={repair}/></span>
+      </button>
+    }
+  </div>
+}
+
+view Description(problem: Problem, repair: Repair) {
+  match repair {
+    :rename(name) => <span>"Use “{name}”"</span>
+    :reword(_, wording) => {
+      <span>"Use “{wording}”"</span>
+      if problem is :faulty(_, :blank) {
+        <small>"A guess from your other forms. Check the grammar."</small>
+      }
+    }
+    :use_standard(line) => {
+      <span>"Use the standard “{standard.wording(line)}”"</span>
+      if line.message.is_counted() { <small>"This resets all of the message’s forms."</small> }
+    }
+    :recolor(scheme) => <Recoloring scheme={scheme}/>
+  }
+}
+
+view Recoloring(scheme: Scheme) {
+  roles = changed_roles(draft.intake.scheme, scheme)
+
+  for role in roles {
+    <span class="recoloring">
+      "Make {role.title} {hex(scheme.color(role))}"
+      <i aria-hidden="true" style.background-color={draft.intake.scheme.color(role)}></i>
+      <i aria-hidden="true" style.background-color={scheme.color(role)}></i>
+    </span>
+  }
+  <small>
+    "Passes {draft.intake.limit.title} everywhere {if roles.size == 1 { "it’s" } else { "they’re" }} used."
+  </small>
+}
