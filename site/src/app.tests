@@ -5,7 +5,7 @@ with test_tabs
 
 test "the example's wording fills the screens of its enabled features" {
   tab = open_tab("/")
-  expect tab.texts(css("figcaption")) == ["Menu", "Basket", "Delivery", "Stamps", "Coupons"]
+  expect tab.texts(css("figcaption b")) == ["Menu", "Basket", "Delivery", "Stamps", "Coupons"]
   expect labels_on(tab, "basket") == [
     "18:20",
     "Koszyk",

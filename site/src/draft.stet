@@ -4,7 +4,7 @@ import extra/undo
 import ./rules/examples
 import ./rules/intake { Intake }
 import ./rules/places { Field }
-import ./rules/problems { problems_in }
+import ./rules/problems { Problem, problems_in }
 
 var history = undo.History<Intake>.new(max_steps: 200)
 
@@ -18,6 +18,8 @@ pub live intake = @saved.value
 pub live problems = problems_in(@intake)
 pub live can_undo = @history.can_undo()
 pub live can_redo = @history.can_redo()
+
+pub fn number_of(problem: Problem) -> Int? { @problems.find(problem).map(index => index + 1) }
 
 pub fn change(make_change: fn(edit Intake), field: Field? = none) {
   var changed = copy @intake

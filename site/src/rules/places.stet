@@ -1,11 +1,11 @@
 // Ties each problem to its field in the form, and to the places that it spoils on the screens.
 import ./catalog { Line }
 import ./intake { Intake }
-import ./layout { Words }
+import ./layout { Piece, Words, screen_width }
 import ./preview { Preview }
 import ./problems { Problem }
 import ./scheme { Role }
-import ./screens { Spot, meetings, slots }
+import ./screens { Screen, Spot, meetings, slots }
 
 pub type Field = name | color(Role) | wording(Line)
 
@@ -36,7 +36,7 @@ pub fn field_of(problem: Problem) -> Field {
   }
 }
 
-pub fn spots_showing(words: Words) -> List<Spot> {
+fn spots_showing(words: Words) -> List<Spot> {
   slots.filter(slot => slot.words == words).map(slot => slot.spot)
 }
 
@@ -77,4 +77,55 @@ pub fn revealing(problem: Problem, current: Preview) -> Preview {
     :faulty(line, _) | :too_wide(line) => current.showing(line)
     else => current
   }
+}
+
+// A mistake in one language or form doesn't show while the screens have another.
+pub fn is_in_view(problem: Problem, preview: Preview) -> Bool {
+  :wording(line) = field_of(problem) else return true
+  preview.shows(line)
+}
+
+// A color is in too many places for them to be worth pointing out.
+pub fn spots_filled_by(field: Field) -> List<Spot> {
+  match field {
+    :name => spots_showing(:app_name)
+    :color(_) => []
+    :wording(line) => spots_showing(:message(line.message))
+  }
+}
+
+// The field that a client most likely wants when they point at a piece.
+pub fn field_behind(piece: Piece, preview: Preview) -> Field? {
+  if piece.shape is :label(label) {
+    if label.words is :message(message) { return :wording(preview.line_of(message)) }
+    if label.words is :app_name { return :name }
+  }
+
+  :color(try piece.color)
+}
+
+// Where a problem's number goes on a screen. `number` counts from 1, as the list of problems does.
+pub data Pin { key number: Int, problem: Problem, x: Int, y: Int }
+
+const pin_size = 24
+
+pub fn pins_on(screen: Screen, intake: Intake, found: [Problem], preview: Preview) -> List<Pin> {
+  var pins = List<Pin>()
+  for index, problem in found {
+    if not is_in_view(problem, preview) { continue }
+    spot =
+      clearest(spoiled_spots(intake, problem).filter(spot => spot.screen == screen)) else continue
+    area = spot.piece().area
+    y = max(area.y - 3, pin_size / 2)
+
+    // It goes at the piece's top right corner, or further left if another pin is there.
+    var x = min(area.right() + 4, screen_width - pin_size / 2)
+    while pins.any(pin => (pin.x - x).abs() < pin_size and (pin.y - y).abs() < pin_size) {
+      x -= pin_size
+    }
+
+    pins.push(Pin { number: index + 1, problem, x, y })
+  }
+
+  pins
 }

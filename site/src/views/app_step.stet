@@ -3,7 +3,9 @@ import ../draft
 import ../rules/catalog { Feature }
 import ../rules/language { Language }
 import ../rules/places { Field }
-import ../rules/problems { waiting_in }
+import ../rules/problems { name_problem, waiting_in }
+import ../viewing
+import ./problem_note { ProblemNote }
 import ./room_meter { RoomMeter }
 
 pub view AppStep() {
@@ -19,10 +21,13 @@ pub view AppStep() {
       aria-label="App name"
       id={Field.name.id()}
       autocomplete="off"
+      aria-invalid={name_problem(draft.intake.app_name()) is not none}
+      on.focus={viewing.enter_field(:name)}
       value={draft.intake.name}
       on.input={draft.change(intake => intake.name = value, field: :name)}
     />
   </label>
+  <ProblemNote field={:name}/>
   <fieldset class="features">
     <legend>"Features"</legend>
     for feature in Feature.all { <FeatureSwitch feature={feature}/> }

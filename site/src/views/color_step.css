@@ -42,6 +42,7 @@ ul {
 
 ul:empty { display: none }
 li { display: flex; align-items: center; gap: 0.3rem; margin: 0; font-size: 0.75rem; color: var(--muted-foreground) }
+li .flag { min-width: 1.125rem; height: 1.125rem; border: 0; font-size: 0.6875rem }
 li.failing { font-weight: 600; color: var(--flag-text) }
 
 .sample {

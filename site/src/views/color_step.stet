@@ -1,10 +1,10 @@
 // The second step: the contrast limit, and each color beside those that it meets.
-import icons { Icon }
 import widgets/toasts
 import ../draft
 import ../rules/places { Field }
 import ../rules/problems { used_pairs }
 import ../rules/scheme { Limit, Pair, Role, Solid, hex, read_color, write_ratio }
+import ../viewing
 
 pub view ColorStep() {
   live pairs = used_pairs(draft.intake)
@@ -78,6 +78,7 @@ view ColorField(role: Role, pairs: List<Pair>) {
       value={@typed else hex(draft.intake.scheme.color(role))}
       aria-invalid={pairs.any(pair => not draft.intake.passes(pair))}
       on.input={keep_typing(value)}
+      on.focus={viewing.enter_field(:color(role))}
       on.blur={finish_typing()}
       on.keydown.enter={finish_typing()}
     />
@@ -103,6 +104,14 @@ view Ratio(pair: Pair, role: Role) {
     <span class="ratio">
       "{if pair.ink == role { pair.ground.title } else { pair.ink.title }} {write_ratio(scheme.contrast(pair))}"
     </span>
-    if not passes { <Icon name={icons.triangle_alert} aria-label="Too low"/> }
+    if draft.number_of(:low_contrast(pair)) is some(number) {
+      <button
+        class="flag"
+        aria-label="Too low. Show problem {number}"
+        on.click={viewing.show_problem(:low_contrast(pair))}
+      >
+        "{number}"
+      </button>
+    }
   </li>
 }

@@ -14,6 +14,7 @@ pub view Drawing(
   intake: Intake,
   preview: Preview,
   window: Area,
+  on.point: Piece,
   children: view(),
   ...svg,
 ) {
@@ -25,17 +26,17 @@ pub view Drawing(
   >
     for index, piece in screen.pieces() key index {
       if intake.is_enabled(piece.feature) and piece.area.overlaps(window) {
-        <Painted piece={piece} intake={intake} preview={preview}/>
+        <Painted piece={piece} intake={intake} preview={preview} on.click={on.point(piece)}/>
       }
     }
     children()
   </svg>
 }
 
-view Painted(piece: Piece, intake: Intake, preview: Preview) {
+view Painted(piece: Piece, intake: Intake, preview: Preview, ...g) {
   area = piece.area
 
-  <g style.color={piece.color.map(role => intake.scheme.color(role))}>
+  <g style.color={piece.color.map(role => intake.scheme.color(role))} ...>
     match piece.shape {
       :panel(radius) => <rect
         x={area.x}

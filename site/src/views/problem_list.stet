@@ -3,7 +3,7 @@ import icons { Icon }
 import ../draft
 import ../rules/explanations { detail, headline }
 import ../rules/layout { at, screen_height, screen_width }
-import ../rules/places { clearest, revealing, spoiled_spots }
+import ../rules/places { clearest, field_of, revealing, spoiled_spots }
 import ../rules/problems { Problem }
 import ../rules/screens { Spot }
 import ../viewing
@@ -38,12 +38,19 @@ pub view ProblemList() {
 }
 
 view ProblemCard(problem: Problem, number: Int) {
-  <li class="problem">
+  <li id="problem-{number}" class="problem" class.current={problem == viewing.current_problem}>
     <h3><span class="flag">"{number}"</span><span>{headline(problem)}</span></h3>
     if clearest(spoiled_spots(draft.intake, problem)) is some(spot) {
       <CloseUp problem={problem} spot={spot}/>
     }
     <p>{detail(draft.intake, problem)}</p>
+    <button
+      class="link field"
+      aria-label="Edit problem {number}"
+      on.click={viewing.edit_problem(problem)}
+    >
+      <Icon name={icons.pencil}/>{field_of(problem).title()}
+    </button>
     <RepairButtons problem={problem}/>
   </li>
 }
@@ -52,7 +59,11 @@ view CloseUp(problem: Problem, spot: Spot) {
   area = spot.piece().area
   top = (area.y + (area.height - close_up_height) / 2).clamp(0, screen_height - close_up_height)
 
-  <div class="close-up">
+  <button
+    class="plain close-up"
+    aria-label="Show it on the {spot.screen.title} screen"
+    on.click={viewing.show_problem(problem)}
+  >
     <Drawing
       screen={spot.screen}
       intake={draft.intake}
@@ -62,5 +73,6 @@ view CloseUp(problem: Problem, spot: Spot) {
     >
       <Outline area={area} is_problem={true}/>
     </Drawing>
-  </div>
+    <span>{spot.screen.title}</span>
+  </button>
 }

@@ -1,21 +1,9 @@
 import icons { Icon }
-import widgets/tabs
 import ../draft
-import ../viewing { Step }
 
 pub view TopBar() {
   <header>
     <h1><Icon name={icons.swatch_book}/><span>"App Branding Intake"</span></h1>
-    <tabs.Tabs
-      id="steps"
-      class="steps"
-      aria-label="Steps"
-      items={Step.all}
-      selected={viewing.step}
-      on.select={viewing.open_step(value)}
-    >
-      view label(step) { {step.title} }
-    </tabs.Tabs>
     <div class="tools">
       <button
         class="ghost icon"

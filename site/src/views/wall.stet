@@ -3,7 +3,7 @@ import ../draft
 import ../rules/language { Count, Whole }
 import ../rules/screens { Screen }
 import ../viewing
-import ./drawing { Drawing, whole_screen }
+import ./phone { Phone }
 
 // Between them, these show each Polish form and the traps at 12 and 22.
 const telling_counts: [Count] = [:whole(1), :whole(2), :whole(5), :whole(12), :whole(22), :fraction]
@@ -64,20 +64,4 @@ view CountPicker() {
       " takes “{viewing.language.form_for(viewing.count).name}”"
     </output>
   </div>
-}
-
-view Phone(screen: Screen) {
-  <figure id="screen-{screen.name}">
-    <div class="phone">
-      <Drawing
-        screen={screen}
-        intake={draft.intake}
-        preview={viewing.preview}
-        window={whole_screen}
-        role="group"
-        aria-label="{screen.title} screen"
-      />
-    </div>
-    <figcaption>{screen.title}</figcaption>
-  </figure>
 }

@@ -19,7 +19,9 @@ header button { margin-inline-start: auto; font-size: 0.8125rem }
 .line { display: grid; grid-template-columns: auto minmax(0, 1fr); align-items: center; row-gap: 0.2rem }
 .line > input, .note { grid-column: 2 }
 .line > input { width: 100%; scroll-margin-block: 9rem }
-.note { display: grid; justify-items: end }
+.note { display: grid }
+.note > :global(.room) { justify-self: end }
+.note:empty { display: none }
 label { width: 4.25rem; gap: 0; margin: 0; line-height: 1.2 }
 label b { font-size: 0.8125rem; font-weight: 600 }
 label small { font-size: 0.6875rem }

@@ -7,6 +7,7 @@ import ../rules/places { Field }
 import ../rules/problems { widest_text, wording_problem }
 import ../rules/standard
 import ../viewing
+import ./problem_note { ProblemNote }
 import ./room_meter { RoomMeter }
 import ./wall { LanguagePicker }
 
@@ -80,6 +81,7 @@ view LineField(line: Line, is_custom: Bool) {
       id={Field.wording(line).id()}
       lang={line.language.code}
       autocomplete="off"
+      on.focus={viewing.enter_field(:wording(line))}
       aria-label={
         if message.is_counted() { "{message.title}, {line.form.name}" } else { message.title }
       }
@@ -88,10 +90,11 @@ view LineField(line: Line, is_custom: Bool) {
       value={draft.intake.typed_in(line)}
       on.input={draft.change(intake => intake.type_in(line, value), field: :wording(line))}
     />
-    if is_custom and not @wording.is_empty() {
-      <div class="note">
+    <div class="note">
+      if is_custom and not @wording.is_empty() {
         <RoomMeter words={:message(message)} text={widest_text(line, @wording)}/>
-      </div>
-    }
+      }
+      <ProblemNote field={:wording(line)}/>
+    </div>
   </div>
 }

@@ -1,0 +1,66 @@
+import test_tabs { BrowserTab, css, open_tab, role }
+import ./reading { labels_on }
+
+with test_tabs
+
+fn pins_in(tab: BrowserTab, screen: Str) -> List<Text> { tab.texts(css("#screen-{screen} .pin")) }
+
+test "each screen has a pin for each problem that it shows" {
+  tab = open_tab("/")
+  expect pins_in(tab, "menu") == ["1", "2", "3", "4", "5"]
+  expect pins_in(tab, "delivery") == ["1", "2", "3", "6"]
+  expect pins_in(tab, "stamps") == ["1", "2"]
+
+  // The missing form doesn't show with this count, but it still spoils the screen.
+  tab.type("Any count", "3")
+  expect pins_in(tab, "menu") == ["1", "2", "3", "5"]
+  expect tab.texts(css("#screen-menu figcaption small")) == ["5 problems"]
+}
+
+test "a pin leads to its field, where the problem can be typed away" {
+  tab = open_tab("/")
+  tab.click("Problem 6 on Delivery")
+  expect tab.is_focused("Arrival time")
+  expect tab.count(css("#screen-delivery .problem-outline")) == 1
+  tab.type("Arrival time", `Pierogi o {time}`)
+  expect pins_in(tab, "delivery") == ["1", "2", "3"]
+  expect tab.count(css("#screen-delivery .problem-outline")) == 0
+}
+
+test "a problem in the list brings back its language and its count" {
+  tab = open_tab("/")
+  tab.type("Any count", "1")
+  tab.click(css("[aria-label='Language of the screens'] button", text: "English"))
+  tab.click("Edit problem 4")
+  expect tab.is_focused("Dishes on the menu, many")
+  expect tab.texts(css("output")) == ["5 takes “many”"]
+  expect labels_on(tab, "menu")[4] == "? ? ?"
+  tab.click(css("#message-dish_count .repair:first-child"))
+  expect tab.value("Dishes on the menu, many") == `{count} pierogów`
+}
+
+test "a contrast problem is outlined wherever its colors meet" {
+  tab = open_tab("/")
+  tab.click("Edit problem 3")
+  expect tab.is_focused("Brand color")
+
+  // The menu has two prices, two buttons, and a tab's icon and title.
+  expect tab.count(css("#screen-menu .problem-outline")) == 6
+  expect tab.count(css("#screen-stamps .problem-outline")) == 0
+}
+
+test "the screens follow the form that's being written" {
+  tab = open_tab("/")
+  tab.click(role(:tab, "Wording"))
+  tab.focus("Stamps collected, few")
+  expect labels_on(tab, "stamps").has("Masz 2 pieczątki")
+  expect tab.count(css("#screen-stamps .halo")) == 1
+}
+
+test "pressing a part of a screen opens its field" {
+  tab = open_tab("/")
+  tab.click(css("#screen-stamps text", text: "Masz 5 pieczątek"))
+  expect tab.is_focused("Stamps collected, many")
+  tab.click(css("#screen-stamps text", text: "0,00 zł"))
+  expect tab.is_focused("Accent color")
+}
