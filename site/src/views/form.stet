@@ -2,6 +2,7 @@
 import icons { Icon }
 import widgets/tabs
 import ../draft
+import ../finishing
 import ../rules/places { field_of }
 import ../viewing { Step }
 import ./app_step { AppStep }
@@ -30,6 +31,10 @@ pub view Form() {
         if Step.all.get(Int(viewing.step) + 1) is some(next) {
           <button on.click={viewing.open_step(next)}>
             "Next: {next.title}"<Icon name={icons.arrow_right}/>
+          </button>
+        } else {
+          <button on.click={finishing.try_to_finish()}>
+            "Next: Handoff"<Icon name={icons.arrow_right}/>
           </button>
         }
       </tabs.Panel>

@@ -1,6 +1,7 @@
 // Every problem, with a close-up of what it spoils and the repairs for it.
 import icons { Icon }
 import ../draft
+import ../finishing
 import ../rules/explanations { detail, headline }
 import ../rules/layout { at, screen_height, screen_width }
 import ../rules/places { clearest, field_of, revealing, spoiled_spots }
@@ -27,6 +28,7 @@ pub view ProblemList() {
         <p>
           "Every label fits, every message is complete, and your colors pass {draft.intake.limit.title}."
         </p>
+        <button on.click={finishing.try_to_finish()}>"See the handoff"</button>
       </div>
     }
     <ol>

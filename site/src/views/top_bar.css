@@ -11,3 +11,7 @@ header {
 h1 { display: flex; align-items: center; gap: 0.5rem; margin: 0; font-size: 1.0625rem; white-space: nowrap }
 h1 > :global(svg) { color: var(--primary-text) }
 .tools { display: flex; align-items: center; gap: 0.25rem }
+
+@media print {
+  header { display: none }
+}

@@ -1,5 +1,6 @@
 import icons { Icon }
 import ../draft
+import ../finishing
 
 pub view TopBar() {
   <header>
@@ -22,6 +23,18 @@ pub view TopBar() {
         on.click={draft.redo_change()}
       >
         <Icon name={icons.redo_2}/>
+      </button>
+      <button
+        class.primary={finishing.finished is none}
+        on.click={
+          if finishing.finished is none {
+            finishing.try_to_finish()
+          } else {
+            finishing.keep_editing()
+          }
+        }
+      >
+        if finishing.finished is none { "Finish" } else { "Keep editing" }
       </button>
     </div>
   </header>

@@ -1,0 +1,42 @@
+.sheet {
+  display: grid;
+  grid-template-columns: minmax(0, 68rem);
+  grid-auto-rows: max-content;
+  justify-content: center;
+  gap: 1.75rem;
+  padding: 1.5rem 1rem 4rem;
+  --code-max-height: 22rem;
+}
+
+.cover, i, .wording { print-color-adjust: exact }
+.cover { padding: clamp(1.25rem, 4vw, 2.25rem); border-radius: 1.25rem }
+.cover p, dt { margin: 0; font-size: 0.75rem; letter-spacing: 0.08em; text-transform: uppercase; color: inherit }
+h2 { margin: 0.25rem 0 1.5rem; font-size: clamp(1.75rem, 5vw, 2.75rem); color: inherit; outline: none }
+dl { display: flex; flex-wrap: wrap; gap: 0.75rem 2.5rem; margin: 0 }
+dl div { display: block }
+dd { margin: 0; font-weight: 600; color: inherit }
+
+section { display: grid; grid-template-columns: minmax(0, 1fr); align-content: start; gap: 0.75rem }
+header { display: flex; flex-wrap: wrap; justify-content: space-between; align-items: center; gap: 0.5rem }
+h3 { margin: 0; font-size: 1.125rem }
+.halves { display: grid; grid-template-columns: repeat(auto-fit, minmax(min(19rem, 100%), 1fr)); gap: 1.75rem 2.5rem }
+
+.gallery { display: grid; grid-template-columns: repeat(auto-fit, minmax(9rem, 1fr)); gap: 0.75rem }
+.gallery > :global(svg) { max-width: 15rem; border: 3px solid #1c1b22; border-radius: 1.1rem; break-inside: avoid }
+
+.swatches { display: grid; gap: 0.5rem; margin: 0; padding: 0; list-style: none }
+li { display: flex; align-items: center; gap: 0.75rem; margin: 0 }
+li div { flex: 1; display: grid; line-height: 1.3 }
+small { color: var(--muted-foreground) }
+i { width: 4rem; height: 2.75rem; border-radius: 0.625rem; box-shadow: inset 0 0 0 1px rgb(128 128 128 / 0.35); forced-color-adjust: none }
+
+@media screen {
+  .sheet { overflow-y: auto }
+}
+
+@media print {
+  .sheet { display: block; padding: 0 }
+  .sheet > * { margin-bottom: 1.5rem }
+  .screen-only { display: none }
+  .halves { break-inside: avoid }
+}
