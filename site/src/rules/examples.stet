@@ -68,3 +68,5 @@ pub fn ramen_bar() -> Intake {
   write(edit intake, :pay_button, :english, ["Slurp now for"])
   intake
 }
+
+pub const names: List<Text> = [pierogi_shop().name, ramen_bar().name]

@@ -22,3 +22,5 @@ legend { margin-bottom: 0.5rem; padding: 0; font-weight: 600 }
 .choice input { flex: none; margin: 0 }
 .choice .waiting { font-style: italic }
 .heading { display: flex; justify-content: space-between; font-weight: 600 }
+.example { margin: 0; padding: 0.5rem 0.75rem; border-radius: var(--radius); background: var(--muted); font-size: 0.8125rem }
+.example button { font-size: 1em }

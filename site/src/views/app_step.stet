@@ -1,6 +1,8 @@
 // The first step: the app's name, its features and its languages.
 import ../draft
+import ../draft_files
 import ../rules/catalog { Feature }
+import ../rules/examples
 import ../rules/language { Language }
 import ../rules/places { Field }
 import ../rules/problems { name_problem, waiting_in }
@@ -13,6 +15,12 @@ pub view AppStep() {
     <h2>"Make the app yours"</h2>
     <p>"Everything you enter shows on the sample screens at once, and is checked there."</p>
   </hgroup>
+  if examples.names.has(draft.intake.name) {
+    <p class="example">
+      "This is an example, with mistakes for you to fix. "
+      <button class="link" on.click={draft_files.start_blank()}>"Start your own"</button>
+    </p>
+  }
   <label>
     <span class="heading">
       "App name" <RoomMeter words={:app_name} text={draft.intake.app_name()}/>

@@ -1,6 +1,7 @@
 import icons { Icon }
 import ../draft
 import ../finishing
+import ./draft_menu { DraftMenu }
 
 pub view TopBar() {
   <header>
@@ -24,6 +25,7 @@ pub view TopBar() {
       >
         <Icon name={icons.redo_2}/>
       </button>
+      <DraftMenu/>
       <button
         class.primary={finishing.finished is none}
         on.click={

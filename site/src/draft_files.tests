@@ -1,0 +1,51 @@
+import test_tabs { BrowserTab, css, open_tab }
+import ./reading { labels_on }
+
+with test_tabs
+
+fn open_file(tab: BrowserTab, name: Str, contents: [u8]) {
+  tab.add_file(name, "application/json", contents)
+  tab.click("Draft")
+  tab.type(css("input[type=file]"), name)
+}
+
+test "a blank form needs only a name" {
+  tab = open_tab("/")
+  tab.click("Start your own")
+  expect tab.is_focused("App name") and tab.texts(css("aside h2")) == ["1 problem to fix"]
+  tab.type("App name", "Bar Miś")
+  tab.click("Finish")
+  expect tab.texts(css(".cover h2")) == ["Bar Miś"]
+}
+
+test "an example replaces the draft, and the keyboard can take that back" {
+  tab = open_tab("/")
+  tab.type("App name", "Bar Miś")
+  tab.click("Draft")
+  tab.click("Nocny Ramen")
+  expect labels_on(tab, "menu")[1] == "Nocny Ramen"
+  tab.press("ctrl+z")
+  expect labels_on(tab, "menu")[1] == "Bar Miś"
+  tab.press("ctrl+shift+z")
+  expect labels_on(tab, "menu")[1] == "Nocny Ramen"
+}
+
+test "a saved draft opens in another browser, with the problems that were set aside" {
+  client = open_tab("/")
+  client.type("App name", "Bar Miś")
+  client.click("Draft")
+  client.click("Save the draft as a file")
+  agency = open_tab("/", browser: "agency")
+  agency.click("Start your own")
+  open_file(agency, "draft.json", client.downloads()[0].body)
+  expect agency.value("App name") == "Bar Miś"
+  expect agency.texts(css("aside h2")) == ["6 problems to fix"]
+    and agency.count(css(".waiting")) == 1
+}
+
+test "a file that isn't a draft changes nothing" {
+  tab = open_tab("/")
+  open_file(tab, "menu.json", `{"name": "Bar"}`)
+  expect tab.is_visible("menu.json isn’t a draft that was saved from this page.")
+  expect tab.value("App name") == "Pierogarnia Zosi"
+}

@@ -1,0 +1,54 @@
+import icons { Icon }
+import uploads
+import widgets/menus
+import ../draft_files
+import ../rules/examples
+
+pub view DraftMenu() {
+  <menus.Popover class="ghost" popup_label="Draft">
+    view label() { "Draft" <Icon name={icons.chevron_down}/> }
+    <div class="choices">
+      <button
+        class="ghost"
+        on.click={
+          menus.close_popover()
+          draft_files.start_blank()
+        }
+      >
+        <Icon name={icons.file_plus}/>"Start a blank form"
+      </button>
+      <button
+        class="ghost"
+        on.click={
+          menus.close_popover()
+          draft_files.save()
+        }
+      >
+        <Icon name={icons.download}/>"Save the draft as a file"
+      </button>
+      <uploads.FileButton
+        class="ghost"
+        accept=".json"
+        multiple={false}
+        on.files={
+          for file in value { draft_files.open(file) }
+          menus.close_popover()
+        }
+      >
+        <Icon name={icons.folder_open}/>"Open a saved draft"
+      </uploads.FileButton>
+      <small>"Examples"</small>
+      for example in [examples.pierogi_shop(), examples.ramen_bar()] key example.name {
+        <button
+          class="ghost"
+          on.click={
+            menus.close_popover()
+            draft_files.start_from(example, "Here’s {example.name}.")
+          }
+        >
+          <i style.background-color={example.scheme.brand}></i>{example.name}
+        </button>
+      }
+    </div>
+  </menus.Popover>
+}
