@@ -27,3 +27,8 @@
   font-weight: 700;
   line-height: 1;
 }
+
+/* Notices keep clear of the buttons that switch panes. */
+@media (width < 46rem) {
+  .toasts { --toasts-inset: auto 1rem 4.5rem auto }
+}

@@ -3,8 +3,10 @@ import widgets/toasts
 import widgets/tooltips
 import ./draft
 import ./finishing
+import ./viewing
 import ./views/form { Form }
 import ./views/handoff_sheet { HandoffSheet }
+import ./views/pane_switch { PaneSwitch }
 import ./views/problem_list { ProblemList }
 import ./views/top_bar { TopBar }
 import ./views/wall { Wall }
@@ -42,9 +44,10 @@ view Page() {
 }
 
 view Workbench() {
-  <main>
+  <main class="pane-{viewing.pane.name} side-{viewing.side_pane.name}">
     <Form/>
     <Wall/>
     <ProblemList/>
+    <PaneSwitch/>
   </main>
 }

@@ -20,7 +20,17 @@ pub fn step_of(field: Field) -> Step {
   }
 }
 
+pub table Pane | title: Str {
+  form         | "Form"
+  screens      | "Screens"
+  problems     | "Problems"
+}
+
 pub var step = Step.app
+
+// A phone shows just `pane`. A tablet shows the screens, with `side_pane` beside them.
+pub var pane = Pane.form
+pub var side_pane = Pane.form
 
 var wanted = Preview { language: :polish, count: :whole(5) }
 
@@ -49,7 +59,13 @@ pub live outlined: List<Spot> = if @current_problem is some(problem) {
   @current_field.map(spots_filled_by) else []
 }
 
+pub fn open_pane(chosen: Pane) {
+  @pane = chosen
+  if chosen != :screens { @side_pane = chosen }
+}
+
 pub fn open_step(chosen: Step) {
+  open_pane(:form)
   (@step, @current_field) = (chosen, none)
   Window.scroll("form", 0, 0)
 }
@@ -59,6 +75,7 @@ pub fn choose_count(chosen: Count) { @wanted.count = chosen }
 
 // Brings what a problem spoils into view, on the given screen or else where it's clearest.
 pub fn show_problem(problem: Problem, screen: Screen? = none) {
+  open_pane(:screens)
   @pressed_problem = problem
   @wanted = revealing(problem, @preview)
   spot = clearest(spoiled_spots(draft.intake, problem)) else return
@@ -72,6 +89,7 @@ pub fn edit_problem(problem: Problem, screen: Screen? = none) {
 }
 
 pub fn open_field(field: Field) {
+  open_pane(:form)
   @step = step_of(field)
   point_at(field)
   Window.focus(field.id())

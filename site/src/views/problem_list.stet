@@ -14,7 +14,7 @@ import ./repair_buttons { RepairButtons }
 const close_up_height = 50
 
 pub view ProblemList() {
-  <aside aria-label="Problems" tabindex="-1">
+  <aside class="problems" aria-label="Problems" tabindex="-1">
     <h2 role="status">
       if draft.problems.is_empty() {
         "No problems"

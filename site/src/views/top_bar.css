@@ -15,3 +15,10 @@ h1 > :global(svg) { color: var(--primary-text) }
 @media print {
   header { display: none }
 }
+
+@media (width < 32rem) {
+  header { gap: 0.25rem; padding-inline: 0.75rem }
+  h1 { gap: 0.375rem; font-size: 0.75rem; line-height: 1.15; white-space: normal }
+  h1 > :global(svg) { display: none }
+  .tools { flex: none; gap: 0 }
+}
