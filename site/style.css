@@ -5,7 +5,7 @@
 
 :root {
   --font-size: 14px;
-  --stage: light-dark(#ebe8e3, #121113);
+  --stage: light-dark(#ebe8e3, #29272c);
   /* Problems are marked in this color, which has a white edge wherever it lies on a client's. */
   --flag: #c9134f;
   --flag-text: light-dark(#b10f45, #ff8fb0);

@@ -56,7 +56,8 @@ pub live current_problem: Problem? = draft.problems.first_where(
 pub live outlined: List<Spot> = if @current_problem is some(problem) {
   spoiled_spots(draft.intake, problem)
 } else {
-  @current_field.map(spots_filled_by) else []
+  spots = @current_field.map(spots_filled_by) else []
+  spots.filter(spot => draft.intake.is_enabled(spot.piece().feature))
 }
 
 pub fn open_pane(chosen: Pane) {

@@ -52,7 +52,7 @@ pub fn ramen_bar() -> Intake {
     scheme: Scheme {
       brand: rgb(0xffc53d),
       on_brand: rgb(0x1a1405),
-      accent: rgb(0xff5d8f),
+      accent: rgb(0xff9ebd),
       on_accent: rgb(0x14060b),
       background: rgb(0x12121c),
       card: rgb(0x232336),

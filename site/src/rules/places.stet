@@ -1,11 +1,11 @@
 // Ties each problem to its field in the form, and to the places that it spoils on the screens.
 import ./catalog { Line }
 import ./intake { Intake }
-import ./layout { Piece, Words, screen_width }
+import ./layout { Piece, Words }
 import ./preview { Preview }
 import ./problems { Problem }
 import ./scheme { Role }
-import ./screens { Screen, Spot, meetings, slots }
+import ./screens { Spot, meetings, slots }
 
 pub type Field = name | color(Role) | wording(Line)
 
@@ -102,30 +102,4 @@ pub fn field_behind(piece: Piece, preview: Preview) -> Field? {
   }
 
   :color(try piece.color)
-}
-
-// Where a problem's number goes on a screen. `number` counts from 1, as the list of problems does.
-pub data Pin { key number: Int, problem: Problem, x: Int, y: Int }
-
-const pin_size = 24
-
-pub fn pins_on(screen: Screen, intake: Intake, found: [Problem], preview: Preview) -> List<Pin> {
-  var pins = List<Pin>()
-  for index, problem in found {
-    if not is_in_view(problem, preview) { continue }
-    spot =
-      clearest(spoiled_spots(intake, problem).filter(spot => spot.screen == screen)) else continue
-    area = spot.piece().area
-    y = max(area.y - 3, pin_size / 2)
-
-    // It goes at the piece's top right corner, or further left if another pin is there.
-    var x = min(area.right() + 4, screen_width - pin_size / 2)
-    while pins.any(pin => (pin.x - x).abs() < pin_size and (pin.y - y).abs() < pin_size) {
-      x -= pin_size
-    }
-
-    pins.push(Pin { number: index + 1, problem, x, y })
-  }
-
-  pins
 }

@@ -2,8 +2,9 @@
 import ./catalog { Line, Message }
 import ./intake { Intake }
 import ./language { Count, Language }
-import ./layout { Words }
+import ./layout { Label, Words }
 import ./standard
+import ./template { looks_blank }
 
 // The customer whose phone is being shown: the language that they read, and how many they have of
 // everything that's counted.
@@ -14,7 +15,13 @@ pub fn Preview.line_of(self, message: Message) -> Line {
   Line { message, language: @language, form }
 }
 
-pub fn Preview.text_of(self, words: Words, intake: Intake) -> Text {
+// What's drawn: the label's text, cut short if it has to be, or marks in place of missing wording.
+pub fn Preview.lettering(self, label: Label, room: Int, intake: Intake) -> Text {
+  text = @text_of(label.words, intake)
+  if looks_blank(text) { "? ? ?" } else { label.font.cut_to(room, text) }
+}
+
+fn Preview.text_of(self, words: Words, intake: Intake) -> Text {
   match words {
     :message(message) => standard.fill(intake.wording(@line_of(message)), @language, @count)
     :app_name => intake.app_name()

@@ -4,7 +4,6 @@ import ../rules/intake { Intake }
 import ../rules/layout { Area, Glyph, Label, Piece, at, screen_height, screen_width }
 import ../rules/preview { Preview }
 import ../rules/screens { Screen }
-import ../rules/template { looks_blank }
 
 pub const whole_screen = at(0, 0, screen_width, screen_height)
 
@@ -48,7 +47,7 @@ view Painted(piece: Piece, intake: Intake, preview: Preview, ...g) {
       :label(label) => <Lettering
         label={label}
         area={area}
-        text={preview.text_of(label.words, intake)}
+        text={preview.lettering(label, area.width, intake)}
       />
       :icon(glyph) => {
         <Icon
@@ -94,7 +93,7 @@ view Lettering(label: Label, area: Area, text: Str) {
     text-anchor={label.align.name}
     class.bold={label.font.is_bold}
   >
-    {if looks_blank(text) { "? ? ?" } else { label.font.cut_to(area.width, text) }}
+    {text}
   </text>
 }
 

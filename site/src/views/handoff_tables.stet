@@ -97,7 +97,13 @@ pub view WordingTable(handoff: Handoff) {
   <data_table.Table table={@table} label="Wording">
     view cell(row, field) {
       text = @table.cell_text(row, field)
-      if @own.has((row.message, row.form, Text(field))) { <mark>{text}</mark> } else { {text} }
+      if @own.has((row.message, row.form, Text(field))) {
+        <mark>{text}</mark>
+      } else if text.is_empty() {
+        <span class="muted">"—"</span>
+      } else {
+        {text}
+      }
     }
   </data_table.Table>
 }

@@ -2,7 +2,8 @@
 import ../draft
 import ../rules/explanations { headline }
 import ../rules/layout { screen_height, screen_width }
-import ../rules/places { field_behind, pins_on, spoiled_spots }
+import ../rules/pins { pins_on }
+import ../rules/places { field_behind, spoiled_spots }
 import ../rules/screens { Screen }
 import ../viewing
 import ./drawing { Drawing, Outline, whole_screen }

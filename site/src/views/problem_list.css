@@ -1,5 +1,15 @@
-aside { padding: 1rem; overflow-y: auto; border-left: 1px solid var(--border); outline: none }
-h2 { margin: 0 0 0.75rem; font-size: 1.0625rem }
+aside { padding: 0 1rem 1rem; overflow-y: auto; border-left: 1px solid var(--border); outline: none }
+
+h2 {
+  position: sticky;
+  top: 0;
+  z-index: 1;
+  margin: 0 -1rem 1px;
+  padding: 0.875rem 1rem;
+  background: var(--background);
+  font-size: 1.0625rem;
+}
+
 ol { display: grid; grid-template-columns: minmax(0, 1fr); gap: 0.75rem; margin: 0; padding: 0; list-style: none }
 
 .problem {
@@ -12,7 +22,7 @@ ol { display: grid; grid-template-columns: minmax(0, 1fr); gap: 0.75rem; margin:
   border-radius: 0.75rem;
   background: var(--card);
   overflow-wrap: anywhere;
-  scroll-margin: 1rem;
+  scroll-margin: 3.5rem 0 1rem;
 }
 
 h3 { display: flex; align-items: start; gap: 0.5rem; margin: 0; font-size: 0.9375rem; line-height: 1.375rem }
@@ -22,7 +32,6 @@ p { margin: 0; font-size: 0.8125rem; color: var(--muted-foreground) }
 .field { justify-self: start; display: flex; align-items: center; gap: 0.35rem; font-size: 0.8125rem; text-align: start }
 
 .close-up {
-  position: relative;
   display: block;
   width: 100%;
   padding: 0;
@@ -32,17 +41,6 @@ p { margin: 0; font-size: 0.8125rem; color: var(--muted-foreground) }
 }
 
 .close-up > :global(svg) { width: 100%; height: auto }
-
-.close-up span {
-  position: absolute;
-  inset: auto auto 0 0;
-  padding: 0 0.4rem;
-  border-top-right-radius: 0.4rem;
-  background: #1c1b22;
-  color: white;
-  font-size: 0.625rem;
-  line-height: 1.4;
-}
 
 .all-clear { display: grid; justify-items: center; gap: 0.75rem; padding: 2rem 0.5rem; text-align: center }
 .all-clear > :global(svg) { width: 3rem; height: 3rem; color: var(--success) }

@@ -11,7 +11,7 @@ import ../viewing
 import ./drawing { Drawing, Outline }
 import ./repair_buttons { RepairButtons }
 
-const close_up_height = 50
+const close_up_height = 46
 
 pub view ProblemList() {
   <aside class="problems" aria-label="Problems" tabindex="-1">
@@ -64,6 +64,7 @@ view CloseUp(problem: Problem, spot: Spot) {
   <button
     class="plain close-up"
     aria-label="Show it on the {spot.screen.title} screen"
+    data-tip="Show it on the {spot.screen.title} screen"
     on.click={viewing.show_problem(problem)}
   >
     <Drawing
@@ -75,6 +76,5 @@ view CloseUp(problem: Problem, spot: Spot) {
     >
       <Outline area={area} is_problem={true}/>
     </Drawing>
-    <span>{spot.screen.title}</span>
   </button>
 }

@@ -8,7 +8,7 @@
   display: flex;
   flex-wrap: wrap;
   align-items: center;
-  gap: 0.5rem 0.75rem;
+  gap: 0.5rem;
 }
 
 .controls {
@@ -18,15 +18,15 @@
   background: var(--background);
 }
 
-.counts input { width: 5rem }
-.form-taken { min-width: 7.25rem; font-size: 0.8125rem; color: var(--muted-foreground) }
+.counts input { width: 4rem }
+.form-taken { min-width: 6.5rem; font-size: 0.8125rem; color: var(--muted-foreground) }
 .form-taken b { color: var(--foreground) }
 
 .phones {
   display: grid;
-  grid-template-columns: repeat(auto-fit, minmax(11.5rem, 1fr));
+  grid-template-columns: repeat(auto-fit, minmax(10.5rem, 1fr));
   align-content: start;
-  gap: 1.25rem;
-  padding: 1.25rem;
+  gap: 1rem;
+  padding: 1.25rem 1rem;
   overflow-y: auto;
 }

@@ -40,6 +40,7 @@ view CountPicker() {
   number: Whole = if viewing.count is :whole(whole) { whole } else { 1 }
 
   <div class="counts">
+    <span class="muted wide-only" aria-hidden="true">"Count"</span>
     <div class="segmented" role="group" aria-label="Count on the screens">
       for count in telling_counts key viewing.language.write(count) {
         <button
