@@ -5,10 +5,15 @@
 
 :root {
   --font-size: 14px;
-  --stage: light-dark(#ebe8e3, #29272c);
+  --stage: #ebe8e3;
   /* Problems are marked in this color, which has a white edge wherever it lies on a client's. */
   --flag: #c9134f;
-  --flag-text: light-dark(#b10f45, #ff8fb0);
+  --flag-text: #b10f45;
+  --phone-edge: transparent;
+}
+
+@media screen and (prefers-color-scheme: dark) {
+  :root { --stage: #29272c; --flag-text: #ff8fb0; --phone-edge: #4a4955 }
 }
 
 /* A problem's number, which is the same on the screens, in the form and in the list. */

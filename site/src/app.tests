@@ -1,5 +1,6 @@
 import test_tabs { css, open_tab }
 import ./reading { labels_on }
+import ./rules/font
 
 with test_tabs
 
@@ -27,15 +28,14 @@ test "the example's wording fills the screens of its enabled features" {
 
 test "the count picks the plural form, and a form that's missing shows" {
   tab = open_tab("/")
-  (count, expected) = each(
-    ("1", "1 pieróg"),
-    ("2", "2 pierogi"),
-    ("12", "? ? ?"),
-    ("22", "22 pierogi"),
+  cases = [
+    ("1", "1 pieróg"), ("2", "2 pierogi"), ("12", "? ? ?"), ("22", "22 pierogi"),
     ("1,5", "1,5 pieroga"),
-  )
-  tab.click(css("[aria-label='Count on the screens'] button", text: count))
-  expect labels_on(tab, "menu")[4] == expected
+  ]
+  for (count, expected) in cases {
+    tab.click(css("[aria-label='Count on the screens'] button", text: count))
+    expect labels_on(tab, "menu")[4] == expected
+  }
 }
 
 test "the slider reaches any count, in either language" {
@@ -47,4 +47,33 @@ test "the slider reaches any count, in either language" {
   tab.click(css("[aria-label='Language of the screens'] button", text: "English"))
   expect tab.texts(css("output")) == ["13 takes “other”"]
   expect labels_on(tab, "stamps").has("You have 13 stamps")
+}
+
+// This needs Arial or Liberation Sans. The texts have pairs that a browser would kern or join.
+test "a label is drawn as wide as it's measured" {
+  tab = open_tab("/")
+  tab.resize(1440, 900)
+  scale = tab.bounding_box(css("#screen-menu .drawing")).width / 240.0
+  for name in [
+    "Żółć, gęś i źdźbło",
+    "AVATAR To. fi 111",
+    "Їжа й ґрунт Щедро",
+    "„Süße” Größe – 5 €",
+  ] {
+    tab.type("App name", name)
+    drawn = tab.bounding_box(css("#screen-menu text", text: name)).width / scale
+    expect (drawn - F64(font.bold(18).width(name))).abs() <= 1.5
+  }
+}
+
+test "a saved draft that can't be read gives way to the example" {
+  tab = open_tab("/")
+  tab.store(:local, "intake", `{"name": "Bar", "languages": []}`)
+  tab.reload()
+  expect tab.value("App name") == "Pierogarnia Zosi"
+}
+
+test "pressing and typing at random breaks nothing" {
+  set_time_limit(120s)
+  open_tab("/").run_random_steps(80)
 }

@@ -3,7 +3,6 @@ import unicode
 import ./catalog { Line, Message }
 import ./color_repair { changes_pass }
 import ./intake { Intake }
-import ./language { Language }
 import ./polish_nouns
 import ./problems { Problem, is_sound, name_problem, wording_problem }
 import ./rewording

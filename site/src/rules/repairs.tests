@@ -1,6 +1,6 @@
 import ./catalog { Feature }
 import ./clients { Entry, intake_of }
-import ./language { Form }
+import ./language { Form, Language }
 import ./problems { problems_in }
 
 // What's offered in place of this wording, besides the standard.

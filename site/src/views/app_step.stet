@@ -17,7 +17,7 @@ pub view AppStep() {
   </hgroup>
   if examples.names.has(draft.intake.name) {
     <p class="example">
-      "This is an example, with mistakes for you to fix. "
+      "This is an example client, to try things on. "
       <button class="link" on.click={draft_files.start_blank()}>"Start your own"</button>
     </p>
   }
@@ -29,6 +29,7 @@ pub view AppStep() {
       aria-label="App name"
       id={Field.name.id()}
       autocomplete="off"
+      maxlength="200"
       aria-invalid={name_problem(draft.intake.app_name()) is not none}
       on.focus={viewing.enter_field(:name)}
       value={draft.intake.name}

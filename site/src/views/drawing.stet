@@ -7,7 +7,8 @@ import ../rules/screens { Screen }
 
 pub const whole_screen = at(0, 0, screen_width, screen_height)
 
-// `window` is the part that shows, and `children` are drawn over it.
+// `window` is the part that shows, and `children` are drawn over it. `on.point` is a shortcut for
+// the mouse, so the pieces aren't controls.
 pub view Drawing(
   screen: Screen,
   intake: Intake,
@@ -25,7 +26,13 @@ pub view Drawing(
   >
     for index, piece in screen.pieces() key index {
       if intake.is_enabled(piece.feature) and piece.area.overlaps(window) {
-        <Painted piece={piece} intake={intake} preview={preview} on.click={on.point(piece)}/>
+        <Painted
+          piece={piece}
+          intake={intake}
+          preview={preview}
+          role="presentation"
+          on.click={on.point(piece)}
+        />
       }
     }
     children()

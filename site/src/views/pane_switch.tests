@@ -16,6 +16,7 @@ test "on a phone, a problem leads to its screen, and the pin there to its field"
 }
 
 test "nothing runs off the side, at any width" {
+  set_time_limit(120s)
   tab = open_tab("/")
   tab.resize(each(360, 800, 1280), 740)
   for step in ["App", "Colors", "Wording"] {

@@ -5,7 +5,7 @@ figure { width: 100%; max-width: 18rem; margin: 0 auto; scroll-margin: 1.25rem }
   border: 5px solid #1c1b22;
   border-radius: 1.5rem;
   background: #1c1b22;
-  box-shadow: 0 0 0 1px light-dark(transparent, #4a4955), 0 14px 24px -12px rgb(20 15 30 / 0.55);
+  box-shadow: 0 0 0 1px var(--phone-edge), 0 14px 24px -12px rgb(20 15 30 / 0.55);
 }
 
 .phone > :global(svg) { border-radius: 1.2rem; cursor: pointer }

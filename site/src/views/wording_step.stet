@@ -81,6 +81,7 @@ view LineField(line: Line, is_custom: Bool) {
       id={Field.wording(line).id()}
       lang={line.language.code}
       autocomplete="off"
+      maxlength="200"
       on.focus={viewing.enter_field(:wording(line))}
       aria-label={
         if message.is_counted() { "{message.title}, {line.form.name}" } else { message.title }
