@@ -58,3 +58,22 @@ test "undoing a repair takes the handoff away, and it doesn't come back by itsel
   tab.click("Keep editing")
   expect tab.is_visible("No problems")
 }
+
+test "the handoff has a column for each language, and a screen for each feature" {
+  tab = open_tab("/")
+  for choice in ["Offer German", "Offer Ukrainian", "Coupons"] { tab.click(choice) }
+  repair_all(tab)
+  tab.click("Finish")
+  expect tab.texts(css(".wording th"))
+    == ["Message", "Form", "Polish", "English", "Ukrainian", "German"]
+  expect tab.texts(css(".wording tbody tr:nth-child(3) td")) == [
+    "Dishes on the menu",
+    "one",
+    `{count} pieróg`,
+    `{count} dish`,
+    `{count} страва`,
+    `{count} Gericht`,
+  ]
+  expect tab.count(css(".gallery > svg")) == 4
+  expect tab.count(css(".gallery [aria-label='Coupons screen']")) == 0
+}

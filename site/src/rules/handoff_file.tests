@@ -18,6 +18,7 @@ test "the file has the client's wording, the standard for the rest, and nothing 
   expect branding.features == ["ordering"] and branding.languages == ["pl", "de"]
   expect branding.colors.size == 8 and branding.colors.get("brand") == "#1F4A8A"
   expect branding.contrast_limit == "4.5:1" and branding.contrast.size == 10
+  expect branding.contrast.has(Contrast { color: "on_brand", against: "brand", ratio: "8.73:1" })
   expect branding.messages["pl"].size == 10
   expect json.encode(branding.messages["pl"]["add_button"]) == `{"other":"Chcę"}`
   expect json.encode(branding.messages["de"]["dish_count"])

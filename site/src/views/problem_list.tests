@@ -1,4 +1,4 @@
-import test_tabs { BrowserTab, css, open_tab }
+import test_tabs { BrowserTab, css, open_tab, role }
 import ../reading { labels_on }
 
 with test_tabs
@@ -55,4 +55,15 @@ test "a feature's problems come and go with it" {
   tab.click("Delivery")
   expect not headlines(tab).has(`{godzina} isn’t a placeholder`)
   expect tab.count(css(".waiting")) == 1
+}
+
+test "a repair's button says what it does" {
+  tab = open_tab("/")
+  expect tab.texts(css("#problem-2 .recoloring"))
+    == ["Make Brand #B65139", "Make Button text #2D2D2D"]
+  expect tab.texts(css("#problem-6 .what span"))
+    == [`Use “Będziemy o {time}”`, `Use the standard “Będziemy o {time}”`]
+  tab.click(css("#problem-2 .repair:last-child"))
+  tab.click(role(:tab, "Colors"))
+  expect tab.value("Button text color") == "#2D2D2D" and tab.value("Brand color") == "#EE6C4D"
 }

@@ -51,3 +51,10 @@ test "only enabled features are asked about" {
   expect open_wording().texts(css("#form h3"))
     == ["Ordering", "Delivery", "Loyalty stamps", "Coupons"]
 }
+
+// In bold, "104,50 zł" is 4.114 em wide, and the Pay button's size is 14.
+test "the meter measures what fills a placeholder, and not its name" {
+  tab = open_wording()
+  tab.type("Pay button", `{total}`)
+  expect tab.texts(css("#message-pay_button .room")) == ["58 of 204 px"]
+}
