@@ -31,6 +31,13 @@ pub fn suggest(intake: Intake, pair: Pair) -> List<Scheme> {
     every suggested in result { suggested.passes(pair, intake.limit) }
   }
 
+  // Taking a suggestion never spoils something that could be read before.
+  claim every suggested in result {
+    every other in used_pairs(intake) {
+      if intake.passes(other) { suggested.passes(other, intake.limit) }
+    }
+  }
+
   pairs = used_pairs(intake)
   var found = List<Scheme>()
   if with_shade(intake.scheme, pair.ink, pairs, intake.limit) is some(changed) {
