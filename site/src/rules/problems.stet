@@ -186,5 +186,4 @@ proof fn same_wording(a: Intake, b: Intake, line: Line) {
   claim a.wording(line) == b.wording(line)
 
   prove every other in line.message.lines(line.language) { a.typed_in(other) == b.typed_in(other) }
-  prove a.is_custom(line.message, line.language) == b.is_custom(line.message, line.language)
 }

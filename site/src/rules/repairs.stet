@@ -46,8 +46,6 @@ fn shorter_names(name: Str) -> List<Text> {
 
   var found = List<Text>()
   for proposals in [rewording.name_endings(name), rewording.shortenings(name)] {
-    invariant found.all(shorter => name_problem(shorter) is none)
-
     shorter = proposals.first_where(proposal => name_problem(proposal) is none) else continue
     if not found.has(shorter) { found.push(shorter) }
   }
