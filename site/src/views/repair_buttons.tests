@@ -1,0 +1,58 @@
+import test_tabs { BrowserTab, css, open_tab, role }
+import ../reading { labels_on }
+
+with test_tabs
+
+// A blank form with a name, open at one of its steps.
+fn open_form(step: Str, features: [Str] = []) -> BrowserTab {
+  tab = open_tab("/")
+  tab.click("Start your own")
+  tab.type("App name", "Bar Miś")
+  for feature in features { tab.click(feature) }
+  tab.click(role(:tab, step))
+  tab
+}
+
+fn repairs_of(tab: BrowserTab, number: Int) -> List<Text> {
+  tab.texts(css("#problem-{number} .what > span"))
+}
+
+fn take_first_repair(tab: BrowserTab) { tab.click(css("#problem-1 .repair:first-child")) }
+
+fn verdict(tab: BrowserTab) -> Text { tab.texts(css("aside h2"))[0] }
+
+test "a written amount gives way to the placeholder, currency and all" {
+  tab = open_form("Wording")
+  tab.type("Pay button", "Zapłać 49,99 zł")
+  expect repairs_of(tab, 1)[0] == `Use “Zapłać {total}”`
+  take_first_repair(tab)
+  expect labels_on(tab, "basket").last() == "Zapłać 104,50 zł"
+  expect verdict(tab) == "No problems"
+}
+
+test "a currency that's typed after the total is a problem like any other" {
+  tab = open_form("Wording")
+  tab.type("Pay button", `Płacę {total} zł!`)
+  expect verdict(tab) == "1 problem to fix"
+  expect tab.texts(css(".pin")) == ["1"]
+  tab.click("Finish")
+  expect tab.count(css(".sheet")) == 0
+  tab.click(role(:tab, "App"))
+  tab.click("Problem 1 on Basket")
+  expect tab.is_focused("Pay button")
+  expect tab.count(css("#screen-basket .problem-outline")) == 1
+  expect repairs_of(tab, 1)[0] == `Use “Płacę {total}!”`
+  tab.type("Pay button", `{total} złóż zamówienie`)
+  expect verdict(tab) == "No problems"
+}
+
+test "a doubled currency on a coupon blocks finishing only while Coupons is on" {
+  tab = open_form("Wording", features: ["Coupons"])
+  tab.type("Discount", `Rabat {total}pln`)
+  expect verdict(tab) == "1 problem to fix"
+  expect repairs_of(tab, 1)[0] == `Use “Rabat {total}”`
+  tab.click(role(:tab, "App"))
+  tab.click("Coupons")
+  tab.click("Finish")
+  expect tab.texts(css(".cover h2")) == ["Bar Miś"]
+}
