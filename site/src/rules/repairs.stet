@@ -7,7 +7,7 @@ import ./polish_nouns
 import ./problems { Problem, is_sound, name_problem, wording_problem }
 import ./rewording
 import ./scheme { Scheme }
-import ./template { tidy }
+import ./template { doubles_currency, tidy }
 
 pub type Repair = rename(Text) | recolor(Scheme) | reword(Line, Text) | use_standard(Line)
 
@@ -18,7 +18,7 @@ pub fn repairs_for(intake: Intake, problem: Problem) -> List<Repair> {
     match repair {
       :rename(name) => name_problem(name) is none
       :recolor(scheme) => changes_pass(intake, scheme)
-      :reword(line, wording) => is_sound(line, wording)
+      :reword(line, wording) => is_sound(line, wording) and not doubles_currency(wording)
       :use_standard(_) => true
     }
   }

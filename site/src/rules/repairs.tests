@@ -37,6 +37,27 @@ test "a placeholder that doesn't belong is taken out" {
   expect offered(:add_button, `{count}`) == []
 }
 
+test "however an amount and its currency are written, the first repair has just the total" {
+  line = Line {
+    message: each(Message.pay_button, :discount),
+    language: each(Language.all),
+    form: :other,
+  }
+
+  amount = each(`{total}`, `{kwota}`, `{ Total }`, "5", "49,99", "1 049,99", "1\u{a0}049.99")
+  for gap in ["", " ", "  ", "\u{a0}", "\u{202f}", " \u{200b}"] {
+    for currency in ["zł", "ZŁ", "Zł", "PLN", "pln", "pLn", "zł zł", "zł PLN"] {
+      for ending in ["", " tu"] {
+        var intake = Intake.blank()
+        intake.type_in(line, "Za {amount}{gap}{currency}{ending}")
+        problem = wording_problem(line, intake.wording(line))
+        expect problem.map(found => repairs_for(intake, found)[0])
+          == Repair.reword(line, "Za \{total}{ending}")
+      }
+    }
+  }
+}
+
 test "wording that's too wide loses the words that it can spare" {
   expect offered(:add_button, "Dodaj do koszyka") == ["Dodaj"]
   expect offered(:basket_title, "Twoje zamówienie") == ["Zamówienie"]

@@ -79,6 +79,18 @@ pub spec fn is_exact(text: Str, required: [Placeholder]) -> Bool {
     }
 }
 
+// If the text begins with the whole word "zł" or "PLN", spaces aside, this is what follows it.
+pub fn after_currency(text: Str) -> Str? {
+  (_, visible) = unicode.split_prefix_where(text, is_invisible)
+  (word, rest) = unicode.split_prefix_where(visible, unicode.is_word_char)
+  if unicode.lower(word) is "zł" | "pln" { rest } else { none }
+}
+
+// The app writes a total with its currency, so "{total} zł" would read "104,50 zł zł".
+pub fn doubles_currency(text: Str) -> Bool {
+  text.split_text(Placeholder.total.spelling())[1..].any(after => after_currency(after) is not none)
+}
+
 pub type Fault =
   | blank
   | stray_brace

@@ -28,6 +28,29 @@ test "wording that can't be seen is blank" {
     == :blank
 }
 
+test "only a whole word for the currency, straight after the total, doubles it" {
+  expect doubles_currency(
+    each(`{total}zł`, `{total} ZŁ.`, `{total} Pln/os`, `{total} i {total} zł`)
+  )
+}
+
+test "other words and other places don't double the currency" {
+  expect not doubles_currency(
+    each(
+      `{total}`,
+      `{total} złóż`,
+      `{total} złotych`,
+      `{total} PLN5`,
+      `{total} zl`,
+      `{total} €`,
+      `{total}, zł`,
+      `{total} w PLN`,
+      `zł {total}`,
+      `{count} zł`,
+    )
+  )
+}
+
 test "filling replaces the placeholders and leaves the mistakes to be seen" {
   expect fill(`{count} za {total}, {x}{`, placeholder => "<{placeholder.name}>")
     == `<count> za <total>, {x}{`
