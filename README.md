@@ -34,6 +34,14 @@ of every such message in each chosen language, and no other wording. Each has it
 placeholders once, and no other braces (handoff.stet, template.stet). Which forms a language has,
 which count takes which form, and writing the handoff to JSON are only tested.
 
+**The currency is never doubled.** {total} has its own, so the whole word "zł" or "PLN" straight
+after it is a problem in every language, in any letter case and with or without spaces between. The
+first repair takes out just that word, unless what's left is too wide and has to be shortened too.
+A repair that puts {total} in place of a written amount takes the amount's "zł" or "PLN" with it.
+Other names for money, such as "złotych" or "€", aren't checked, and nor is a currency before
+{total}. It's proved that no handoff and no rewording has what the page takes for a doubled currency
+(handoff.stet, repairs.stet). Recognizing one, and what its repair says, are only tested.
+
 **A suggested color passes the chosen limit everywhere it's used.** It's proved that a pair of colors
 which fails always gets a suggestion, that each suggestion mends that pair, and that each color it
 changes passes wherever it meets another in an enabled feature (color_repair.stet). If no one color

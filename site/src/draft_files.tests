@@ -49,3 +49,15 @@ test "a file that isn't a draft changes nothing" {
   expect tab.is_visible("menu.json isn’t a draft that was saved from this page.")
   expect tab.value("App name") == "Pierogarnia Zosi"
 }
+
+test "a draft that was saved with a doubled currency opens, and has that problem" {
+  tab = open_tab("/")
+  draft = `{"name":"Bar Miś","extras":[],"languages":["polish"],"limit":"standard",`
+    + `"scheme":{"brand":"#1f4a8a","on_brand":"#ffffff","accent":"#8f2450","on_accent":"#ffffff",`
+    + `"background":"#f1f3f7","card":"#ffffff","text":"#171b24","muted":"#494f5c",`
+    + `"stamp_card":"#14284b","stamp":"#ffd772"},`
+    + `"typed":[[{"message":"pay_button","language":"polish","form":"other"},"Daj {total} zł"]]}`
+  open_file(tab, "draft.json", draft)
+  expect tab.value("App name") == "Bar Miś"
+  expect tab.texts(css(".problem h3 span:last-child")) == ["The currency is doubled"]
+}

@@ -26,6 +26,7 @@ fn fault_headline(line: Line, fault: Fault) -> Text {
     :unwanted(placeholder) => "{placeholder.spelling()} doesn’t belong here"
     :repeated(placeholder) => "{placeholder.spelling()} is repeated"
     :lacks(placeholder) => "{placeholder.spelling()} is missing"
+    :doubled_currency => "The currency is doubled"
   }
 }
 
@@ -35,6 +36,8 @@ pub fn detail(intake: Intake, problem: Problem) -> Text {
     :long_name => room_detail(:app_name, intake.app_name())
     :too_wide(line) => room_detail(:message(line.message), widest_text(line, intake.wording(line)))
     :faulty(line, :blank) => "{line.language.title} needs it for counts such as {examples(line)}."
+    :faulty(line, :doubled_currency) =>
+      "\{total} already has its currency, so this reads “{widest_text(line, intake.wording(line))}”."
     :faulty(line, _) => placeholder_detail(line)
     :low_contrast(pair) => {
       ratio = write_ratio(intake.scheme.contrast(pair))

@@ -6,7 +6,7 @@ import ./layout { Words }
 import ./scheme { Pair }
 import ./screens { meetings, slots }
 import ./standard
-import ./template { Fault, fault_in, is_exact, looks_blank }
+import ./template { Fault, doubles_currency, fault_in, is_exact, looks_blank }
 
 pub type Problem = no_name | long_name | low_contrast(Pair) | faulty(Line, Fault) | too_wide(Line)
 
@@ -28,6 +28,7 @@ pub fn is_used(intake: Intake, line: Line) -> Bool {
 pub spec fn is_sound(line: Line, wording: Str) -> Bool {
   opaque
   is_exact(wording, line.message.placeholders)
+    and not doubles_currency(wording)
     and fits(:message(line.message), widest_text(line, wording))
 }
 

@@ -58,6 +58,13 @@ test "however an amount and its currency are written, the first repair has just 
   }
 }
 
+test "only the currency goes, unless what's left is still too wide" {
+  expect offered(:pay_button, `Płacę {total} zł, w PLN!`) == [`Płacę {total}, w PLN!`]
+  expect offered(:pay_button, "Płacę 49,99 zł!") == [`Płacę {total}!`]
+  expect offered(:pay_button, "Płacę 49 zł za 2") == [`Płacę {total} za 2`]
+  expect offered(:pay_button, `Zamawiam i płacę od razu {total} zł`) == [`Zamawiam i płacę {total}`]
+}
+
 test "wording that's too wide loses the words that it can spare" {
   expect offered(:add_button, "Dodaj do koszyka") == ["Dodaj"]
   expect offered(:basket_title, "Twoje zamówienie") == ["Zamówienie"]

@@ -1,6 +1,6 @@
 // Proposes better wording. Nothing here has to be right, since repairs.stet checks each proposal.
 import unicode
-import ./template { Part, Placeholder, parse, spell, tidy }
+import ./template { Part, Placeholder, after_currency, parse, spell, tidy }
 
 // Puts back the placeholders that the client probably meant, and takes out any others.
 pub fn with_placeholders(wording: Str, required: [Placeholder]) -> Text {
@@ -18,7 +18,16 @@ pub fn with_placeholders(wording: Str, required: [Placeholder]) -> Text {
 
   var text = tidy(spell(kept))
   for placeholder in missing { text = with_added(text, placeholder) }
-  text
+  without_doubled_currency(text)
+}
+
+// The total brings its own currency, however it came to be in the wording.
+fn without_doubled_currency(text: Str) -> Text {
+  total = Placeholder.total.spelling()
+  (before, some(after)) = text.cut_text(total) else return text
+  var rest = after
+  while after_currency(rest) is some(shorter) { rest = shorter }
+  "{before}{total}{rest}"
 }
 
 // "{count", "count}" and "{ Count }" all become "{count}".
@@ -41,6 +50,7 @@ fn close_braces(wording: Str, required: [Placeholder]) -> Text {
 fn with_added(text: Str, placeholder: Placeholder) -> Text {
   var words = words_of(text)
   if words.find_where(word => is_example_of(word, placeholder)) is some(index) {
+    while placeholder == :total and begins_with_thousands(words[index..]) { words.remove(index) }
     words[index] = placeholder.spelling()
   } else if placeholder == :count {
     words.insert(max(0, words.size - 1), placeholder.spelling())
@@ -55,6 +65,13 @@ fn with_added(text: Str, placeholder: Placeholder) -> Text {
 
 fn is_example_of(word: Str, placeholder: Placeholder) -> Bool {
   word[0].is_digit() and word.has(':') == (placeholder == :time)
+}
+
+// An amount such as "1 049,99" takes more than one word.
+fn begins_with_thousands(words: [Text]) -> Bool {
+  [first, second, ..] = words else return false
+  first.bytes.all(byte => byte.is_digit())
+    and unicode.split_prefix_where(second, unicode.is_digit).0.size == 3
 }
 
 fn words_of(text: Str) -> List<Text> { text.words().list().map(word => Text(word)) }

@@ -4,7 +4,7 @@ import unicode
 pub table Placeholder | meaning: Str {
   count               | "the number"
   customer            | "the customer's first name"
-  total               | "an amount of money"
+  total               | "an amount of money with its currency"
   time                | "a time of day"
   code                | "the coupon's code"
 }
@@ -98,9 +98,10 @@ pub type Fault =
   | unwanted(Placeholder)
   | repeated(Placeholder)
   | lacks(Placeholder)
+  | doubled_currency
 
 pub fn fault_in(text: Str, required: [Placeholder]) -> Fault? {
-  claim (result is none) == is_exact(text, required)
+  claim (result is none) == (is_exact(text, required) and not doubles_currency(text))
 
   if looks_blank(text) { return :blank }
   parts = parse(text)
@@ -116,7 +117,7 @@ pub fn fault_in(text: Str, required: [Placeholder]) -> Fault? {
     if uses == 0 and required.has(placeholder) { return :lacks(placeholder) }
   }
 
-  none
+  if doubles_currency(text) { :doubled_currency } else { none }
 }
 
 // Like the app, this leaves anything that it doesn't recognize on the screen, braces and all.

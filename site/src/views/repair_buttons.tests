@@ -34,6 +34,9 @@ test "a currency that's typed after the total is a problem like any other" {
   tab = open_form("Wording")
   tab.type("Pay button", `Płacę {total} zł!`)
   expect verdict(tab) == "1 problem to fix"
+  expect tab.texts(css("#problem-1 h3 span:last-child")) == ["The currency is doubled"]
+  expect tab.texts(css("#problem-1 > p"))
+    == [`{total} already has its currency, so this reads “Płacę 104,50 zł zł!”.`]
   expect tab.texts(css(".pin")) == ["1"]
   tab.click("Finish")
   expect tab.count(css(".sheet")) == 0

@@ -58,3 +58,8 @@ test "the meter measures what fills a placeholder, and not its name" {
   tab.type("Pay button", `{total}`)
   expect tab.texts(css("#message-pay_button .room")) == ["58 of 204 px"]
 }
+
+test "the total's hint says that it has its currency" {
+  expect open_wording().attribute(css("#message-pay_button code"), "data-tip")
+    == "Required. The app puts an amount of money with its currency here."
+}
