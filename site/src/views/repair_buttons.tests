@@ -59,3 +59,25 @@ test "a doubled currency on a coupon blocks finishing only while Coupons is on" 
   tab.click("Finish")
   expect tab.texts(css(".cover h2")) == ["Bar Miś"]
 }
+
+test "a bright fill with dark words goes only as dark as it must, and its words follow" {
+  (fill, words) = each(("Brand", "Button text"), ("Accent", "Badge text"))
+  tab = open_form("Colors")
+  tab.type("{fill} color", "#FFC72C")
+  tab.type("{words} color", "#111111")
+  [first, second] = repairs_of(tab, 1) else panic("two colors should change")
+  expect first == "Make {fill} #896A13" and second.starts_with("Make {words} #")
+  take_first_repair(tab)
+  expect verdict(tab) == "No problems"
+}
+
+test "a bright brand goes only as dark as it must at the strict limit too" {
+  tab = open_form("Colors")
+  tab.click(css(".limits button", text: "7:1 WCAG AAA"))
+  tab.type("Brand color", "#00CCBC")
+  tab.type("Button text color", "#111111")
+  [first, second] = repairs_of(tab, 1) else panic("two colors should change")
+  expect first == "Make Brand #005C55" and second.starts_with("Make Button text #")
+  take_first_repair(tab)
+  expect verdict(tab) == "No problems"
+}
