@@ -1,5 +1,6 @@
 import ./catalog { Feature }
 import ./clients { scattered }
+import ./examples
 
 const price = Pair { ink: :brand, ground: :card }
 
@@ -38,6 +39,86 @@ test "yellow with black words on it needs two colors to move" {
   intake.scheme.on_brand = black
   [suggested] = suggest(intake, price) else panic("there should be one suggestion")
   expect changed_roles(intake.scheme, suggested) == [:brand, :on_brand]
+}
+
+// Each color that has words on it, and what it lies on.
+table Fill   | role: Role  | words: Role | grounds: List<Role> {
+  brand      | :brand      | :on_brand   | [:background, :card]
+  accent     | :accent     | :on_accent  | [:background, :card]
+  stamp_card | :stamp_card | :stamp      | [:background]
+}
+
+fn one_color_can_mend(intake: Intake, pair: Pair) -> Bool {
+  [pair.ink, pair.ground].any(role => {
+    own_pairs = used_pairs(intake).filter(other => other.has(role))
+    shades_of(intake.scheme.color(role)).any(shade => {
+      own_pairs.all(own => intake.scheme.with_color(role, shade).passes(own, intake.limit))
+    })
+  })
+}
+
+// Checks what's suggested for each of a fill's problems, and says how many needed its words to
+// move.
+fn check_suggestions(intake: Intake, fill: Fill) -> Int {
+  (scheme, needed) = (intake.scheme, intake.limit.ratio)
+  nearest = shades_of(scheme.color(fill.role)).first_where(shade => {
+    fill.grounds.all(ground => palette.contrast(shade, scheme.color(ground)) >= needed)
+  })
+
+  var checked = 0
+  for pair in used_pairs(intake).filter(used => used.has(fill.role) and not intake.passes(used)) {
+    suggestions = suggest(intake, pair)
+    if one_color_can_mend(intake, pair) {
+      expect suggestions.all(suggested => changed_roles(scheme, suggested).size == 1)
+    } else if nearest is some(shade) {
+      first = suggestions[0]
+      expect first.color(fill.role) == shade
+      expect changed_roles(scheme, first) == [fill.role, fill.words]
+
+      // The client loses no more of the color than the limit asks, give or take one shade.
+      expect fill.grounds.any(ground => {
+        first.contrast(Pair { ink: fill.role, ground }) < needed * 1.05
+      })
+
+      checked += 1
+    }
+  }
+
+  checked
+}
+
+test "in either theme and at each limit, a fill takes its nearest shade and only its words follow" {
+  theme = each(plain_scheme, examples.ramen_bar().scheme)
+  var intake = Intake {
+    ..Intake.blank(),
+    extras: [:loyalty],
+    limit: each(Limit.all),
+    scheme: theme,
+  }
+
+  fill = each(Fill.all)
+  var checked = 0
+  for seed in 0..20 {
+    for words in [rgb(0x111111), rgb(0x4a4a4a), rgb(0x777777), rgb(0xaaaaaa), white] {
+      intake.scheme.color(fill.role) = scattered(u32(seed))
+      intake.scheme.color(fill.words) = words
+      checked += check_suggestions(intake, fill)
+    }
+  }
+
+  expect checked > 0
+}
+
+test "among any colors, a fill takes its nearest shade and only its words follow" (
+  seed: u32,
+  limit: Limit,
+) {
+  var intake = Intake { ..Intake.blank(), limit, extras: Feature.all }
+  for index, role in Role.all {
+    intake.scheme.color(role) = scattered(seed +% u32(index) *% 7919)
+  }
+
+  for fill in Fill.all { _ = check_suggestions(intake, fill) }
 }
 
 test "any colors can be rebalanced without falling back on the agency's" (
