@@ -44,9 +44,14 @@ Other names for money, such as "złotych" or "€", aren't checked, and nor is a
 
 **A suggested color passes the chosen limit everywhere it's used.** It's proved that a pair of colors
 which fails always gets a suggestion, that each suggestion mends that pair, and that each color it
-changes passes wherever it meets another in an enabled feature (color_repair.stet). If no one color
-can do it, the suggestion moves several. Working out from the layouts which colors meet is only
-tested, and so is staying close to the client's color. The ratio is Stet's `palette.contrast`.
+changes passes wherever it meets another in an enabled feature (color_repair.stet). Working out from
+the layouts which colors meet is only tested. The ratio is Stet's `palette.contrast`.
+
+**A suggestion stays close to the client's color.** It changes one color if that's enough. If it
+isn't, Brand takes its nearest shade that passes against Background and Cards as they stand, and only
+Button text changes to suit it. The same goes for Accent with Badge text, and for Stamp card with
+Stamps, though Stamp card meets only Background. If there's no such shade, or the problem is another
+color's, the suggestion moves several. All of this is only tested, at each limit and in both themes.
 
 **Problems in disabled features never block finishing.** It's proved that a handoff is made exactly
 when there's a name that fits, and the enabled features' colors and wording pass. A form that can be

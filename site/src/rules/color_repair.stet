@@ -48,7 +48,11 @@ pub fn suggest(intake: Intake, pair: Pair) -> List<Scheme> {
     found.push(changed)
   }
 
-  if found.is_empty() { return [rebalance(intake)] }
+  if found.is_empty() {
+    fill = if words_on(pair.ink) is none { pair.ground } else { pair.ink }
+    return [with_fill_and_words(intake.scheme, fill, pairs, intake.limit) else rebalance(intake)]
+  }
+
   if found.size == 2 and distance(intake.scheme, found[1]) < distance(intake.scheme, found[0]) {
     found.swap(0, 1)
   }
@@ -71,6 +75,22 @@ fn with_shade(scheme: Scheme, role: Role, pairs: [Pair], limit: Limit) -> Scheme
   }
 
   none
+}
+
+// The color that's there only to be read on this one.
+table words_on(fill: Role) -> Role? {
+  :brand      => :on_brand
+  :accent     => :on_accent
+  :stamp_card => :stamp
+  else        => none
+}
+
+// A client is known by a fill and not by the words on it. So the fill moves only as far as its
+// surroundings need, and the words then go as far as they must.
+fn with_fill_and_words(scheme: Scheme, fill: Role, pairs: [Pair], limit: Limit) -> Scheme? {
+  words = try words_on(fill)
+  shaded = try with_shade(scheme, fill, pairs.filter(pair => not pair.has(words)), limit)
+  with_shade(shaded, words, pairs, limit)
 }
 
 // The color itself, and then ever darker and lighter ones of its hue, out to black and white.
@@ -112,7 +132,7 @@ type Foolproof = Scheme where meetings.all(meeting => it.passes(meeting.pair, :s
 // The build fails unless the agency's own colors pass everywhere.
 const last_resort: Foolproof = Foolproof.of(plain_scheme) else panic("the plain scheme fails")
 
-// Where no one color can do it alone, this moves several, so that every pair passes.
+// Where nothing smaller will do, this moves several colors, so that every pair passes.
 fn rebalance(intake: Intake) -> Scheme {
   claim every pair in used_pairs(intake) { result.passes(pair, intake.limit) }
 
