@@ -81,3 +81,19 @@ test "a bright brand goes only as dark as it must at the strict limit too" {
   take_first_repair(tab)
   expect verdict(tab) == "No problems"
 }
+
+test "a shortening keeps the thing that's counted" {
+  tab = open_form("Wording", features: ["Loyalty stamps"])
+  tab.type("Stamps collected, many", `Masz już {count} złotych gwiazdek`)
+  expect repairs_of(tab, 3)[0] == `Use “Masz {count} złotych gwiazdek”`
+  tab.click(css("#problem-3 .repair:first-child"))
+  expect tab.texts(css("#message-stamp_count .room")) == ["185 of 188 px"]
+  expect labels_on(tab, "stamps").has("Masz 5 złotych gwiazdek")
+}
+
+test "if only words after the count could go, just the standard wording is offered" {
+  tab = open_form("Wording")
+  tab.type("Dishes on the menu, many", `{count} pierogów prosto z pieca`)
+  expect tab.texts(css("#problem-3 h3 span:last-child")) == ["A label doesn’t fit"]
+  expect repairs_of(tab, 3) == [`Use the standard “{count} dań”`]
+}
