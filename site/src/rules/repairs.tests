@@ -1,3 +1,4 @@
+import sim
 import ./catalog { Feature }
 import ./clients { Entry, intake_of }
 import ./language { Form, Language }
@@ -71,6 +72,36 @@ test "wording that's too wide loses the words that it can spare" {
   expect offered(:pay_button, `Zamawiam i płacę od razu {total}`) == [`Zamawiam i płacę {total}`]
   expect offered(:dish_count, `{count} dania prosto z pieca`) == [`{count} dania prosto`]
   expect offered(:add_button, "Konstantynopolitańczykowianeczka") == []
+}
+
+table Word   | text: Str {
+  verb       | "Masz"
+  adverb     | "już"
+  possessive | "Twoje"
+  short      | "z"
+  adjective  | "złotych"
+  noun       | "gwiazdek"
+  clause     | "dzisiaj,"
+  dash       | "–"
+}
+
+type Phrase = List<Word> where it.size <= 4
+
+test "no rewording loses anything from the count on" (
+  before: Phrase,
+  after: Phrase,
+  language: Language,
+) {
+  count = sim.one_of([`{count}`, `({count})`, `{count}×`, `{liczba}`, `{count`])
+  start = before.map(word => "{word.text} ").join("")
+  ending = after.map(word => " {word.text}").join("")
+  kept = (if count.contains(`{count}`) { count } else { `{count}` }) + ending
+  for message in Message.all.filter(message => message.placeholders == [:count]) {
+    line = Line { message, language, form: :other }
+    var intake = Intake.blank()
+    intake.type_in(line, start + count + ending)
+    for wording in rewordings(intake, line) { expect wording.ends_with(kept) }
+  }
 }
 
 test "a missing Polish form is guessed from another" {

@@ -84,6 +84,11 @@ const possessives: [Str] = [
 // Ever shorter versions. They lose a first word such as "Your", and then words from the end, but
 // never a placeholder or the noun that's counted.
 pub fn shortenings(wording: Str) -> List<Text> {
+  // There's no telling which word is the thing that's counted, so all that follows the count stays.
+  claim if wording.cut_text(Placeholder.count.spelling()).1 is some(counted) {
+    every shorter in result { shorter.ends_with(counted) }
+  }
+
   var words = words_of(wording), found = List<Text>()
   if words.size > 1 and possessives.has(unicode.lower(words[0])) {
     words.remove(0)
