@@ -58,6 +58,12 @@ when there's a name that fits, and the enabled features' colors and wording pass
 finished still can after features are switched off, whatever is then done to their wording or to
 colors that only they use (handoff.stet, problems.stet).
 
+**A shortening never drops a word that comes after {count},** since the page can't tell which of
+them is the thing that's counted. It drops only earlier words, and keeps the first unless it's one
+such as "Twoje". If that isn't enough, only the standard wording is offered. It's proved that a
+shortening ends with all that followed {count} (rewording.stet). Mending the placeholders, which
+comes before it, is only tested.
+
 It's also proved that suggested wording has exactly its placeholders, and fits as the page measures
 it (repairs.stet). Measuring is only tested, against widths worked out by hand and against what
 Chromium draws. That the standard wording is complete and fits is tested, for every line of it. All

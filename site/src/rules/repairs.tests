@@ -70,7 +70,10 @@ test "wording that's too wide loses the words that it can spare" {
   expect offered(:add_button, "Dodaj do koszyka") == ["Dodaj"]
   expect offered(:basket_title, "Twoje zamówienie") == ["Zamówienie"]
   expect offered(:pay_button, `Zamawiam i płacę od razu {total}`) == [`Zamawiam i płacę {total}`]
-  expect offered(:dish_count, `{count} dania prosto z pieca`) == [`{count} dania prosto`]
+  expect offered(:dish_count, `{count} dania prosto z pieca`) == []
+  expect offered(:dish_count, `Twoje {count} pyszne dania`) == [`{count} pyszne dania`]
+  expect offered(:stamp_count, `Masz już teraz aż ({count}) gwiazdki,`)
+    == [`Masz już ({count}) gwiazdki,`]
   expect offered(:add_button, "Konstantynopolitańczykowianeczka") == []
 }
 

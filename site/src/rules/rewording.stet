@@ -81,14 +81,20 @@ const possessives: [Str] = [
   "dein", "deine", "mein", "meine", "unser", "unsere", "ваш", "ваша", "ваше", "ваші",
 ]
 
-// Ever shorter versions. They lose a first word such as "Your", and then words from the end, but
-// never a placeholder or the noun that's counted.
+// Ever shorter versions.
 pub fn shortenings(wording: Str) -> List<Text> {
   // There's no telling which word is the thing that's counted, so all that follows the count stays.
   claim if wording.cut_text(Placeholder.count.spelling()).1 is some(counted) {
     every shorter in result { shorter.ends_with(counted) }
   }
 
+  count = Placeholder.count.spelling()
+  (start, some(counted)) = wording.cut_text(count) else return with_fewer_words(wording)
+  with_fewer_words(start + count).map(shorter => shorter + counted)
+}
+
+// These lose a first word such as "Your", and then words from the end, but never a placeholder.
+fn with_fewer_words(wording: Str) -> List<Text> {
   var words = words_of(wording), found = List<Text>()
   if words.size > 1 and possessives.has(unicode.lower(words[0])) {
     words.remove(0)
@@ -110,9 +116,7 @@ pub fn shortenings(wording: Str) -> List<Text> {
 // The last word that can go. The first always stays.
 fn find_spare(words: [Text]) -> Size? {
   for index in reverse 1..words.size {
-    if not words[index].has('{') and words[index - 1] != Placeholder.count.spelling() {
-      return index
-    }
+    if not words[index].has('{') { return index }
   }
 
   none
