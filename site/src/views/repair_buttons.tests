@@ -17,6 +17,10 @@ fn repairs_of(tab: BrowserTab, number: Int) -> List<Text> {
   tab.texts(css("#problem-{number} .what > span"))
 }
 
+fn notes_under(tab: BrowserTab, number: Int, repair: Int) -> List<Text> {
+  tab.texts(css("#problem-{number} .repair:nth-child({repair}) small"))
+}
+
 fn take_first_repair(tab: BrowserTab) { tab.click(css("#problem-1 .repair:first-child")) }
 
 fn verdict(tab: BrowserTab) -> Text { tab.texts(css("aside h2"))[0] }
@@ -96,4 +100,14 @@ test "if only words after the count could go, just the standard wording is offer
   tab.type("Dishes on the menu, many", `{count} pierogów prosto z pieca`)
   expect tab.texts(css("#problem-3 h3 span:last-child")) == ["A label doesn’t fit"]
   expect repairs_of(tab, 3) == [`Use the standard “{count} dań”`]
+}
+
+test "a rewording is marked as a guess and shows how it will read, unlike the standard" {
+  tab = open_form("Wording", features: ["Loyalty stamps"])
+  tab.type("Stamps collected, one", "Masz jedną gwiazdkę")
+  expect repairs_of(tab, 1)
+    == [`Use “Masz jedną {count} gwiazdkę”`, `Use the standard “Masz {count} pieczątkę”`]
+  expect notes_under(tab, 1, 1)
+    == ["It will read “Masz jedną 1 gwiazdkę”.", "A guess. Check that it says what you mean."]
+  expect notes_under(tab, 1, 2) == ["This resets all of the message’s forms."]
 }
