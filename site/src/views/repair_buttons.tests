@@ -4,11 +4,11 @@ import ../reading { labels_on }
 with test_tabs
 
 // A blank form with a name, open at one of its steps.
-fn open_form(step: Str, features: [Str] = []) -> BrowserTab {
+fn open_form(step: Str, choices: [Str] = []) -> BrowserTab {
   tab = open_tab("/")
   tab.click("Start your own")
   tab.type("App name", "Bar Miś")
-  for feature in features { tab.click(feature) }
+  for choice in choices { tab.click(choice) }
   tab.click(role(:tab, step))
   tab
 }
@@ -54,7 +54,7 @@ test "a currency that's typed after the total is a problem like any other" {
 }
 
 test "a doubled currency on a coupon blocks finishing only while Coupons is on" {
-  tab = open_form("Wording", features: ["Coupons"])
+  tab = open_form("Wording", choices: ["Coupons"])
   tab.type("Discount", `Rabat {total}pln`)
   expect verdict(tab) == "1 problem to fix"
   expect repairs_of(tab, 1)[0] == `Use “Rabat {total}”`
@@ -87,7 +87,7 @@ test "a bright brand goes only as dark as it must at the strict limit too" {
 }
 
 test "a shortening keeps the thing that's counted" {
-  tab = open_form("Wording", features: ["Loyalty stamps"])
+  tab = open_form("Wording", choices: ["Loyalty stamps"])
   tab.type("Stamps collected, many", `Masz już {count} złotych gwiazdek`)
   expect repairs_of(tab, 3)[0] == `Use “Masz {count} złotych gwiazdek”`
   tab.click(css("#problem-3 .repair:first-child"))
@@ -103,11 +103,34 @@ test "if only words after the count could go, just the standard wording is offer
 }
 
 test "a rewording is marked as a guess and shows how it will read, unlike the standard" {
-  tab = open_form("Wording", features: ["Loyalty stamps"])
+  tab = open_form("Wording", choices: ["Loyalty stamps"])
   tab.type("Stamps collected, one", "Masz jedną gwiazdkę")
   expect repairs_of(tab, 1)
     == [`Use “Masz jedną {count} gwiazdkę”`, `Use the standard “Masz {count} pieczątkę”`]
   expect notes_under(tab, 1, 1)
     == ["It will read “Masz jedną 1 gwiazdkę”.", "A guess. Check that it says what you mean."]
   expect notes_under(tab, 1, 2) == ["This resets all of the message’s forms."]
+}
+
+test "whatever it mends, a rewording is a guess, and reads with a count of its own form" {
+  (language, field, typed, number, reading) = each(
+    ("Polish", "Pay button", `Daj {total} zł`, 1, "Daj 104,50 zł"),
+    ("Polish", "Greeting", `Hej, {imię}!`, 1, "Hej, Małgorzata!"),
+    ("Polish", "Add button", "Dodaj do koszyka", 1, ""),
+    ("Polish", "Add button", `Kup {count}`, 1, ""),
+    ("Polish", "Dishes on the menu, few", `{count pizze`, 2, "2 pizze"),
+    ("Polish", "Dishes on the menu, many", `Aż {count} {count} pizz`, 3, "Aż 5 pizz"),
+    ("Polish", "Dishes on the menu, other", "pizzy", 4, "1,5 pizzy"),
+    ("Polish", "Dishes on the menu, one", `{count} pieróg`, 2, "5 pierogów"),
+    ("English", "Dishes on the menu, other", "pies", 2, "2 pies"),
+    ("English", "Pay button", "Send 9.99 PLN", 1, "Send 104.50 zł"),
+  )
+  tab = open_form("Wording", choices: ["Offer English"])
+  tab.click(css("[aria-label='Language of the wording'] button", text: language))
+  tab.type(field, typed)
+  notes = notes_under(tab, number, 1)
+  expect notes.count(note => note.starts_with("A guess")) == 1
+  expect notes.filter(note => not note.starts_with("A guess"))
+    == if reading.is_empty() { [] } else { ["It will read “{reading}”."] }
+  expect not notes_under(tab, number, 2).any(note => note.contains("guess"))
 }
