@@ -64,6 +64,11 @@ such as "Twoje". If that isn't enough, only the standard wording is offered. It'
 shortening ends with all that followed {count} (rewording.stet). Mending the placeholders, which
 comes before it, is only tested.
 
+**Every rewording but the standard is a guess,** and is marked as one to be checked. Nothing checks
+its grammar or its sense, so "Masz jedną gwiazdkę" is offered as "Masz jedną {count} gwiazdkę", and
+has no problems once it's taken. If it has placeholders, its button also shows how it will read, with
+the sample values and a count that takes its form: "Masz jedną 1 gwiazdkę".
+
 It's also proved that suggested wording has exactly its placeholders, and fits as the page measures
 it (repairs.stet). Measuring is only tested, against widths worked out by hand and against what
 Chromium draws. That the standard wording is complete and fits is tested, for every line of it. All

@@ -6,6 +6,7 @@ import ./places { spoiled_spots }
 import ./problems { Problem, widest_text }
 import ./scheme { write_ratio }
 import ./screens { tightest_slot }
+import ./standard
 import ./template { Fault }
 
 pub fn headline(problem: Problem) -> Text {
@@ -36,8 +37,10 @@ pub fn detail(intake: Intake, problem: Problem) -> Text {
     :long_name => room_detail(:app_name, intake.app_name())
     :too_wide(line) => room_detail(:message(line.message), widest_text(line, intake.wording(line)))
     :faulty(line, :blank) => "{line.language.title} needs it for counts such as {examples(line)}."
-    :faulty(line, :doubled_currency) =>
-      "\{total} already has its currency, so this reads “{widest_text(line, intake.wording(line))}”."
+    :faulty(line, :doubled_currency) => {
+      doubled = reading(line, intake.wording(line))
+      "\{total} already has its currency, so this reads “{doubled}”."
+    }
     :faulty(line, _) => placeholder_detail(line)
     :low_contrast(pair) => {
       ratio = write_ratio(intake.scheme.contrast(pair))
@@ -49,6 +52,11 @@ pub fn detail(intake: Intake, problem: Problem) -> Text {
 
 pub fn examples(line: Line) -> Text {
   line.language.examples(line.form).map(count => line.language.write(count)).join(", ")
+}
+
+// The wording as a customer would see it, with the first of the counts that take its form.
+pub fn reading(line: Line, wording: Str) -> Text {
+  standard.fill(wording, line.language, line.language.examples(line.form)[0])
 }
 
 fn room_detail(words: Words, text: Str) -> Text {

@@ -2,6 +2,7 @@
 import icons { Icon }
 import ../draft
 import ../rules/color_repair { changed_roles }
+import ../rules/explanations { reading }
 import ../rules/problems { Problem }
 import ../rules/repairs { Repair, repairs_for }
 import ../rules/scheme { Scheme, hex }
@@ -23,10 +24,15 @@ pub view RepairButtons(problem: Problem) {
 view Description(problem: Problem, repair: Repair) {
   match repair {
     :rename(name) => <span>"Use “{name}”"</span>
-    :reword(_, wording) => {
+    :reword(line, wording) => {
       <span>"Use “{wording}”"</span>
+      if not line.message.placeholders.is_empty() {
+        <small>"It will read “{reading(line, wording)}”."</small>
+      }
       if problem is :faulty(_, :blank) {
         <small>"A guess from your other forms. Check the grammar."</small>
+      } else {
+        <small>"A guess. Check that it says what you mean."</small>
       }
     }
     :use_standard(line) => {
