@@ -34,11 +34,11 @@ of every such message in each chosen language, and no other wording. Each has it
 placeholders once, and no other braces (handoff.stet, template.stet). Which forms a language has,
 which count takes which form, and writing the handoff to JSON are only tested.
 
-**The currency is never doubled.** {total} has its own, so the whole word "zł" or "PLN" straight
-after it is a problem in every language, in any letter case and with or without spaces between. The
-first repair takes out just that word, unless what's left is too wide and has to be shortened too.
-A repair that puts {total} in place of a written amount takes the amount's "zł" or "PLN" with it.
-Other names for money, such as "złotych" or "€", aren't checked, and nor is a currency before
+**"zł" or "PLN" never comes straight after {total},** which has its own currency. Either, as a whole
+word, is a problem there in every language, in any letter case and with or without spaces between.
+The first repair takes out just that word, unless what's left is too wide and has to be shortened
+too. A repair that puts {total} in place of a written amount takes the amount's "zł" or "PLN" with
+it. Other names for money, such as "złotych" or "€", aren't checked, and nor is a currency before
 {total}. It's proved that no handoff and no rewording has what the page takes for a doubled currency
 (handoff.stet, repairs.stet). Recognizing one, and what its repair says, are only tested.
 
@@ -48,10 +48,11 @@ changes passes wherever it meets another in an enabled feature (color_repair.ste
 the layouts which colors meet is only tested. The ratio is Stet's `palette.contrast`.
 
 **A suggestion stays close to the client's color.** It changes one color if that's enough. If it
-isn't, Brand takes its nearest shade that passes against Background and Cards as they stand, and only
-Button text changes to suit it. The same goes for Accent with Badge text, and for Stamp card with
-Stamps, though Stamp card meets only Background. If there's no such shade, or the problem is another
-color's, the suggestion moves several. All of this is only tested, at each limit and in both themes.
+isn't, Brand takes its nearest shade that passes against Background and Cards as they stand, and
+only Button text changes to suit it. The same goes for Accent with Badge text, and for Stamp card
+with Stamps, though Stamp card meets only Background. If there's no such shade, or the problem is
+another color's, the suggestion moves several. All of this is only tested, at each limit and in both
+themes.
 
 **Problems in disabled features never block finishing.** It's proved that a handoff is made exactly
 when there's a name that fits, and the enabled features' colors and wording pass. A form that can be
@@ -66,8 +67,9 @@ comes before it, is only tested.
 
 **Every rewording but the standard is a guess,** and is marked as one to be checked. Nothing checks
 its grammar or its sense, so "Masz jedną gwiazdkę" is offered as "Masz jedną {count} gwiazdkę", and
-has no problems once it's taken. If it has placeholders, its button also shows how it will read, with
-the sample values and a count that takes its form: "Masz jedną 1 gwiazdkę".
+has no problems once it's taken. If it has placeholders, its button also shows how it will read,
+with the sample values and a count that takes its form: "Masz jedną 1 gwiazdkę". A shorter app name
+isn't wording, and isn't marked.
 
 It's also proved that suggested wording has exactly its placeholders, and fits as the page measures
 it (repairs.stet). Measuring is only tested, against widths worked out by hand and against what
@@ -75,6 +77,8 @@ Chromium draws. That the standard wording is complete and fits is tested, for ev
 that the page shows and does is only tested.
 
 ## Where the brief was silent
+
+The owner has confirmed these.
 
 - **Writing one form makes the whole message yours,** in that language, so its other forms are then
   missing. Otherwise an app could say "1 gwiazdka" and then "2 pieczątki".
