@@ -1,6 +1,6 @@
 // What the agency's app offers: its features, and the messages that each of them shows.
 import json { Json }
-import ./language { Form, Language }
+import ./language { Form, Language, cldr_form }
 import ./template { Placeholder }
 
 pub table Feature | title: Str       | summary: Str {
@@ -50,6 +50,11 @@ pub Message is Json
 pub fn Message.is_counted(self) -> Bool { @placeholders.has(:count) }
 
 pub fn Message.has_form(self, language: Language, form: Form) -> Bool {
+  // Every message has `other`, and one with a count also has each form that a whole number takes.
+  claim result
+    == (form == :other
+      or (@placeholders.has(:count) and any number: Size { cldr_form(language, number) == form }))
+
   if @is_counted() { language.has_form(form) } else { form == :other }
 }
 

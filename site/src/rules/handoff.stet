@@ -1,7 +1,7 @@
 // The finished branding. Only `finish` can make one, so whatever the page exports has been checked.
-import ./catalog { Feature, Line }
+import ./catalog { Feature, Line, Message }
 import ./intake { Intake }
-import ./language { Language }
+import ./language { Language, cldr_form }
 import ./problems { is_ready, is_used, problems_in, used_lines, used_pairs }
 import ./scheme { Limit, Pair, Role, Scheme }
 import ./screens { meetings }
@@ -68,4 +68,18 @@ fn used_wording(intake: Intake) -> Map<Line, Text> {
 // A color that only a disabled feature uses hasn't been checked, so it isn't handed over.
 pub fn Handoff.roles(self) -> List<Role> {
   Role.all.filter(role => @pairs.any(pair => pair.has(role)))
+}
+
+// Whatever a customer has so many of, in any language that's offered, the app has words for it.
+pub proof fn every_count_has_wording(
+  handoff: Handoff,
+  message: Message,
+  language: Language,
+  number: Size,
+) {
+  require handoff.features.has(message.feature) and handoff.languages.has(language)
+  claim handoff.wording.has(Line { message, language, form: :other })
+  claim if message.placeholders.has(:count) {
+    handoff.wording.has(Line { message, language, form: cldr_form(language, number) })
+  }
 }

@@ -23,15 +23,35 @@ pub type Whole = Int where 0 <= it <= max_count
 // All fractions take the same form, so one and a half stands for them.
 pub type Count = whole(Whole) | fraction
 
+// CLDR's rules for a whole number of any size, as CLDR words them. Any fraction takes `other`. The
+// code below is proved to agree with this, so keep the two apart.
+pub spec fn cldr_form(language: Language, number: Size) -> Form {
+  is_few = 2 <= number % 10 <= 4 and not (12 <= number % 100 <= 14)
+  match language {
+    :english | :german => if number == 1 { :one } else { :other }
+    :polish => if number == 1 { :one } else if is_few { :few } else { :many }
+    :ukrainian if number % 10 == 1 and number % 100 != 11 => :one
+    :ukrainian => if is_few { :few } else { :many }
+  }
+}
+
 fn Language.is_slavic(self) -> Bool { self is :polish | :ukrainian }
 
-pub fn Language.has_form(self, form: Form) -> Bool { form is :one | :other or @is_slavic() }
+pub fn Language.has_form(self, form: Form) -> Bool {
+  // A client is asked for a form exactly when some count takes it.
+  claim result == (form == :other or any number: Size { cldr_form(self, number) == form })
+
+  prove cldr_form(self, 1) == :one
+  prove if @is_slavic() { cldr_form(self, 2) == :few and cldr_form(self, 5) == :many }
+  form is :one | :other or @is_slavic()
+}
 
 pub fn Language.forms(self) -> List<Form> { Form.all.filter(form => @has_form(form)) }
 
 pub fn Language.form_for(self, count: Count) -> Form {
   // The app never reaches for a form that the client wasn't asked for.
   claim @has_form(result)
+  claim result == if count is :whole(number) { cldr_form(self, number) } else { :other }
 
   :whole(number) = count else return :other
   if number == 1 { return :one }

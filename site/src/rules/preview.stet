@@ -11,6 +11,10 @@ import ./template { looks_blank }
 pub data Preview { language: Language, count: Count }
 
 pub fn Preview.line_of(self, message: Message) -> Line {
+  // The screens only show lines that the client is asked for, and that are checked.
+  claim result.message == message and result.language == @language
+  claim message.has_form(@language, result.form)
+
   form = if message.is_counted() { @language.form_for(@count) } else { :other }
   Line { message, language: @language, form }
 }
