@@ -45,7 +45,7 @@ it. Other names for money, such as "złotych" or "€", aren't checked, and nor 
 **A suggested color passes the chosen limit everywhere it's used.** It's proved that a pair of colors
 which fails always gets a suggestion, that each suggestion mends that pair, and that each color it
 changes passes wherever it meets another in an enabled feature (color_repair.stet). Working out from
-the layouts which colors meet is only tested. The ratio is Stet's `palette.contrast`.
+the layouts which colors meet is only tested. The ratio is tested against WCAG 2's formula.
 
 **A suggestion stays close to the client's color.** It changes one color if that's enough. If it
 isn't, Brand takes its nearest shade that passes against Background and Cards as they stand, and

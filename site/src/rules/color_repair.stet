@@ -1,10 +1,9 @@
 // Suggests colors. A search proposes shades of the client's own, and a check against every place
 // where they'd be used decides.
 import colors
-import palette
 import ./intake { Intake }
 import ./problems { used_pairs }
-import ./scheme { Limit, Pair, Role, Scheme, Solid, plain_scheme, rgb }
+import ./scheme { Limit, Pair, Role, Scheme, Solid, contrast_between, plain_scheme, rgb }
 import ./screens { meetings }
 
 const black = rgb(0x000000)
@@ -164,10 +163,10 @@ fn proposals(scheme: Scheme, pairs: [Pair], limit: Limit) -> List<Scheme> {
       var proposed = scheme
       for index, role in roles {
         proposed.color(role) = if role.is_deep == is_dark_theme {
-          shades[index].first_where(shade => palette.contrast(shade, black) >= against_black)
+          shades[index].first_where(shade => contrast_between(shade, black) >= against_black)
             else white
         } else {
-          shades[index].first_where(shade => palette.contrast(shade, white) >= against_white)
+          shades[index].first_where(shade => contrast_between(shade, white) >= against_white)
             else black
         }
       }

@@ -62,7 +62,7 @@ fn one_color_can_mend(intake: Intake, pair: Pair) -> Bool {
 fn check_suggestions(intake: Intake, fill: Fill) -> Int {
   (scheme, needed) = (intake.scheme, intake.limit.ratio)
   nearest = shades_of(scheme.color(fill.role)).first_where(shade => {
-    fill.grounds.all(ground => palette.contrast(shade, scheme.color(ground)) >= needed)
+    fill.grounds.all(ground => contrast_between(shade, scheme.color(ground)) >= needed)
   })
 
   var checked = 0

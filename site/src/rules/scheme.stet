@@ -1,7 +1,6 @@
 // A brand's colors, and the contrast that's asked of them.
 import colors { Color }
 import json { Json }
-import palette
 
 // The app is designed in two tones, and a deep color only ever has to stand out from a pale one. A
 // dark theme swaps the two. That's why there's always a scheme that passes.
@@ -72,8 +71,22 @@ pub table Limit | ratio: F64 | title: Str | summary: Str {
 
 pub Limit is Json
 
+// How much light each of a channel's 256 levels stands for.
+const light: List<F64> = List.filled_by(256, level => colors.srgb_to_linear(F64(level) / 255.0))
+
+fn luminance(color: Solid) -> F64 {
+  0.2126 * light[color.red()] + 0.7152 * light[color.green()] + 0.0722 * light[color.blue()]
+}
+
+// WCAG 2's ratio. Stet's `palette.contrast` keeps six decimals of each level, which lets a few
+// colors pass that are just under a limit.
+pub fn contrast_between(a: Solid, b: Solid) -> F64 {
+  (first, second) = (luminance(a) + 0.05, luminance(b) + 0.05)
+  max(first, second) / min(first, second)
+}
+
 pub fn Scheme.contrast(self, pair: Pair) -> F64 {
-  palette.contrast(@color(pair.ink), @color(pair.ground))
+  contrast_between(@color(pair.ink), @color(pair.ground))
 }
 
 pub fn Scheme.passes(self, pair: Pair, limit: Limit) -> Bool { @contrast(pair) >= limit.ratio }
