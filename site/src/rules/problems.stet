@@ -6,9 +6,13 @@ import ./layout { Words }
 import ./scheme { Pair }
 import ./screens { meetings, slots }
 import ./standard
-import ./template { Fault, doubles_currency, fault_in, is_exact, looks_blank }
+import ./template { Fault, doubles_currency, fault_in, has_fault, is_exact, looks_blank }
 
 pub type Problem = no_name | long_name | low_contrast(Pair) | faulty(Line, Fault) | too_wide(Line)
+
+pub spec fn Problem.is_about(self, line: Line) -> Bool {
+  self is :faulty(named, _) | :too_wide(named) and named == line
+}
 
 pub fn fits(words: Words, text: Str) -> Bool {
   slots.all(slot => slot.words != words or slot.excess(text) <= 0)
@@ -49,7 +53,36 @@ pub spec fn is_ready(intake: Intake) -> Bool {
   name_problem(intake.app_name()) is none and has_contrast(intake) and has_sound_wording(intake)
 }
 
+// The intake has this problem, in a feature and a language that are switched on. A line has one
+// problem at a time.
+pub spec fn has_problem(intake: Intake, problem: Problem) -> Bool {
+  opaque
+  match problem {
+    :no_name | :long_name => name_problem(intake.app_name()) == problem
+    :low_contrast(pair) => not intake.passes(pair)
+      and any meeting in meetings { meeting.pair == pair and intake.is_enabled(meeting.feature) }
+    :faulty(line, _) | :too_wide(line) =>
+      is_used(intake, line) and problem_at(intake, line) == problem
+  }
+}
+
+// No line that would spoil a screen goes unmentioned.
+spec fn covers_unsound_lines(found: [Problem], intake: Intake) -> Bool {
+  every line: Line {
+    if is_used(intake, line) and not is_sound(line, intake.wording(line)) {
+      any problem in found { problem.is_about(line) }
+    }
+  }
+}
+
 pub fn name_problem(name: Str) -> Problem? {
+  claim match result {
+    none => not looks_blank(name) and fits(:app_name, name)
+    some(:no_name) => looks_blank(name)
+    some(:long_name) => not fits(:app_name, name)
+    else => false
+  }
+
   if looks_blank(name) { return :no_name }
   if fits(:app_name, name) { none } else { :long_name }
 }
@@ -59,6 +92,22 @@ pub fn wording_problem(line: Line, wording: Str) -> Problem? {
 
   if fault_in(wording, line.message.placeholders) is some(fault) { return :faulty(line, fault) }
   if fits(:message(line.message), widest_text(line, wording)) { none } else { :too_wide(line) }
+}
+
+// A line's problem is its own, and what it says is true.
+pub fn problem_at(intake: Intake, line: Line) -> Problem? {
+  spec wording = intake.wording(line)
+  claim (result is none) == is_sound(line, wording)
+  claim match result {
+    none => true
+    some(:faulty(named, fault)) =>
+      named == line and has_fault(wording, line.message.placeholders, fault)
+    some(:too_wide(named)) =>
+      named == line and not fits(:message(line.message), widest_text(line, wording))
+    else => false
+  }
+
+  wording_problem(line, intake.wording(line))
 }
 
 // Each pair of colors that meet in an enabled feature, once.
@@ -114,19 +163,34 @@ fn used_lines_of(intake: Intake, message: Message) -> List<Line> {
 
 fn color_problems(intake: Intake) -> List<Problem> {
   claim result.is_empty() == has_contrast(intake)
+  claim every problem: Problem {
+    result.has(problem) == (problem is :low_contrast(_) and has_problem(intake, problem))
+  }
 
   used_pairs(intake).filter(pair => not intake.passes(pair)).map(pair => Problem.low_contrast(pair))
 }
 
 fn wording_problems(intake: Intake) -> List<Problem> {
   claim result.is_empty() == has_sound_wording(intake)
+  claim covers_unsound_lines(result, intake)
+  claim every problem: Problem {
+    result.has(problem)
+      == (problem is :faulty(_, _) | :too_wide(_) and has_problem(intake, problem))
+  }
 
   lines = used_lines(intake)
   var found = List<Problem>()
   for index, line in lines {
     invariant found.is_empty() == lines[..index].all(done => is_sound(done, intake.wording(done)))
+    invariant every done in lines[..index] {
+      is_sound(done, intake.wording(done)) or any problem in found { problem.is_about(done) }
+    }
 
-    if wording_problem(line, intake.wording(line)) is some(problem) { found.push(problem) }
+    invariant every problem: Problem {
+      found.has(problem) == lines[..index].any(done => problem_at(intake, done) == problem)
+    }
+
+    if problem_at(intake, line) is some(problem) { found.push(problem) }
   }
 
   found
@@ -134,6 +198,8 @@ fn wording_problems(intake: Intake) -> List<Problem> {
 
 pub fn problems_in(intake: Intake) -> List<Problem> {
   claim result.is_empty() == is_ready(intake)
+  claim covers_unsound_lines(result, intake)
+  claim every problem: Problem { result.has(problem) == has_problem(intake, problem) }
 
   var found = List<Problem>()
   if name_problem(intake.app_name()) is some(problem) { found.push(problem) }

@@ -1,3 +1,5 @@
+import ./clients { Entry, intake_of }
+import ./intake { Languages }
 import ./language { Form }
 import ./scheme { rgb }
 
@@ -76,4 +78,14 @@ test "a language that isn't chosen has no problems" {
   expect problems_in(intake) == []
   intake.set_chosen(:german, true)
   expect problems_in(intake).size == 1
+}
+
+test "each problem is listed once, even if a draft repeats a feature or a language" (
+  entries: List<Entry>,
+) {
+  intake = intake_of(entries)
+  found = problems_in(intake)
+  expect Set.of(found).size == found.size
+  languages = Languages.of(intake.languages + intake.languages) else panic("there's a language")
+  expect problems_in(Intake { ..intake, extras: intake.extras + intake.extras, languages }) == found
 }

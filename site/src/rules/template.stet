@@ -100,8 +100,23 @@ pub type Fault =
   | lacks(Placeholder)
   | doubled_currency
 
+// What the page says of the wording is true of it.
+pub spec fn has_fault(text: Str, required: [Placeholder], fault: Fault) -> Bool {
+  parts = parse(text)
+  match fault {
+    :blank => looks_blank(text)
+    :stray_brace => parts.any(part => part is :brace(_))
+    :unknown(name) => parts.has(:unknown(name))
+    :unwanted(placeholder) => parts.has(:hole(placeholder)) and not required.has(placeholder)
+    :repeated(placeholder) => parts.count(part => part == :hole(placeholder)) > 1
+    :lacks(placeholder) => required.has(placeholder) and not parts.has(:hole(placeholder))
+    :doubled_currency => doubles_currency(text)
+  }
+}
+
 pub fn fault_in(text: Str, required: [Placeholder]) -> Fault? {
   claim (result is none) == (is_exact(text, required) and not doubles_currency(text))
+  claim if result is some(fault) { has_fault(text, required, fault) }
 
   if looks_blank(text) { return :blank }
   parts = parse(text)
