@@ -1,5 +1,7 @@
 import json
-import test_tabs { BrowserTab, css, open_tab }
+import test_tabs { BrowserTab, css, open_tab, role }
+import ./rules/catalog { Feature, Message }
+import ./rules/intake { Intake }
 
 with test_tabs
 
@@ -43,6 +45,29 @@ test "the handoff is finished despite a disabled feature's problem, and the file
   expect file.at("colors").at("brand").text() == "#B65139"
   expect file.at("messages").at("pl").at("dish_count").at("many").text() == `{count} pierogów`
   expect download.text().contains("pay_button") and not download.text().contains("book_button")
+}
+
+test "switching off the one feature that has problems lets the client finish" {
+  (feature, problems) = each((Feature.delivery, 11), (:loyalty, 11), (:coupons, 12), (:booking, 10))
+  var intake = Intake { ..Intake.blank(), name: "Bar Miś", extras: Feature.all }
+  if feature == :loyalty { intake.scheme.stamp = intake.scheme.stamp_card }
+  for message in Message.all.filter(message => message.feature == feature) {
+    intake.type_in(message.lines(:polish)[0], `{oops}`)
+  }
+
+  tab = open_tab("/")
+  tab.store(:local, "intake", json.encode(intake))
+  tab.reload()
+  tab.click("Finish")
+  expect tab.is_visible("Fix {problems} problems to finish. Start with this one.")
+  tab.click(role(:tab, "App"))
+  tab.click(feature.title)
+  expect tab.texts(css(".waiting")) == ["{problems} problems set aside while this is off."]
+  tab.click("Finish")
+  tab.click("Download branding.json")
+  file = tab.downloads()[0].text()
+  expect file.contains("pay_button") and not file.contains("oops")
+  expect file.contains(`"stamp_card"`) == (feature != :loyalty)
 }
 
 test "undoing a repair takes the handoff away, and it doesn't come back by itself" {

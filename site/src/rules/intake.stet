@@ -34,8 +34,21 @@ pub fn Intake.is_enabled(self, feature: Feature) -> Bool {
 }
 
 pub fn Intake.set_enabled(edit self, feature: Feature, is_enabled: Bool) {
+  claim @is_enabled(feature) == (is_enabled or feature == :ordering)
+  claim every other: Feature {
+    other == feature or @is_enabled(other) == old @is_enabled(other)
+  }
+
+  claim identical(self, Intake { ..old self, extras: @extras })
+
   @extras.retain(other => other != feature)
   if is_enabled { @extras.push(feature) }
+}
+
+pub fn Intake.switched(self, feature: Feature, is_enabled: Bool) -> Intake {
+  var changed = self
+  changed.set_enabled(feature, is_enabled)
+  changed
 }
 
 // The chosen languages, once each and in the usual order.

@@ -14,6 +14,17 @@ pub spec fn Problem.is_about(self, line: Line) -> Bool {
   self is :faulty(named, _) | :too_wide(named) and named == line
 }
 
+// A pair of colors may meet in several features.
+pub spec fn Problem.shows_in(self, feature: Feature) -> Bool {
+  match self {
+    :no_name | :long_name => feature == :ordering
+    :low_contrast(pair) => any meeting in meetings {
+      meeting.pair == pair and meeting.feature == feature
+    }
+    :faulty(line, _) | :too_wide(line) => line.message.feature == feature
+  }
+}
+
 pub fn fits(words: Words, text: Str) -> Bool {
   slots.all(slot => slot.words != words or slot.excess(text) <= 0)
 }
@@ -208,17 +219,42 @@ pub fn problems_in(intake: Intake) -> List<Problem> {
 
 // The problems that switching a feature on would bring.
 pub fn waiting_in(intake: Intake, feature: Feature) -> List<Problem> {
+  claim if not intake.is_enabled(feature) {
+    every problem: Problem {
+      result.has(problem)
+        == (has_problem(intake.switched(feature, true), problem)
+          and not has_problem(intake, problem))
+    }
+  }
+
   if intake.is_enabled(feature) { return [] }
-  var widened = intake
-  widened.set_enabled(feature, true)
   known = problems_in(intake)
-  problems_in(widened).filter(problem => not known.has(problem))
+  problems_in(intake.switched(feature, true)).filter(problem => not known.has(problem))
 }
 
-// Take an intake that's ready. Switch off any features, and then do anything at all to their
-// wording, and to the colors that only they use. It's still ready.
+// The usual case: only one feature has problems, and the client switches it off.
+pub proof fn switching_off_unblocks(intake: Intake, feature: Feature) {
+  require feature != :ordering
+  require every problem in problems_in(intake) {
+    every other: Feature {
+      if intake.is_enabled(other) and problem.shows_in(other) { other == feature }
+    }
+  }
+
+  claim is_ready(intake.switched(feature, false))
+
+  disabled_features_never_block(intake, intake.switched(feature, false))
+}
+
+// Take any intake, and switch off each feature that has a problem, and any others. Then do anything
+// at all to their wording, and to the colors that only they use. It's ready.
 pub proof fn disabled_features_never_block(before: Intake, after: Intake) {
-  require is_ready(before)
+  require every problem in problems_in(before) {
+    every feature: Feature {
+      not (problem.shows_in(feature) and after.is_enabled(feature))
+    }
+  }
+
   require after.name == before.name and after.limit == before.limit
   require after.languages == before.languages
   require every feature: Feature {
@@ -237,6 +273,31 @@ pub proof fn disabled_features_never_block(before: Intake, after: Intake) {
   }
 
   claim is_ready(after)
+
+  prove every meeting in meetings {
+    if after.is_enabled(meeting.feature) { before.passes(meeting.pair) }
+  } by {
+    prove not problems_in(before).has(:low_contrast(meeting.pair))
+  }
+
+  prove name_problem(before.app_name()) is none
+
+  wording_stays_sound(before, after, problems_in(before))
+}
+
+proof fn wording_stays_sound(before: Intake, after: Intake, found: [Problem]) {
+  require covers_unsound_lines(found, before)
+  require every line: Line {
+    if is_used(after, line) {
+      is_used(before, line) and not found.any(it => it.is_about(line))
+    }
+  }
+
+  require every line: Line {
+    if after.is_enabled(line.message.feature) { after.typed.get(line) == before.typed.get(line) }
+  }
+
+  claim has_sound_wording(after)
 
   prove every line: Line {
     if is_used(after, line) { after.wording(line) == before.wording(line) }
