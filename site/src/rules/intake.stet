@@ -70,6 +70,12 @@ pub fn Intake.app_name(self) -> Text { tidy(@name) }
 pub fn Intake.typed_in(self, line: Line) -> Text { @typed.get(line) else "" }
 
 pub fn Intake.type_in(edit self, line: Line, text: Str) {
+  claim every other: Line {
+    @typed_in(other) == if other == line { text } else { old @typed_in(other) }
+  }
+
+  claim identical(self, Intake { ..old self, typed: @typed })
+
   if text.is_empty() { _ = @typed.swap_remove(line) } else { @typed[line] = text }
 }
 
@@ -93,5 +99,11 @@ pub fn Intake.copy_standard(edit self, message: Message, language: Language) {
 }
 
 pub fn Intake.use_standard(edit self, message: Message, language: Language) {
+  claim every line: Line {
+    @typed_in(line) == if message.lines(language).has(line) { "" } else { old @typed_in(line) }
+  }
+
+  claim identical(self, Intake { ..old self, typed: @typed })
+
   for line in message.lines(language) { @type_in(line, "") }
 }

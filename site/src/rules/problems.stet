@@ -53,6 +53,14 @@ pub spec fn has_sound_wording(intake: Intake) -> Bool {
   }
 }
 
+// A proof can't measure every label, so claims that need this suppose it, and a test tries each
+// line.
+pub spec fn is_standard_sound() -> Bool {
+  every line: Line {
+    if line.message.has_form(line.language, line.form) { is_sound(line, standard.wording(line)) }
+  }
+}
+
 pub spec fn has_contrast(intake: Intake) -> Bool {
   every meeting in meetings {
     if intake.is_enabled(meeting.feature) { intake.passes(meeting.pair) }

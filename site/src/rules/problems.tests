@@ -16,6 +16,16 @@ test "only a name is needed, with every feature and language at the strictest li
   expect problems_in(Intake { ..everything, name: "Restauracja Staropolska" }) == [:long_name]
 }
 
+// This is `is_standard_sound`, which the claims about repairs suppose.
+test "every line of the standard wording is sound" {
+  message = each(Message.all)
+  for language in Language.all {
+    for line in message.lines(language) {
+      expect wording_problem(line, standard.wording(line)) is none
+    }
+  }
+}
+
 test "a singular and a plural aren't enough for Polish" {
   var intake = named()
   intake.type_in(polish(:dish_count, :one), `{count} pieróg`)

@@ -4,12 +4,30 @@ import ./catalog { Line, Message }
 import ./color_repair { changes_pass }
 import ./intake { Intake }
 import ./polish_nouns
-import ./problems { Problem, is_sound, name_problem, wording_problem }
+import ./problems { Problem, is_sound, name_problem, used_pairs, wording_problem }
 import ./rewording
-import ./scheme { Scheme }
+import ./scheme { Pair, Scheme }
 import ./template { doubles_currency, tidy }
 
 pub type Repair = rename(Text) | recolor(Scheme) | reword(Line, Text) | use_standard(Line)
+
+// The repair is for the very name, pair or line that has the problem, and what it puts there is
+// good. Text is already tidy, so that what a button offers is just what the app will show.
+spec fn Repair.is_for(self, intake: Intake, problem: Problem) -> Bool {
+  match self {
+    :rename(name) => problem is :long_name and tidy(name) == name and name_problem(name) is none
+    :recolor(scheme) => problem is :low_contrast(pair) and mends_pair(intake, pair, scheme)
+    :reword(line, wording) =>
+      problem.is_about(line) and tidy(wording) == wording and is_sound(line, wording)
+    :use_standard(line) => problem.is_about(line)
+  }
+}
+
+spec fn mends_pair(intake: Intake, pair: Pair, scheme: Scheme) -> Bool {
+  every other in used_pairs(intake) {
+    if other == pair or intake.passes(other) { scheme.passes(other, intake.limit) }
+  }
+}
 
 // A missing name has no repair but to type one.
 pub fn repairs_for(intake: Intake, problem: Problem) -> List<Repair> {
@@ -22,6 +40,8 @@ pub fn repairs_for(intake: Intake, problem: Problem) -> List<Repair> {
       :use_standard(_) => true
     }
   }
+
+  claim every repair in result { repair.is_for(intake, problem) }
 
   match problem {
     :no_name => []
@@ -41,35 +61,43 @@ pub fn Repair.apply(self, edit intake: Intake) {
   }
 }
 
+fn is_good_name(name: Str) -> Bool { tidy(name) == name and name_problem(name) is none }
+
+fn is_good_wording(line: Line, wording: Str) -> Bool {
+  claim result == (tidy(wording) == wording and is_sound(line, wording))
+
+  tidy(wording) == wording and wording_problem(line, wording) is none
+}
+
 fn shorter_names(name: Str) -> List<Text> {
-  claim every shorter in result { name_problem(shorter) is none }
+  claim every shorter in result { tidy(shorter) == shorter and name_problem(shorter) is none }
 
   var found = List<Text>()
   for proposals in [rewording.name_endings(name), rewording.shortenings(name)] {
-    shorter = proposals.first_where(proposal => name_problem(proposal) is none) else continue
+    shorter = proposals.first_where(is_good_name) else continue
     if not found.has(shorter) { found.push(shorter) }
   }
 
   if not found.is_empty() { return found }
   for letters in reverse 1..=60 {
     start = tidy(unicode.first_graphemes(name, letters))
-    if name_problem(start) is none { return [start] }
+    if is_good_name(start) { return [start] }
   }
 
   []
 }
 
 fn rewordings(intake: Intake, line: Line) -> List<Text> {
-  claim every wording in result { is_sound(line, wording) }
+  claim every wording in result { tidy(wording) == wording and is_sound(line, wording) }
 
   wording = intake.wording(line)
   if template.looks_blank(wording) {
-    return guesses(intake, line).filter(guess => wording_problem(line, guess) is none)
+    return guesses(intake, line).filter(guess => is_good_wording(line, guess))
   }
 
   mended = rewording.with_placeholders(wording, line.message.placeholders)
   for proposal in [mended] + rewording.shortenings(mended) {
-    if wording_problem(line, proposal) is none { return [proposal] }
+    if is_good_wording(line, proposal) { return [proposal] }
   }
 
   []

@@ -29,6 +29,7 @@ test "a missing placeholder goes where it most likely belongs" {
   expect offered(:stamp_count, "Masz gwiazdki") == [`Masz {count} gwiazdki`]
   expect offered(:party, "O 18:00, 2 osoby") == [`O {time} {count} osoby`]
   expect offered(:greeting, "Dzień dobry!") == [`Dzień dobry {customer}!`]
+  expect offered(:greeting, "Hej !") == [`Hej {customer}!`]
   expect offered(:pay_button, "Płacę") == [`Płacę {total}`]
 }
 

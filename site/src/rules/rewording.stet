@@ -18,7 +18,7 @@ pub fn with_placeholders(wording: Str, required: [Placeholder]) -> Text {
 
   var text = tidy(spell(kept))
   for placeholder in missing { text = with_added(text, placeholder) }
-  without_doubled_currency(text)
+  tidy(without_doubled_currency(text))
 }
 
 // The total brings its own currency, however it came to be in the wording.

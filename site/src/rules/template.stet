@@ -59,7 +59,11 @@ pub fn parse(text: Str) -> List<Part> {
 pub fn spell(parts: [Part]) -> Text { parts.map(part => part.spelling()).join("") }
 
 // A space or a zero-width character doesn't count as wording.
-pub fn looks_blank(text: Str) -> Bool { unicode.trim_where(text, is_invisible).is_empty() }
+pub fn looks_blank(text: Str) -> Bool {
+  claim if text.is_empty() { result }
+
+  unicode.trim_where(text, is_invisible).is_empty()
+}
 
 fn is_invisible(c: Char) -> Bool {
   unicode.trim("{c}").is_empty() or unicode.is_default_ignorable(c)
