@@ -4,7 +4,9 @@ import ./catalog { Line, Message }
 import ./color_repair { changes_pass }
 import ./intake { Intake }
 import ./polish_nouns
-import ./problems { Problem, is_sound, name_problem, used_pairs, wording_problem }
+import ./problems {
+  Problem, has_problem, is_sound, is_standard_sound, name_problem, used_pairs, wording_problem,
+}
 import ./rewording
 import ./scheme { Pair, Scheme }
 import ./template { doubles_currency, tidy }
@@ -58,6 +60,36 @@ pub fn Repair.apply(self, edit intake: Intake) {
     :recolor(scheme) => intake.scheme = scheme
     :reword(line, wording) => intake.type_in(line, wording)
     :use_standard(line) => intake.use_standard(line.message, line.language)
+  }
+}
+
+pub fn Repair.applied_to(self, intake: Intake) -> Intake {
+  var repaired = intake
+  @apply(edit repaired)
+  repaired
+}
+
+// The problem is gone, and there's none that wasn't there before.
+spec fn mends(before: Intake, after: Intake, problem: Problem) -> Bool {
+  not has_problem(after, problem) and every other: Problem {
+    if has_problem(after, other) { has_problem(before, other) }
+  }
+}
+
+// So a client who keeps taking repairs has ever fewer problems.
+pub proof fn every_repair_mends(intake: Intake, problem: Problem, repair: Repair) {
+  require is_standard_sound()
+  require has_problem(intake, problem) and repairs_for(intake, problem).has(repair)
+  claim mends(intake, repair.applied_to(intake), problem)
+
+  prove repair.is_for(intake, problem)
+
+  after = repair.applied_to(intake)
+  match repair {
+    :rename(_) => prove mends(intake, after, problem)
+    :recolor(_) => prove mends(intake, after, problem)
+    :reword(_, _) => prove mends(intake, after, problem)
+    :use_standard(_) => prove mends(intake, after, problem)
   }
 }
 

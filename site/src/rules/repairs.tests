@@ -129,9 +129,7 @@ test "every repair mends its problem, and brings no other" (entries: List<Entry>
   before = problems_in(intake)
   for problem in before {
     for repair in repairs_for(intake, problem) {
-      var repaired = copy intake
-      repair.apply(edit repaired)
-      after = problems_in(repaired)
+      after = problems_in(repair.applied_to(intake))
       expect not after.has(problem)
       expect after.all(other => before.has(other))
     }
