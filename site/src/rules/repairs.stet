@@ -7,9 +7,9 @@ import ./polish_nouns
 import ./problems {
   Problem, has_problem, is_sound, is_standard_sound, name_problem, used_pairs, wording_problem,
 }
-import ./rewording
+import ./rewording { keeps_counted }
 import ./scheme { Pair, Scheme }
-import ./template { doubles_currency, tidy }
+import ./template { doubles_currency, fault_in, is_exact, looks_blank, tidy }
 
 pub type Repair = rename(Text) | recolor(Scheme) | reword(Line, Text) | use_standard(Line)
 
@@ -31,6 +31,17 @@ spec fn mends_pair(intake: Intake, pair: Pair, scheme: Scheme) -> Bool {
   }
 }
 
+// Wording that's only too wide keeps all that the client wrote after the count. Any other keeps all
+// that's there once its placeholders are mended.
+spec fn spares_counted(line: Line, written: Str, offered: Str) -> Bool {
+  if is_exact(written, line.message.placeholders) and not doubles_currency(written) {
+    keeps_counted(written, offered)
+  } else {
+    looks_blank(written)
+      or keeps_counted(rewording.with_placeholders(written, line.message.placeholders), offered)
+  }
+}
+
 // A missing name has no repair but to type one.
 pub fn repairs_for(intake: Intake, problem: Problem) -> List<Repair> {
   claim problem is :no_name | :long_name or not result.is_empty()
@@ -44,6 +55,9 @@ pub fn repairs_for(intake: Intake, problem: Problem) -> List<Repair> {
   }
 
   claim every repair in result { repair.is_for(intake, problem) }
+  claim every repair in result {
+    if repair is :reword(line, offered) { spares_counted(line, intake.wording(line), offered) }
+  }
 
   match problem {
     :no_name => []
@@ -121,13 +135,16 @@ fn shorter_names(name: Str) -> List<Text> {
 
 fn rewordings(intake: Intake, line: Line) -> List<Text> {
   claim every wording in result { tidy(wording) == wording and is_sound(line, wording) }
+  claim every wording in result { spares_counted(line, intake.wording(line), wording) }
 
   wording = intake.wording(line)
-  if template.looks_blank(wording) {
+  if looks_blank(wording) {
     return guesses(intake, line).filter(guess => is_good_wording(line, guess))
   }
 
-  mended = rewording.with_placeholders(wording, line.message.placeholders)
+  required = line.message.placeholders
+  is_faulty = fault_in(wording, required) is not none
+  mended = if is_faulty { rewording.with_placeholders(wording, required) } else { wording }
   for proposal in [mended] + rewording.shortenings(mended) {
     if is_good_wording(line, proposal) { return [proposal] }
   }

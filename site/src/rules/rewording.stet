@@ -81,12 +81,14 @@ const possessives: [Str] = [
   "dein", "deine", "mein", "meine", "unser", "unsere", "ваш", "ваша", "ваше", "ваші",
 ]
 
+// There's no telling which word is the thing that's counted, so all that follows the count stays.
+pub spec fn keeps_counted(wording: Str, shorter: Str) -> Bool {
+  if wording.cut_text(`{count}`).1 is some(counted) { shorter.ends_with(counted) } else { true }
+}
+
 // Ever shorter versions.
 pub fn shortenings(wording: Str) -> List<Text> {
-  // There's no telling which word is the thing that's counted, so all that follows the count stays.
-  claim if wording.cut_text(Placeholder.count.spelling()).1 is some(counted) {
-    every shorter in result { shorter.ends_with(counted) }
-  }
+  claim every shorter in result { keeps_counted(wording, shorter) }
 
   count = Placeholder.count.spelling()
   (start, some(counted)) = wording.cut_text(count) else return with_fewer_words(wording)
