@@ -5,7 +5,7 @@ import ./language { Language, cldr_form }
 import ./problems { is_ready, is_used, problems_in, used_lines, used_pairs }
 import ./scheme { Limit, Pair, Role, Scheme }
 import ./screens { meetings }
-import ./template { doubles_currency, is_exact }
+import ./template { doubles_currency, has_currency_after_total, is_exact }
 
 pub type Handoff {
   pub readonly name: Text,
@@ -27,7 +27,9 @@ pub type Handoff {
   // Each has exactly its required placeholders.
   claim every line, text in @wording { is_exact(text, line.message.placeholders) }
   // No total has its currency written after it a second time.
-  claim every _, text in @wording { not doubles_currency(text) }
+  claim every _, text in @wording {
+    not doubles_currency(text) and not has_currency_after_total(text)
+  }
   // Nothing that a customer can see falls below the limit.
   claim every meeting in meetings {
     if @features.has(meeting.feature) { @scheme.passes(meeting.pair, @limit) }

@@ -9,7 +9,9 @@ import ./problems {
 }
 import ./rewording { keeps_counted }
 import ./scheme { Pair, Scheme }
-import ./template { doubles_currency, fault_in, is_exact, looks_blank, tidy }
+import ./template {
+  doubles_currency, fault_in, has_currency_after_total, is_exact, looks_blank, tidy,
+}
 
 pub type Repair = rename(Text) | recolor(Scheme) | reword(Line, Text) | use_standard(Line)
 
@@ -49,7 +51,9 @@ pub fn repairs_for(intake: Intake, problem: Problem) -> List<Repair> {
     match repair {
       :rename(name) => name_problem(name) is none
       :recolor(scheme) => changes_pass(intake, scheme)
-      :reword(line, wording) => is_sound(line, wording) and not doubles_currency(wording)
+      :reword(line, wording) => is_sound(line, wording)
+        and not doubles_currency(wording)
+        and not has_currency_after_total(wording)
       :use_standard(_) => true
     }
   }
