@@ -34,6 +34,11 @@ pub type Handoff {
   claim every meeting in meetings {
     if @features.has(meeting.feature) { @scheme.passes(meeting.pair, @limit) }
   }
+  // The contrast report has just the pairs that a customer can see.
+  claim every pair: Pair {
+    @pairs.has(pair)
+      == any meeting in meetings { meeting.pair == pair and @features.has(meeting.feature) }
+  }
 
 pub fn finish(intake: Intake) -> Handoff? {
   claim (result is not none) == is_ready(intake)
@@ -69,6 +74,18 @@ fn used_wording(intake: Intake) -> Map<Line, Text> {
 
 // A color that only a disabled feature uses hasn't been checked, so it isn't handed over.
 pub fn Handoff.roles(self) -> List<Role> {
+  claim every role: Role {
+    result.has(role) == any meeting in meetings {
+      @features.has(meeting.feature) and (meeting.pair.ink == role or meeting.pair.ground == role)
+    }
+  }
+
+  prove every pair in @pairs {
+    any meeting in meetings { meeting.pair == pair and @features.has(meeting.feature) }
+  } by {
+    prove @pairs.has(pair)
+  }
+
   Role.all.filter(role => @pairs.any(pair => pair.has(role)))
 }
 

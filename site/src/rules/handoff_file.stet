@@ -1,9 +1,13 @@
 // branding.json, the file that the agency builds the app from.
 import json { Json }
+import ./catalog { Line }
 import ./handoff { Handoff }
 import ./scheme { hex, write_ratio }
 
 data Contrast is Json { color: Text, against: Text, ratio: Text }
+
+// By language, then by message, and then by plural form.
+type Messages = Map<Text, Map<Text, Map<Text, Text>>>
 
 data Branding is Json {
   app_name: Text,
@@ -12,17 +16,32 @@ data Branding is Json {
   colors: Map<Text, Text>,
   contrast_limit: Text,
   contrast: List<Contrast>,
-  // By language, then by message, and then by plural form.
-  messages: Map<Text, Map<Text, Map<Text, Text>>>,
+  messages: Messages,
 }
 
-pub fn write(handoff: Handoff) -> Text {
-  var messages = Map<Text, Map<Text, Map<Text, Text>>>()
-  for line, text in handoff.wording {
+spec fn filed_under(messages: Messages, line: Line) -> Text? {
+  in_language = try messages.get(line.language.code)
+  forms = try in_language.get(line.message.name)
+  try forms.get(line.form.name)
+}
+
+fn nested(wording: Map<Line, Text>) -> Messages {
+  claim every line: Line { filed_under(result, line) == wording.get(line) }
+
+  var messages = Messages()
+  for line, text in wording {
+    invariant every other: Line {
+      filed_under(messages, other) == if _rest.has(other) { none } else { wording.get(other) }
+    }
+
     edit in_language = messages.get_or_insert(line.language.code, Map())
     in_language.get_or_insert(line.message.name, Map())[line.form.name] = text
   }
 
+  messages
+}
+
+pub fn write(handoff: Handoff) -> Text {
   branding = Branding {
     app_name: handoff.name,
     features: handoff.features.map(feature => Text(feature.name)),
@@ -34,7 +53,7 @@ pub fn write(handoff: Handoff) -> Text {
       against: pair.ground.name,
       ratio: write_ratio(handoff.scheme.contrast(pair)),
     }),
-    messages,
+    messages: nested(handoff.wording),
   }
 
   json.pretty(json.encode(branding))

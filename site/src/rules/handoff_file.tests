@@ -1,9 +1,12 @@
-import ./catalog { Line, Message }
+import ./catalog { Feature, Message }
 import ./clients { Entry, intake_of }
+import ./examples
 import ./handoff { finish }
 import ./intake { Intake }
+import ./language { Language }
 import ./problems { problems_in }
 import ./repairs { repairs_for }
+import ./scheme { Limit, Role, read_color }
 
 fn branding_of(intake: Intake) -> Branding {
   json.decode<Branding>(write(finish(intake) else panic("the intake isn't ready")))
@@ -44,5 +47,40 @@ test "taking the first suggestion each time always ends in a complete file" (ent
         for placeholder in message.placeholders { expect text.contains(placeholder.spelling()) }
       }
     }
+  }
+}
+
+test "the file has just what the form had, under the names that the agency reads" (
+  extras: List<Feature>,
+  languages: intake.Languages,
+  limit: Limit,
+) {
+  var form = Intake { ..examples.ramen_bar(), extras, languages, limit, typed: Map() }
+  form.scheme.muted = scheme.rgb(0xd0d0e0)
+  used = problems.used_lines(form)
+
+  // No two lines are alike, and each needs escaping.
+  for index, line in used {
+    holes = line.message.placeholders.map(placeholder => placeholder.spelling()).join("")
+    form.type_in(line, "\"{index}\\{holes}")
+  }
+
+  file = json.parse(write(finish(form) else panic("the form isn't ready")))
+  for line in used {
+    code = ["pl", "en", "uk", "de"][Int(line.language)]
+    expect file.at("messages").at(code).at(line.message.name).at(line.form.name).text()
+      == form.typed_in(line)
+  }
+
+  branding = branding_of(form)
+  expect branding.messages.values().flat_map(all => all.values()).sum(forms => forms.size)
+    == used.size
+  expect branding.features == Feature.all.filter(it => form.is_enabled(it)).map(it => Text(it.name))
+  expect branding.languages.size == Language.all.count(language => languages.has(language))
+  expect branding.contrast_limit == limit.title
+  for role in Role.all {
+    is_shown = role is not :stamp | :stamp_card or extras.has(:loyalty)
+    expect read_color(branding.colors.get(role.name) else "")
+      == if is_shown { form.scheme.color(role) } else { none }
   }
 }
