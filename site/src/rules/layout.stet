@@ -67,10 +67,16 @@ pub fn only_with(feature: Feature, pieces: [Piece]) -> List<Piece> {
   pieces.map(piece => Piece { ..piece, feature })
 }
 
+// A panel is painted right up to its edges, so it also touches whatever lies just beyond them.
+fn Piece.reach(self) -> Area {
+  if @shape is not :panel(_) { return @area }
+  at(@area.x - 1, @area.y - 1, @area.width + 2, @area.height + 2)
+}
+
 // The panels that show around a piece, from the top down. Pieces are listed in the order that
 // they're painted, so a panel that covers all of its area hides whatever came before.
 pub fn panels_behind(pieces: [Piece], index: Size) -> List<Piece> {
-  area = pieces[index].area
+  area = pieces[index].reach()
   var panels = List<Piece>()
   for below in reverse pieces[..index] {
     if below.shape is not :panel(_) or not below.area.overlaps(area) { continue }

@@ -22,6 +22,11 @@ test "a card needn't stand out from the background, but a button must" {
   expect grounds_of_last([page, panel(:brand, card.area)]) == [:background]
 }
 
+test "a panel that's flush with a card's edge touches the background too" {
+  expect grounds_of_last([page, card, panel(:accent, at(10, 20, 20, 8))]) == [:card, :background]
+  expect grounds_of_last([page, card, panel(:accent, at(11, 20, 20, 8))]) == [:card]
+}
+
 test "an icon in the cards' color is checked against the background" {
   expect grounds_of_last([page, icon(:pin, :card, 0, 0)]) == [:background]
 }
