@@ -129,12 +129,15 @@ fn shorter_names(name: Str) -> List<Text> {
   }
 
   if not found.is_empty() { return found }
+  visible = template.without_leading_space(name)
   for letters in reverse 1..=60 {
-    start = tidy(unicode.first_graphemes(name, letters))
+    start = tidy(unicode.first_graphemes(visible, letters))
     if is_good_name(start) { return [start] }
   }
 
-  []
+  // Even one letter can be too wide, if it's many characters joined together.
+  first = visible.first_chars(1)
+  if is_good_name(first) { [first] } else { [] }
 }
 
 fn rewordings(intake: Intake, line: Line) -> List<Text> {

@@ -120,6 +120,17 @@ test "a missing Polish form is guessed from another" {
 expect shorter_names("Pierogarnia u Babci Zosi") == ["U Babci Zosi", "Pierogarnia u Babci"]
 expect shorter_names("Najlepszapierogarniawmiescie") == ["Najlepszapierogarnia"]
 
+test "a name that's too long has a repair, however it begins" {
+  expect shorter_names("\u{a0}".repeat(70) + "Najlepszapierogarniawmiescie")
+    == ["Najlepszapierogarnia"]
+  expect shorter_names("🥟\u{200d}".repeat(9) + "🥟") == ["🥟"]
+}
+
+test "any name that's too long has a repair" (start: Text, times: u8) {
+  name = tidy(start.repeat(times))
+  if name_problem(name) is some(:long_name) { expect not shorter_names(name).is_empty() }
+}
+
 test "every repair mends its problem, and brings no other" (entries: List<Entry>, is_full: Bool) {
   var intake = intake_of(entries)
   if is_full {

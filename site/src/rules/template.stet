@@ -129,7 +129,7 @@ pub fn after_currency(text: Str) -> Str? {
   none
 }
 
-fn without_leading_space(text: Str) -> Str {
+pub fn without_leading_space(text: Str) -> Str {
   claim text.ends_with(result)
   claim if begins_with_currency(text) {
     begins_with_currency(result) and result[0] is 'z' | 'Z' | 'p' | 'P'
