@@ -7,6 +7,7 @@ Polish's plural forms: 1 pieróg, 2 pierogi, 5 pierogów, 1,5 pieroga.
 
     stet run --watch    # serves it at http://127.0.0.1:8080
     stet test           # some tests need Chromium, and one needs Arial or Liberation Sans
+    stet test --scripts # also checks the screens' pixels, which needs Python 3
     stet prove
     stet release        # writes the site to site/dist
 
@@ -27,25 +28,43 @@ The draft is kept in the browser. **Draft** also saves it as a file, for someone
 
 ## The rules, and what's proved
 
-The proofs are in site/src/rules, which has no vars or views.
+The proofs are in site/src/rules, which has no vars or views. They're about calls that return. They
+stop at three things that are only tested: the ratio of two colors, which colors meet, and how wide a
+label is. "How the rest is tested" has those.
 
 **Every message of an enabled feature is complete.** It's proved that a handoff has every plural form
 of every such message in each chosen language, and no other wording. Each has its required
-placeholders once, and no other braces (handoff.stet, template.stet). Which forms a language has,
-which count takes which form, and writing the handoff to JSON are only tested.
+placeholders once, and no other braces (handoff.stet, template.stet). It's proved that the forms
+asked for are just those that some count takes under CLDR's rules, that the screens pick the form
+that CLDR gives, and that a handoff has wording for a count of any size (language.stet). CLDR's rules
+are written out there by hand, and tests list the counts up to 99 separately. That wording of
+nothing but invisible characters counts as missing is only tested.
 
 **"zł" or "PLN" never comes straight after {total},** which has its own currency. Either, as a whole
 word, is a problem there in every language, in any letter case and with or without spaces between.
 The first repair takes out just that word, unless what's left is too wide and has to be shortened
 too. A repair that puts {total} in place of a written amount takes the amount's "zł" or "PLN" with
 it. Other names for money, such as "złotych" or "€", aren't checked, and nor is a currency before
-{total}. It's proved that no handoff and no rewording has what the page takes for a doubled currency
-(handoff.stet, repairs.stet). Recognizing one, and what its repair says, are only tested.
+{total}. It's proved that no handoff and no rewording has {total}, then any ordinary or no-break
+spaces, and then either word, where that ends the wording or comes before an ASCII space or mark
+(template.stet, handoff.stet, repairs.stet). Rarer spaces, a mark such as "…" after the word, that
+"złotych" is left alone, and what the repair says, are only tested.
+
+**The list of problems is exact.** It's proved that each problem in it is real, says something true
+of its name, pair or line, and is in an enabled feature and a chosen language. It's also proved that
+no bad name, failing pair, or faulty or too wide line is left out, though a line shows one problem at
+a time (problems.stet). That none is listed twice, and where its pins go, are only tested.
+
+**A repair mends its problem, and brings no other.** That's proved for every repair that's offered,
+and so is that it's for the very name, pair or line that has the problem (repairs.stet). The proof
+supposes that the standard wording is complete and fits, which is tested for every line of it. It's
+proved that a problem with a color or with wording always has a repair. That a long name has one is
+only tested.
 
 **A suggested color passes the chosen limit everywhere it's used.** It's proved that a pair of colors
 which fails always gets a suggestion, that each suggestion mends that pair, and that each color it
-changes passes wherever it meets another in an enabled feature (color_repair.stet). Working out from
-the layouts which colors meet is only tested. The ratio is tested against WCAG 2's formula.
+changes passes wherever it meets another in an enabled feature. No pair that passed before is spoiled
+(color_repair.stet, repairs.stet).
 
 **A suggestion stays close to the client's color.** It changes one color if that's enough. If it
 isn't, Brand takes its nearest shade that passes against Background and Cards as they stand, and
@@ -55,15 +74,17 @@ another color's, the suggestion moves several. All of this is only tested, at ea
 themes.
 
 **Problems in disabled features never block finishing.** It's proved that a handoff is made exactly
-when there's a name that fits, and the enabled features' colors and wording pass. A form that can be
-finished still can after features are switched off, whatever is then done to their wording or to
-colors that only they use (handoff.stet, problems.stet).
+when there's a name that fits, and the enabled features' colors and wording pass. Any form can be
+finished once each feature that shows a problem is switched off, whatever is then done to their
+wording or to colors that only they use (handoff.stet, problems.stet). Ordering can't be switched
+off, so its problems have to be mended, as does a pair of colors that it shares with another feature.
 
 **A shortening never drops a word that comes after {count},** since the page can't tell which of
 them is the thing that's counted. It drops only earlier words, and keeps the first unless it's one
 such as "Twoje". If that isn't enough, only the standard wording is offered. It's proved that a
-shortening ends with all that followed {count} (rewording.stet). Mending the placeholders, which
-comes before it, is only tested.
+rewording which is offered for a label that's only too wide ends with all that the client wrote after
+{count} (repairs.stet). If its placeholders or its currency have to be mended first, it's proved to
+keep all that follows {count} after that, and the mending is only tested.
 
 **Every rewording but the standard is a guess,** and is marked as one to be checked. Nothing checks
 its grammar or its sense, so "Masz jedną gwiazdkę" is offered as "Masz jedną {count} gwiazdkę", and
@@ -72,9 +93,20 @@ with the sample values and a count that takes its form: "Masz jedną 1 gwiazdkę
 isn't wording, and isn't marked.
 
 It's also proved that suggested wording has exactly its placeholders, and fits as the page measures
-it (repairs.stet). Measuring is only tested, against widths worked out by hand and against what
-Chromium draws. That the standard wording is complete and fits is tested, for every line of it. All
-that the page shows and does is only tested.
+it (repairs.stet). For branding.json, it's proved that each line is filed under its own language,
+message and form, and that the colors and pairs to hand over are just those that the enabled features
+use (handoff_file.stet, handoff.stet). Writing those out as JSON is only tested.
+
+## How the rest is tested
+
+- **The ratio** is compared with WCAG 2's formula, for every level of red, green, blue and gray
+  against every gray, for generated colors, and for some within a hair of a limit.
+- **Which colors meet** is compared with Chromium's pixels by site/test/drawn_colors.py, with no extra
+  feature, each one and all of them. Two colors have to touch at just the places that the page
+  checks, and no other color may be drawn. It uses the standard Polish wording, and hides the photos.
+- **Widths** are compared with some worked out by hand, and with what Chromium draws. Each line is
+  also brought to its limit, and has to be a problem exactly when some count cuts it short.
+- **All that the page shows and does** is only tested, by page tests that read it back.
 
 ## Where the brief was silent
 
@@ -103,6 +135,7 @@ The owner has confirmed these.
   that. scripts/font_widths.py made the table of widths.
 - site/src: the state, in draft.stet, viewing.stet and finishing.stet.
 - site/src/views: the views, each with its styles.
+- site/test: the script that checks the screens' pixels.
 
 It uses Stet's look, icons, tabs, menus, toasts, tooltips, shortcuts, uploads, undo, data_table and
 code_view. These parts were left:
