@@ -1,7 +1,7 @@
 // What the labels on the sample screens say.
 import ./catalog { Line, Message }
 import ./intake { Intake }
-import ./language { Count, Language }
+import ./language { Count, Language, cldr_form }
 import ./layout { Label, Words }
 import ./standard
 import ./template { looks_blank }
@@ -14,6 +14,12 @@ pub fn Preview.line_of(self, message: Message) -> Line {
   // The screens only show lines that the client is asked for, and that are checked.
   claim result.message == message and result.language == @language
   claim message.has_form(@language, result.form)
+  claim result.form
+    == if message.placeholders.has(:count) and @count is :whole(number) {
+      cldr_form(@language, number)
+    } else {
+      :other
+    }
 
   form = if message.is_counted() { @language.form_for(@count) } else { :other }
   Line { message, language: @language, form }
