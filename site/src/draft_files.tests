@@ -61,3 +61,14 @@ test "a draft that was saved with a doubled currency opens, and has that problem
   expect tab.value("App name") == "Bar Miś"
   expect tab.texts(css(".problem h3 span:last-child")) == ["The currency is doubled"]
 }
+
+test "a client who looks at an example, and comes back another day, still has their draft" {
+  tab = open_tab("/")
+  tab.type("App name", "Bar Miś")
+  tab.click("Draft")
+  tab.click("Nocny Ramen")
+  tab.reload()
+  tab.click("Draft")
+  tab.click("Bring back Bar Miś")
+  expect tab.value("App name") == "Bar Miś"
+}
