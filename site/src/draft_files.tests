@@ -72,3 +72,53 @@ test "a client who looks at an example, and comes back another day, still has th
   tab.click("Bring back Bar Miś")
   expect tab.value("App name") == "Bar Miś"
 }
+
+type Replacement = blank | example | file
+type Interruption = reload | other_tab | two_more_replacements | undone_return
+
+fn replace_draft(tab: BrowserTab, replacement: Replacement) {
+  if replacement == :file {
+    return open_file(tab, "draft.json", json.encode(Intake { ..Intake.blank(), name: "Cudzy bar" }))
+  }
+
+  tab.click("Draft")
+  tab.click(if replacement == :blank { "Start a blank form" } else { "Nocny Ramen" })
+}
+
+fn bring_back(tab: BrowserTab, name: Str) {
+  tab.click("Draft")
+  tab.click("Bring back {name}")
+}
+
+test "however a draft is replaced, and whatever comes next, all of it can be brought back" {
+  tab = open_tab("/")
+  tab.type("App name", "Bar Miś")
+  tab.click("Offer German")
+  written = tab.stored(:local, "intake")
+  replace_draft(tab, each(Replacement.all))
+  expect tab.value("App name") != "Bar Miś"
+  match each(Interruption.all) {
+    :reload => tab.reload()
+    :other_tab => {
+      other = open_tab("/")
+      other.type("App name", "Inny bar")
+      replace_draft(other, :blank)
+    }
+    :two_more_replacements => {
+      for name in ["Drugi bar", "Trzeci bar"] {
+        tab.type("App name", name)
+        replace_draft(tab, :example)
+      }
+
+      tab.reload()
+    }
+    :undone_return => {
+      bring_back(tab, "Bar Miś")
+      tab.click("Undo")
+      tab.reload()
+    }
+  }
+
+  bring_back(tab, "Bar Miś")
+  expect tab.stored(:local, "intake") == written
+}
