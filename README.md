@@ -24,7 +24,9 @@ It opens on an example client with six problems. **Draft** has a blank form and 
    has a close-up, and repairs that take one press. Any change can be undone.
 4. **Finish** gives a handoff to print, and `branding.json` for the agency.
 
-The draft is kept in the browser. **Draft** also saves it as a file, for someone else to open.
+The draft is kept in the browser, but Undo is forgotten on a reload, or when another tab changes the
+draft. So **Draft** can bring back the last ten drafts that were replaced by a blank form, an example
+or a file. It also saves the draft as a file, for someone else to open.
 
 ## The rules, and what's proved
 
@@ -133,7 +135,7 @@ The owner has confirmed these.
 - site/src/rules: mockups.stet lays out the screens, which the page draws and screens.stet reads to
   find where colors meet and words must fit. problems.stet, repairs.stet and handoff.stet build on
   that. scripts/font_widths.py made the table of widths.
-- site/src: the state, in draft.stet, viewing.stet and finishing.stet.
+- site/src: the state, in draft.stet, draft_files.stet, viewing.stet and finishing.stet.
 - site/src/views: the views, each with its styles.
 - site/test: the script that checks the screens' pixels.
 
@@ -143,4 +145,4 @@ code_view. These parts were left:
 - extra/zoomable, since a press on a screen opens a field, and each problem has its own close-up.
 - extra/themed, since it works out a readable palette, and the screens must show a client's colors
   exactly as they are.
-- widgets/dialog, since whatever replaces the draft can be undone, and so needs no question.
+- widgets/dialog, since a draft that's replaced can be brought back, so there's no need to ask.

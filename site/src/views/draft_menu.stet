@@ -2,7 +2,9 @@ import icons { Icon }
 import uploads
 import widgets/menus
 import ../draft_files
+import ../rules/earlier_drafts { max_kept }
 import ../rules/examples
+import ../rules/template { looks_blank }
 
 pub view DraftMenu() {
   <menus.Popover class="ghost" popup_label="Draft">
@@ -49,6 +51,23 @@ pub view DraftMenu() {
           <i style.background-color={example.scheme.brand}></i>{example.name}
         </button>
       }
+      <EarlierChoices/>
     </div>
   </menus.Popover>
+}
+
+view EarlierChoices() {
+  if not draft_files.earlier.is_empty() { <small>"Earlier drafts (the last {max_kept})"</small> }
+  for index, earlier in draft_files.earlier key index {
+    name = if looks_blank(earlier.name) { "a draft with no name" } else { earlier.app_name() }
+    <button
+      class="ghost"
+      on.click={
+        menus.close_popover()
+        draft_files.start_from(earlier, "Here’s {name}.")
+      }
+    >
+      <i style.background-color={earlier.scheme.brand}></i><span>"Bring back {name}"</span>
+    </button>
+  }
 }
