@@ -108,6 +108,14 @@ test "no rewording loses anything from the count on" (
   }
 }
 
+test "mending the count doesn't drop the thing that's counted" {
+  expect offered(:minutes_left, "Zostało 15min") == [`Zostało {count}min`]
+  expect offered(:stamp_count, "Masz 5\u{a0}gwiazdek") == ["Masz \{count}\u{a0}gwiazdek"]
+  expect offered(:minutes_left, `Jeszcze {15 minut}`) == [`Jeszcze {count} minut`]
+  expect offered(:minutes_left, `Jeszcze {count} {minut}`) == [`Jeszcze {count} minut`]
+  expect offered(:stamp_count, "Masz gwiazdki w aplikacji") == []
+}
+
 test "a missing Polish form is guessed from another" {
   line = Line { message: :stamp_count, language: :polish, form: :one }
   var intake = Intake.blank()
