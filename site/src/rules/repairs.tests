@@ -108,6 +108,40 @@ test "no rewording loses anything from the count on" (
   }
 }
 
+// The ways that a client might write so many of something.
+fn countings_of(thing: Str) -> List<Text> {
+  placeholders: List<Text> = [`{count}`, `{liczba}`, `{count`, `count}`, `{5}`]
+  numbers: List<Text> = ["5", "1,5", "10-15", "3/10", "pięć"]
+  var found: List<Text> = [thing]
+  for gap in [" ", "\u{a0}", "-", ""] {
+    found += (placeholders + numbers).map(count => count + gap + thing)
+  }
+
+  found
+    + placeholders.map(count => "{count} \{{thing}}")
+    + (numbers + ["count", "liczba"]).map(count => "\{{count} {thing}}")
+}
+
+// Here the test knows which word is counted, though the page can't.
+test "however the count is written, or if it's left out, what's counted is in every rewording" {
+  message = each(Message.all.filter(message => message.is_counted()))
+  thing = each("ciast", "⭐")
+  time = if message == :party { ` {time}` } else { "" }
+  var offers = 0
+  for counting in countings_of(thing) {
+    for start in ["", "Masz ", "Masz już u nas aż "] {
+      for ending in ["", " dziś", " na swojej nowej karcie"] {
+        for wording in offered(message, start + counting + ending + time) {
+          expect wording.contains(thing)
+          offers += 1
+        }
+      }
+    }
+  }
+
+  expect offers > 100
+}
+
 test "mending the count doesn't drop the thing that's counted" {
   expect offered(:minutes_left, "Zostało 15min") == [`Zostało {count}min`]
   expect offered(:stamp_count, "Masz 5\u{a0}gwiazdek") == ["Masz \{count}\u{a0}gwiazdek"]
