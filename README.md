@@ -86,7 +86,9 @@ them is the thing that's counted. It drops only earlier words, and keeps the fir
 such as "Twoje". If that isn't enough, only the standard wording is offered. It's proved that a
 rewording which is offered for a label that's only too wide ends with all that the client wrote after
 {count} (repairs.stet). If its placeholders or its currency have to be mended first, it's proved to
-keep all that follows {count} after that, and the mending is only tested.
+keep all that follows {count} after that. That the mending keeps the thing that's counted, as in
+"15min", is only tested, and a lone word in braces may be taken for a misspelled placeholder. Wording
+with nothing where the count belongs is never shortened.
 
 **Every rewording but the standard is a guess,** and is marked as one to be checked. Nothing checks
 its grammar or its sense, so "Masz jedną gwiazdkę" is offered as "Masz jedną {count} gwiazdkę", and

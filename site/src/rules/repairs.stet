@@ -152,7 +152,12 @@ fn rewordings(intake: Intake, line: Line) -> List<Text> {
   required = line.message.placeholders
   is_faulty = fault_in(wording, required) is not none
   mended = if is_faulty { rewording.with_placeholders(wording, required) } else { wording }
-  for proposal in [mended] + rewording.shortenings(mended) {
+  var proposals: List<Text> = [mended]
+  if not rewording.leaves_out_count(wording, required) {
+    proposals += rewording.shortenings(mended)
+  }
+
+  for proposal in proposals {
     if is_good_wording(line, proposal) { return [proposal] }
   }
 

@@ -27,7 +27,7 @@ test "a misspelled placeholder is put right" {
 test "a missing placeholder goes where it most likely belongs" {
   expect offered(:basket_count, "Masz 5 dań w koszyku") == [`Masz {count} dań w koszyku`]
   expect offered(:stamp_count, "Masz gwiazdki") == [`Masz {count} gwiazdki`]
-  expect offered(:party, "O 18:00, 2 osoby") == [`O {time} {count} osoby`]
+  expect offered(:party, "O 18:00, 2 osoby") == [`O {time}, {count} osoby`]
   expect offered(:greeting, "Dzień dobry!") == [`Dzień dobry {customer}!`]
   expect offered(:greeting, "Hej !") == [`Hej {customer}!`]
   expect offered(:pay_button, "Płacę") == [`Płacę {total}`]

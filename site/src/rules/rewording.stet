@@ -4,6 +4,21 @@ import ./template { Part, Placeholder, after_currency, parse, spell, tidy }
 
 // Puts back the placeholders that the client probably meant, and takes out any others.
 pub fn with_placeholders(wording: Str, required: [Placeholder]) -> Text {
+  var text = with_stand_ins_replaced(wording, required)
+  for placeholder in required {
+    if not text.contains(placeholder.spelling()) { text = with_added(text, placeholder) }
+  }
+
+  tidy(without_doubled_currency(text))
+}
+
+// Nothing shows where the count belongs, so any word may be the thing that's counted.
+pub fn leaves_out_count(wording: Str, required: [Placeholder]) -> Bool {
+  required.has(:count) and not with_stand_ins_replaced(wording, required).contains(`{count}`)
+}
+
+// Puts in each placeholder that the client misspelled, or gave an example of.
+fn with_stand_ins_replaced(wording: Str, required: [Placeholder]) -> Text {
   parts = parse(close_braces(wording, required))
   var missing = required.filter(placeholder => not parts.has(:hole(placeholder)))
   var kept = List<Part>()
@@ -11,15 +26,34 @@ pub fn with_placeholders(wording: Str, required: [Placeholder]) -> Text {
     match part {
       :words(_) => kept.push(part)
       :hole(placeholder) if required.has(placeholder) and not kept.has(part) => kept.push(part)
+      :unknown(inside) if missing.first() == Placeholder.count => {
+        kept += [:hole(missing.remove(0)), :words(after_first_word(inside))]
+      }
       :hole(_) | :unknown(_) if not missing.is_empty() => kept.push(:hole(missing.remove(0)))
+      :unknown(inside) if kept.has(:hole(:count)) => kept.push(:words(inside))
       else => {}
     }
   }
 
   var text = tidy(spell(kept))
-  for placeholder in missing { text = with_added(text, placeholder) }
-  tidy(without_doubled_currency(text))
+  for placeholder in missing { text = with_example_replaced(text, placeholder) }
+  text
 }
+
+// In "{15min}" or "{liczba minut}", only the start stands for the count.
+fn after_first_word(inside: Str) -> Str {
+  text = unicode.trim(inside)
+  if text.bytes.first() is some(first) and first.is_digit() { return after_number(text) }
+  unicode.split_prefix_where(text, c => not c.is_space()).1
+}
+
+// What follows a number such as "15", "1,5", "10-15" or "18:00".
+fn after_number(text: Str) -> Str {
+  (start, _) = unicode.split_prefix_where(text, c => c.is_digit() or is_in_numbers(c))
+  text[unicode.split_suffix_where(start, is_in_numbers).0.size..]
+}
+
+fn is_in_numbers(c: Char) -> Bool { c is ',' | '.' | ':' | '/' | '-' | '–' }
 
 // The total brings its own currency, however it came to be in the wording.
 fn without_doubled_currency(text: Str) -> Text {
@@ -47,12 +81,20 @@ fn close_braces(wording: Str, required: [Placeholder]) -> Text {
 }
 
 // A client who wrote "5 dań" or "o 18:00" gave an example where the placeholder belongs.
+fn with_example_replaced(text: Str, placeholder: Placeholder) -> Text {
+  var words = words_of(text)
+  index = words.find_where(word => is_example_of(word, placeholder)) else return text
+  while placeholder == :total and begins_with_thousands(words[index..]) { words.remove(index) }
+
+  // The "min" of "15min" has to stay, though the "€" of "15€" has to go.
+  rest = if placeholder is :count | :time { after_number(words[index]) } else { "" }
+  words[index] = placeholder.spelling() + rest
+  words.join(" ")
+}
+
 fn with_added(text: Str, placeholder: Placeholder) -> Text {
   var words = words_of(text)
-  if words.find_where(word => is_example_of(word, placeholder)) is some(index) {
-    while placeholder == :total and begins_with_thousands(words[index..]) { words.remove(index) }
-    words[index] = placeholder.spelling()
-  } else if placeholder == :count {
+  if placeholder == :count {
     words.insert(max(0, words.size - 1), placeholder.spelling())
   } else if text.strip_suffix("!") is some(exclaimed) {
     return "{exclaimed} {placeholder.spelling()}!"
