@@ -24,6 +24,11 @@ test "a misspelled placeholder is put right" {
   expect offered(:dish_count, wording) == [`{count} dania`]
 }
 
+test "a longer name for a placeholder leaves nothing behind" {
+  expect offered(:greeting, `Cześć, {customer_name}!`) == [`Cześć, {customer}!`]
+  expect offered(:pay_button, `Zapłać {subtotal}`) == [`Zapłać {total}`]
+}
+
 test "a missing placeholder goes where it most likely belongs" {
   expect offered(:basket_count, "Masz 5 dań w koszyku") == [`Masz {count} dań w koszyku`]
   expect offered(:stamp_count, "Masz gwiazdki") == [`Masz {count} gwiazdki`]
