@@ -3,6 +3,7 @@ import ./catalog { Feature }
 import ./clients { Entry, intake_of }
 import ./language { Form, Language }
 import ./problems { problems_in }
+import ./standard
 
 // What's offered in place of this wording, besides the standard.
 fn offered(message: Message, wording: Str) -> List<Text> {
@@ -27,6 +28,23 @@ test "a misspelled placeholder is put right" {
 test "a longer name for a placeholder leaves nothing behind" {
   expect offered(:greeting, `Cześć, {customer_name}!`) == [`Cześć, {customer}!`]
   expect offered(:pay_button, `Zapłać {subtotal}`) == [`Zapłać {total}`]
+}
+
+test "whatever a placeholder is called, all of that name gives way to the right one" {
+  line = Line { message: each(Message.all), language: each(Language.all), form: :other }
+  right = standard.wording(line)
+  for placeholder in line.message.placeholders {
+    for start in ["", "sub", "order_", "user."] {
+      for ending in ["", "er", "Name", "_name", ".value", ":d", "2"] {
+        name = "\{{start}{placeholder.name}{ending}}"
+        for wrong in [name, "\{{name}}"] {
+          var intake = Intake.blank()
+          intake.type_in(line, right.replace(placeholder.spelling(), wrong))
+          expect rewordings(intake, line) == [right]
+        }
+      }
+    }
+  }
 }
 
 test "a missing placeholder goes where it most likely belongs" {
