@@ -27,6 +27,7 @@ test "a misspelled placeholder is put right" {
 
 test "a longer name for a placeholder leaves nothing behind" {
   expect offered(:greeting, `Cześć, {customer_name}!`) == [`Cześć, {customer}!`]
+  expect offered(:greeting, `Cześć, {customer_name!`) == [`Cześć, {customer}!`]
   expect offered(:pay_button, `Zapłać {subtotal}`) == [`Zapłać {total}`]
 }
 

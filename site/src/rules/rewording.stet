@@ -19,7 +19,7 @@ pub fn leaves_out_count(wording: Str, required: [Placeholder]) -> Bool {
 
 // Puts in each placeholder that the client misspelled, or gave an example of.
 fn with_stand_ins_replaced(wording: Str, required: [Placeholder]) -> Text {
-  parts = parse(close_braces(wording, required))
+  parts = close_braces(wording, required)
   var missing = required.filter(placeholder => not parts.has(:hole(placeholder)))
   var kept = List<Part>()
   for part in parts {
@@ -65,19 +65,43 @@ fn without_doubled_currency(text: Str) -> Text {
 }
 
 // "{count", "count}" and "{ Count }" all become "{count}".
-fn close_braces(wording: Str, required: [Placeholder]) -> Text {
-  var text = spell(parse(wording).map(part => {
+fn close_braces(wording: Str, required: [Placeholder]) -> List<Part> {
+  var parts = parse(wording).map(part => {
     :unknown(name) = part else return part
     :hole(Placeholder.from_name(name.trim().lower_ascii()) else return part)
-  }))
+  })
 
   for placeholder in required {
-    (name, spelling) = (placeholder.name, placeholder.spelling())
-    if not text.contains(spelling) { text = text.replace("\{{name}", spelling) }
-    if not text.contains(spelling) { text = text.replace("{name}}", spelling) }
+    for index in 1..parts.size {
+      if parts.has(:hole(placeholder)) { break }
+      (parts[index - 1], parts[index]) = closed(parts[index - 1], parts[index], placeholder)
+        else continue
+    }
   }
 
-  text
+  parts
+}
+
+// Two neighbors, if one is a brace with no partner and the word beside it names the placeholder.
+fn closed(first: Part, second: Part, placeholder: Placeholder) -> (Part, Part)? {
+  if first == :brace("\{") and second is :words(text) {
+    (name, rest) = unicode.split_prefix_where(text, is_in_names)
+    if is_name_for(name, placeholder) { return (:hole(placeholder), :words(rest)) }
+  }
+
+  if first is :words(text) and second == :brace("}") {
+    (start, name) = unicode.split_suffix_where(text, is_in_names)
+    if is_name_for(name, placeholder) { return (:words(start), :hole(placeholder)) }
+  }
+
+  none
+}
+
+fn is_in_names(c: Char) -> Bool { c == '_' or unicode.is_word_char(c) }
+
+// What's joined to "count" may be the thing that's counted.
+fn is_name_for(word: Str, placeholder: Placeholder) -> Bool {
+  if placeholder == :count { word == placeholder.name } else { word.contains(placeholder.name) }
 }
 
 // A client who wrote "5 dań" or "o 18:00" gave an example where the placeholder belongs.
