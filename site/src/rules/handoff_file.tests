@@ -84,3 +84,13 @@ test "the file has just what the form had, under the names that the agency reads
       == if is_shown { form.scheme.color(role) } else { none }
   }
 }
+
+// A text field takes out a pasted "\n", but not the line breaks of design tools and word
+// processors.
+test "a line break that's pasted into a label reaches the file as a space" {
+  var intake = Intake { ..Intake.blank(), name: "Bar\u{2028}Miś" }
+  intake.type_in(Line { message: :total_label, language: :polish, form: :other }, "Do\u{b}zapłaty")
+  branding = branding_of(intake)
+  expect branding.app_name == "Bar Miś"
+  expect branding.messages["pl"]["total_label"]["other"] == "Do zapłaty"
+}
