@@ -1,3 +1,4 @@
+import unicode
 import ./catalog { Feature, Message }
 import ./clients { Entry, intake_of }
 import ./examples
@@ -93,4 +94,30 @@ test "a line break that's pasted into a label reaches the file as a space" {
   branding = branding_of(intake)
   expect branding.app_name == "Bar Miś"
   expect branding.messages["pl"]["total_label"]["other"] == "Do zapłaty"
+}
+
+fn every_character_in(categories: [Str]) -> List<Char> {
+  var found = List<Char>()
+  for category in categories {
+    for range in (unicode.category_ranges(category) else panic("no such category")).chunks(2) {
+      for code in range[0]..=range[1] { found.push(Char(code)) }
+    }
+  }
+
+  found
+}
+
+test "no control character or line break is handed over, or counts as wording" {
+  line = Line { message: :total_label, language: :polish, form: :other }
+  characters = every_character_in(["Cc", "Zl", "Zp"])
+  expect characters.size == 67
+  for c in characters {
+    var intake = Intake { ..Intake.blank(), name: "{c}Bar{c}Miś{c}" }
+    intake.type_in(line, "{c}Za {c}to{c}")
+    expect branding_of(intake).app_name == "Bar Miś"
+    expect branding_of(intake).messages["pl"]["total_label"]["other"] == "Za to"
+    intake.type_in(line, "{c}")
+    expect branding_of(intake).messages["pl"]["total_label"]["other"] == "Razem"
+    expect problems_in(Intake { ..intake, name: "{c}" }) == [:no_name]
+  }
 }
