@@ -40,7 +40,8 @@ placeholders once, and no other braces (handoff.stet, template.stet). It's prove
 asked for are just those that some count takes under CLDR's rules, that the screens pick the form
 that CLDR gives, and that a handoff has wording for a count of any size (language.stet). CLDR's rules
 are written out there by hand, and tests list the counts up to 99 separately. That wording of
-nothing but invisible characters counts as missing is only tested.
+nothing but invisible characters counts as missing, and that a pasted line break or control
+character becomes a space, are only tested.
 
 **"zł" or "PLN" never comes straight after {total},** which has its own currency. Either, as a whole
 word, is a problem there in every language, in any letter case and with or without spaces between.

@@ -74,8 +74,8 @@ fn close_braces(wording: Str, required: [Placeholder]) -> List<Part> {
   for placeholder in required {
     for index in 1..parts.size {
       if parts.has(:hole(placeholder)) { break }
-      (parts[index - 1], parts[index]) = closed(parts[index - 1], parts[index], placeholder)
-        else continue
+      (parts[index - 1], parts[index]) =
+        closed(parts[index - 1], parts[index], placeholder) else continue
     }
   }
 

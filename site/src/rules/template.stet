@@ -66,11 +66,18 @@ pub fn looks_blank(text: Str) -> Bool {
 }
 
 fn is_invisible(c: Char) -> Bool {
-  unicode.trim("{c}").is_empty() or unicode.is_default_ignorable(c)
+  is_gap(c) or unicode.trim("{c}").is_empty() or unicode.is_default_ignorable(c)
 }
 
-// A label is one line, with single spaces between its words.
-pub fn tidy(text: Str) -> Text { text.words().list().join(" ") }
+// An ordinary space, a control character or a line break.
+fn is_gap(c: Char) -> Bool {
+  c is '\u{0}'..=' ' | '\u{7f}'..='\u{9f}' | '\u{2028}' | '\u{2029}'
+}
+
+// A label is one line, with single spaces between its words. A no-break space is left as it is.
+pub fn tidy(text: Str) -> Text {
+  unicode.split_where(text, is_gap).filter(word => not word.is_empty()).join(" ")
+}
 
 // The wording says something, has each required placeholder once, and has no other braces.
 pub spec fn is_exact(text: Str, required: [Placeholder]) -> Bool {
