@@ -33,6 +33,14 @@ test "a code that's left unfinished changes nothing, and the client is told" {
   expect tab.is_visible("“#12345” isn’t a solid color, so Brand is still #EE6C4D.")
 }
 
+test "a code with a digit too many changes nothing either" {
+  tab = open_colors()
+  for text in ["#112233", "#1122334"] { tab.type("Brand color", text) }
+  tab.press("enter")
+  expect tab.value("Brand color") == "#EE6C4D"
+  expect tab.is_visible("“#1122334” isn’t a solid color, so Brand is still #EE6C4D.")
+}
+
 test "a color's name is taken when Enter is pressed" {
   tab = open_colors()
   tab.type("Brand color", "navy")
