@@ -41,6 +41,25 @@ test "a code with a digit too many changes nothing either" {
   expect tab.is_visible("“#1122334” isn’t a solid color, so Brand is still #EE6C4D.")
 }
 
+test "only what's in the field at the end decides the color, whatever was typed on the way" {
+  (text, expected) = each(
+    ("#11223380", "#00FF00"),
+    ("112233ff", "#112233"),
+    ("#112233;", "#00FF00"),
+    ("orangered", "#FF4500"),
+    ("orange juice", "#00FF00"),
+    ("#12345", "#00FF00"),
+    ("", "#00FF00"),
+  )
+  tab = open_colors()
+  tab.type("Brand color", "#00FF00")
+  tab.press("enter")
+  tab.type("Brand color", "#ABCDEF")
+  for size in 0..=text.size { tab.type("Brand color", text[..size]) }
+  if each(true, false) { tab.press("enter") } else { tab.focus("Accent color") }
+  expect tab.value("Brand color") == expected
+}
+
 test "a color's name is taken when Enter is pressed" {
   tab = open_colors()
   tab.type("Brand color", "navy")
