@@ -39,8 +39,12 @@ view ColorField(role: Role, pairs: List<Pair>) {
   // What's in the field while it's being typed in.
   var typed: Text? = none
 
+  // The color from before the typing began, which comes back if the text is refused.
+  var color_before = draft.intake.scheme.color(role)
+
   // A short code waits until the field is left, since "#EE6" is also the start of "#EE6C4D".
   fn keep_typing(text: Str) {
+    if @typed is none { @color_before = draft.intake.scheme.color(role) }
     @typed = text
     if text.trim().replace("#", "").size == 6 and read_color(text) is some(found) {
       set_color(role, found)
@@ -50,8 +54,9 @@ view ColorField(role: Role, pairs: List<Pair>) {
   fn finish_typing() {
     text = @typed.take() else return
     if read_color(text) is some(found) { return set_color(role, found) }
+    set_color(role, @color_before)
     toasts.show(
-      "“{text}” isn’t a solid color, so {role.title} is still {hex(draft.intake.scheme.color(role))}.",
+      "“{text}” isn’t a solid color, so {role.title} is still {hex(@color_before)}.",
       kind: :warning,
     )
   }
