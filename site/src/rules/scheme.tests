@@ -79,6 +79,8 @@ test "a color can be written in several ways" {
   expect read_color("#f00") == rgb(0xff0000)
 }
 
+expect read_color(each("\u{a0}#ff6347", "FF6347\u{a0}")) == rgb(0xff6347)
+
 test "a color that's unfinished or see-through is refused" {
   expect read_color(each("", "#ff", "#ff634", "#ff634780", "transparent", "czerwony")) is none
 }
