@@ -1,6 +1,7 @@
 // A brand's colors, and the contrast that's asked of them.
 import colors { Color }
 import json { Json }
+import unicode
 
 // The app is designed in two tones, and a deep color only ever has to stand out from a pale one. A
 // dark theme swaps the two. That's why there's always a scheme that passes.
@@ -96,7 +97,8 @@ pub fn write_ratio(ratio: F64) -> Text { "{((ratio * 100.0).floor() / 100.0).to_
 
 // Reads a color as a client might paste it from a brand book, with or without its "#".
 pub fn read_color(text: Str) -> Solid? {
-  Solid.of(colors.parse(text.trim()) else try colors.parse("#{text.trim()}"))
+  code = unicode.trim(text)
+  Solid.of(colors.parse(code) else try colors.parse("#{code}"))
 }
 
 pub fn rgb(value: u32) -> Solid {

@@ -1,4 +1,5 @@
 // The second step: the contrast limit, and each color beside those that it meets.
+import unicode
 import widgets/toasts
 import ../draft
 import ../rules/places { Field }
@@ -46,7 +47,7 @@ view ColorField(role: Role, pairs: List<Pair>) {
   fn keep_typing(text: Str) {
     if @typed is none { @color_before = draft.intake.scheme.color(role) }
     @typed = text
-    if text.trim().replace("#", "").size == 6 and read_color(text) is some(found) {
+    if unicode.trim(text).replace("#", "").size == 6 and read_color(text) is some(found) {
       set_color(role, found)
     }
   }
