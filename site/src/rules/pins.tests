@@ -1,8 +1,18 @@
-import ./catalog { Feature, Line }
+import random
+import ./catalog { Feature, Line, Message }
 import ./language { Language }
 import ./layout { screen_height }
 import ./problems { problems_in }
 import ./scheme { Role, rgb }
+
+fn expect_apart_and_on_screen(pins: [Pin]) {
+  for index, pin in pins {
+    expect 0 <= pin.x <= screen_width and 0 <= pin.y <= screen_height
+    expect pins[..index].all(
+      other => max((pin.x - other.x).abs(), (pin.y - other.y).abs()) >= pin_size
+    )
+  }
+}
 
 test "when every color is the same, the pins are still apart and on the screen" {
   var intake = Intake { ..Intake.blank(), extras: Feature.all }
@@ -10,12 +20,7 @@ test "when every color is the same, the pins are still apart and on the screen" 
   preview = Preview { language: each(Language.all), count: :whole(5) }
   pins = pins_on(each(Screen.all), intake, problems_in(intake), preview)
   expect pins.size >= 5
-  for index, pin in pins {
-    expect 0 <= pin.x <= screen_width and 0 <= pin.y <= screen_height
-    expect pins[..index].all(
-      other => max((pin.x - other.x).abs(), (pin.y - other.y).abs()) >= pin_size
-    )
-  }
+  expect_apart_and_on_screen(pins)
 }
 
 test "pins that crowd the tab bar stay on the screen" {
@@ -33,4 +38,30 @@ test "pins that crowd the tab bar stay on the screen" {
   pins = pins_on(:menu, intake, problems_in(intake), preview)
   expect pins.size == 4
   for pin in pins { expect pin.y <= screen_height }
+}
+
+test "whatever is wrong, each problem in view has a pin, on the screen and clear of the others" (
+  seed: u64,
+  preview: Preview,
+) {
+  var rng = random.new(seed)
+  var intake = Intake { ..Intake.blank(), extras: Feature.all, languages: [preview.language] }
+  for role in Role.all {
+    if rng.below(4) > 0 { intake.scheme.color(role) = rgb(0x777777) }
+  }
+
+  for message in Message.all {
+    intake.type_in(preview.line_of(message), "i".repeat(rng.below(80)) + "}".repeat(rng.below(2)))
+  }
+
+  found = problems_in(intake)
+  for screen in Screen.all {
+    pins = pins_on(screen, intake, found, preview)
+    expect pins.map(pin => pin.problem) == found.filter(problem => {
+      is_in_view(problem, preview)
+        and spoiled_spots(intake, problem).any(spot => spot.screen == screen)
+    })
+
+    expect_apart_and_on_screen(pins)
+  }
 }
