@@ -50,6 +50,13 @@ test "a file that isn't a draft changes nothing" {
   expect tab.value("App name") == "Pierogarnia Zosi"
 }
 
+test "a file with a name that no field could hold is refused" {
+  tab = open_tab("/")
+  open_file(tab, "draft.json", json.encode(Intake { ..Intake.blank(), name: "ab ".repeat(300) }))
+  expect tab.is_visible("draft.json isn’t a draft that was saved from this page.")
+  expect tab.value("App name") == "Pierogarnia Zosi"
+}
+
 test "a draft that was saved with a doubled currency opens, and has that problem" {
   tab = open_tab("/")
   draft = `{"name":"Bar Miś","extras":[],"languages":["polish"],"limit":"standard",`
