@@ -1,5 +1,7 @@
 import test_tabs { BrowserTab, css, open_tab }
 import ./reading { labels_on }
+import ./rules/catalog { Feature, Message }
+import ./rules/language { Language }
 
 with test_tabs
 
@@ -55,6 +57,33 @@ test "a file with a name that no field could hold is refused" {
   open_file(tab, "draft.json", json.encode(Intake { ..Intake.blank(), name: "ab ".repeat(300) }))
   expect tab.is_visible("draft.json isn’t a draft that was saved from this page.")
   expect tab.value("App name") == "Pierogarnia Zosi"
+}
+
+test "no part of a file can be much larger than the form could make it" {
+  var intake = Intake.blank()
+  match each("name", "wording", "unused wording", "features", "languages") {
+    "name" => intake.name = "a".repeat(300)
+    "wording" => intake.type_in(Message.greeting.lines(:polish)[0], "a".repeat(300))
+    "unused wording" => intake.type_in(Message.party.lines(:german)[0], "a".repeat(300))
+    "features" => intake.extras = List.filled(300, Feature.coupons)
+    else => intake.languages = List.filled(300, Language.german)
+  }
+
+  tab = open_tab("/")
+  open_file(tab, "draft.json", json.encode(intake))
+  expect tab.value("App name") == "Pierogarnia Zosi"
+}
+
+test "a draft with everything switched on and its fields full still opens" {
+  full = "ż".repeat(200)
+  var intake = Intake { ..Intake.blank(), name: full, extras: Feature.all, languages: Language.all }
+  intake.type_in(Message.greeting.lines(:polish)[0], full)
+
+  // A repair can add placeholders to a full field, if what's in it takes no room.
+  intake.type_in(Message.party.lines(:polish)[0], "\u{200b}".repeat(200) + ` {count} {time}`)
+  tab = open_tab("/")
+  open_file(tab, "draft.json", json.encode(intake))
+  expect tab.value("App name") == full and tab.attribute("App name", "maxlength") == "200"
 }
 
 test "a draft that was saved with a doubled currency opens, and has that problem" {
