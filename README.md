@@ -26,7 +26,8 @@ It opens on an example client with six problems. **Draft** has a blank form and 
 
 The draft is kept in the browser, but Undo is forgotten on a reload, or when another tab changes the
 draft. So **Draft** can bring back the last ten drafts that were replaced by a blank form, an example
-or a file. It also saves the draft as a file, for someone else to open.
+or a file. It also saves the draft as a file, for someone else to open. A field takes 200
+characters, and a file with much more in one is refused.
 
 ## The rules, and what's proved
 

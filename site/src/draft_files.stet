@@ -41,7 +41,7 @@ pub action open(file: File) {
   queue if running
 
   text = if Files.size(file) <= max_file_size { await Files.read_text(file) } else { none }
-  if json.try_decode<Intake>(text else "") is some(opened) {
+  if json.try_decode<Intake>(text else "") is some(opened) and opened.could_be_entered() {
     start_from(opened, "Opened {Files.name(file)}.")
   } else {
     toasts.show("{Files.name(file)} isn’t a draft that was saved from this page.", kind: :error)

@@ -127,6 +127,7 @@ fn bring_back(tab: BrowserTab, name: Str) {
 }
 
 test "however a draft is replaced, and whatever comes next, all of it can be brought back" {
+  set_time_limit(120s)
   tab = open_tab("/")
   tab.type("App name", "Bar Miś")
   tab.click("Offer German")

@@ -6,6 +6,9 @@ import ./scheme { Limit, Pair, Scheme, plain_scheme }
 import ./standard
 import ./template { looks_blank, tidy }
 
+// How many characters a field takes.
+pub const max_typed = 200
+
 pub type Languages = List<Language> where not it.is_empty(), "must have a language"
 
 pub data Intake is Json {
@@ -27,6 +30,15 @@ pub fn Intake.blank() -> Intake {
     scheme: plain_scheme,
     typed: Map(),
   }
+}
+
+// A file can hold far more than the form can, and looking for its repairs would freeze the page.
+pub fn Intake.could_be_entered(self) -> Bool {
+  most = max_typed + 50  // A repair may add placeholders to a full field.
+  @name.char_count() <= most
+    and @typed.all((_, text) => text.char_count() <= most)
+    and @extras.size <= Feature.all.size
+    and @languages.size <= Language.all.size
 }
 
 pub fn Intake.is_enabled(self, feature: Feature) -> Bool {

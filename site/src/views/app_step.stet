@@ -3,6 +3,7 @@ import ../draft
 import ../draft_files
 import ../rules/catalog { Feature }
 import ../rules/examples
+import ../rules/intake { max_typed }
 import ../rules/language { Language }
 import ../rules/places { Field }
 import ../rules/problems { name_problem, waiting_in }
@@ -29,7 +30,7 @@ pub view AppStep() {
       aria-label="App name"
       id={Field.name.id()}
       autocomplete="off"
-      maxlength="200"
+      maxlength={max_typed}
       aria-invalid={name_problem(draft.intake.app_name()) is not none}
       on.focus={viewing.enter_field(:name)}
       value={draft.intake.name}

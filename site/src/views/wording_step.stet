@@ -2,6 +2,7 @@
 import ../draft
 import ../rules/catalog { Feature, Line, Message }
 import ../rules/explanations { examples }
+import ../rules/intake { max_typed }
 import ../rules/language { Language }
 import ../rules/places { Field }
 import ../rules/problems { widest_text, wording_problem }
@@ -81,7 +82,7 @@ view LineField(line: Line, is_custom: Bool) {
       id={Field.wording(line).id()}
       lang={line.language.code}
       autocomplete="off"
-      maxlength="200"
+      maxlength={max_typed}
       on.focus={viewing.enter_field(:wording(line))}
       aria-label={
         if message.is_counted() { "{message.title}, {line.form.name}" } else { message.title }
