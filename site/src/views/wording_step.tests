@@ -1,4 +1,4 @@
-import test_tabs { BrowserTab, css, open_tab, role }
+import test_tabs { BrowserTab, css, open_tab, role, wait }
 import ../reading { labels_on }
 
 with test_tabs
@@ -62,4 +62,12 @@ test "the meter measures what fills a placeholder, and not its name" {
 test "the total's hint says that it has its currency" {
   expect open_wording().attribute(css("#message-pay_button code"), "data-tip")
     == "Required. The app puts an amount of money with its currency here."
+}
+
+test "the keyboard reaches a placeholder's hint" {
+  tab = open_wording()
+  tab.focus("Total label")
+  tab.press("tab")
+  wait(1s)
+  expect tab.is_visible("Required. The app puts an amount of money with its currency here.")
 }
