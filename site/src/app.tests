@@ -1,4 +1,4 @@
-import test_tabs { css, open_tab }
+import test_tabs { css, open_tab, role }
 import ./reading { labels_on }
 import ./rules/font
 
@@ -64,6 +64,13 @@ test "a label is drawn as wide as it's measured" {
     drawn = tab.bounding_box(css("#screen-menu text", text: name)).width / scale
     expect (drawn - F64(font.bold(18).width(name))).abs() <= 1.5
   }
+}
+
+test "whatever has a tooltip can take the keyboard's focus" {
+  tab = open_tab("/")
+  tab.click(role(:tab, each("App", "Colors", "Wording")))
+  expect tab.count(css("[data-tip]")) > 0
+  expect tab.count(css("[data-tip]:not(button):not(input):not([tabindex='0'])")) == 0
 }
 
 test "a saved draft that can't be read gives way to the example" {
