@@ -49,7 +49,7 @@ view MessageFields(message: Message, language: Language) {
     <header>
       <h4>{message.title}</h4>
       for placeholder in message.placeholders {
-        <code data-tip="Required. The app puts {placeholder.meaning} here.">
+        <code tabindex="0" data-tip="Required. The app puts {placeholder.meaning} here.">
           {placeholder.spelling()}
         </code>
       }
