@@ -17,6 +17,9 @@ test "every Polish, Ukrainian and German letter is in the table" {
 expect regular(100).width("z\u{307}") == regular(100).width("ż")
 expect regular(10).width("🥟") == 13
 
+// A phone's emoji keyboard adds U+FE0F, which has the sign drawn as an emoji.
+expect regular(10).width("®\u{fe0f}") == 13
+
 test "text is cut only when it has to be" {
   expect regular(10).cut_to(56, "0123456789") == "0123456789"
   expect regular(10).cut_to(55, "0123456789") == "01234567…"
