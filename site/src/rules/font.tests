@@ -20,6 +20,14 @@ expect regular(10).width("🥟") == 13
 // A phone's emoji keyboard adds U+FE0F, which has the sign drawn as an emoji.
 expect regular(10).width("®\u{fe0f}") == 13
 
+test "whatever Unicode lets be drawn as an emoji takes an emoji's room when it is" {
+  for range in (unicode.property_ranges("Emoji") else panic("no such property")).chunks(2) {
+    for code in range[0]..=range[1] {
+      for font in [regular(10), bold(10)] { expect font.width("{Char(code)}\u{fe0f}") == 13 }
+    }
+  }
+}
+
 test "text is cut only when it has to be" {
   expect regular(10).cut_to(56, "0123456789") == "0123456789"
   expect regular(10).cut_to(55, "0123456789") == "01234567…"
