@@ -44,8 +44,18 @@ fn Font.units(self, character: Char) -> Int {
 
 // In pixels of the sample screens, rounded up.
 pub fn Font.width(self, text: Str) -> Int {
-  var units = 0
-  for character in text.chars { units += @units(character) }
+  var units = 0, last = 0
+  for character in text.chars {
+    // These two have the character before them, such as "®" or "1", drawn as an emoji.
+    if character is '\u{fe0f}' | '\u{20e3}' {
+      if last > 0 { units += unknown_width - last }
+      last = 0
+    } else {
+      last = @units(character)
+      units += last
+    }
+  }
+
   (units * @size).ceil_div(units_per_em)
 }
 

@@ -19,6 +19,7 @@ expect regular(10).width("🥟") == 13
 
 // A phone's emoji keyboard adds U+FE0F, which has the sign drawn as an emoji.
 expect regular(10).width("®\u{fe0f}") == 13
+expect regular(10).width(each("1\u{fe0f}\u{20e3}", "1\u{20e3}")) == 13
 
 test "whatever Unicode lets be drawn as an emoji takes an emoji's room when it is" {
   for range in (unicode.property_ranges("Emoji") else panic("no such property")).chunks(2) {
