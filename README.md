@@ -14,6 +14,25 @@ Polish's plural forms: 1 pieróg, 2 pierogi, 5 pierogów, 1,5 pieroga.
 It has no server. It's written in Stet, whose pages are experimental, and has been tried only in
 Chromium.
 
+## Open questions for the owner
+
+1. **Should more ways of doubling the currency be problems?** "Płacę {total} złotych", "PLN {total}"
+   and "{total},- zł" all pass, and the first reads "Płacę 104,50 zł złotych". The first two are also
+   what's offered for "Płacę 49 złotych" and "PLN 49.99".
+2. **Can the app show a count such as 12,5 or 100?** Labels are measured with 1,5 and up to 99, so a
+   client's label that only just fits would be cut. The standard wording fits both.
+3. **Should the table of widths have more letters?** Vietnamese letters, the Ukrainian apostrophe "ʼ"
+   and narrow spaces count as 1.3 em. So "Phở Hà Nội" is measured at 121 px and drawn at 96, and a
+   name that would fit can block finishing.
+4. **Should a shorter app name be marked as a guess?** It isn't, and "Pierogarnia Staropolska –
+   Kraków" is first offered "– Kraków".
+5. **Should a guess be held back when two placeholders are wrong?** They're put in by order, so "O
+   {godzina} dla {liczba} osób" is offered as "O {count} dla {time} osób", with how that will read.
+6. **Does a name need a letter or a digit?** A blank Braille character or a lone accent passes as one.
+7. **Are ten earlier drafts enough?** An eleventh pushes out the oldest, and none can be removed by hand.
+8. **Should a client be told if their stored draft can't be read?** The page opens on the example,
+   and says nothing. That takes a draft that was edited by hand, or saved by another version.
+
 ## Using it
 
 It opens on an example client with six problems. **Draft** has a blank form and a second example.
@@ -32,8 +51,9 @@ characters, and a file with much more in one is refused.
 ## The rules, and what's proved
 
 The proofs are in site/src/rules, which has no vars or views. They're about calls that return. They
-stop at three things that are only tested: the ratio of two colors, which colors meet, and how wide a
-label is. "How the rest is tested" has those.
+stop at four things that are only tested: the ratio of two colors, which colors meet, how wide a
+label is, and that a line's wording is what the client typed, or else the standard. "How the rest is
+tested" has those.
 
 **Every message of an enabled feature is complete.** It's proved that a handoff has every plural form
 of every such message in each chosen language, and no other wording. Each has its required
@@ -47,7 +67,7 @@ character becomes a space, are only tested.
 **"zł" or "PLN" never comes straight after {total},** which has its own currency. Either, as a whole
 word, is a problem there in every language, in any letter case and with or without spaces between.
 The first repair takes out just that word, unless what's left is too wide and has to be shortened
-too. A repair that puts {total} in place of a written amount takes the amount's "zł" or "PLN" with
+too. A repair that puts {total} in place of a written amount also takes a "zł" or "PLN" that follows
 it. Other names for money, such as "złotych" or "€", aren't checked, and nor is a currency before
 {total}. It's proved that no handoff and no rewording has {total}, then any ordinary or no-break
 spaces, and then either word, where that ends the wording or comes before an ASCII space or mark
@@ -67,8 +87,8 @@ only tested.
 
 **A suggested color passes the chosen limit everywhere it's used.** It's proved that a pair of colors
 which fails always gets a suggestion, that each suggestion mends that pair, and that each color it
-changes passes wherever it meets another in an enabled feature. No pair that passed before is spoiled
-(color_repair.stet, repairs.stet).
+changes passes wherever it meets another in an enabled feature. No pair that passed in those features
+is spoiled, though one in a disabled feature may be (color_repair.stet, repairs.stet).
 
 **A suggestion stays close to the client's color.** It changes one color if that's enough. If it
 isn't, Brand takes its nearest shade that passes against Background and Cards as they stand, and
@@ -112,6 +132,7 @@ use (handoff_file.stet, handoff.stet). Writing those out as JSON is only tested.
   checks, and no other color may be drawn. It uses the standard Polish wording, and hides the photos.
 - **Widths** are compared with some worked out by hand, and with what Chromium draws. Each line is
   also brought to its limit, and has to be a problem exactly when some count cuts it short.
+- **A line's wording** is typed differently into every line, and read back from branding.json.
 - **All that the page shows and does** is only tested, by page tests that read it back.
 
 ## Where the brief was silent
