@@ -5,7 +5,8 @@ import ./color_repair { changes_pass }
 import ./intake { Intake }
 import ./polish_nouns
 import ./problems {
-  Problem, has_problem, is_sound, is_standard_sound, name_problem, used_pairs, wording_problem,
+  Problem, has_problem, is_sound, is_standard_sound, is_used, name_problem, used_pairs,
+  wording_problem,
 }
 import ./rewording { keeps_counted }
 import ./scheme { Pair, Scheme }
@@ -106,7 +107,17 @@ pub proof fn every_repair_mends(intake: Intake, problem: Problem, repair: Repair
   match repair {
     :rename(_) => prove mends(intake, after, problem)
     :recolor(_) => prove mends(intake, after, problem)
-    :reword(_, _) => prove mends(intake, after, problem)
+    :reword(line, wording) => {
+      // The line takes its new wording, and each other line keeps its own.
+      prove not looks_blank(wording) and after.wording(line) == wording
+      prove every other: Line {
+        if other != line and is_used(intake, other) {
+          after.wording(other) == intake.wording(other)
+        }
+      }
+
+      prove mends(intake, after, problem)
+    }
     :use_standard(_) => prove mends(intake, after, problem)
   }
 }
