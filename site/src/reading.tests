@@ -1,6 +1,26 @@
-// Ways for the page tests to read the page.
-import test_tabs { BrowserTab, css }
+// Ways for the page tests to open the page and read it.
+import json
+import test_tabs { BrowserTab, css, open_tab, role }
+
+// A blank form with a name, open at one of its steps.
+pub fn open_form(step: Str, choices: [Str] = []) -> BrowserTab {
+  tab = open_tab("/")
+  tab.click("Start your own")
+  tab.type("App name", "Bar Miś")
+  for choice in choices { tab.click(choice) }
+  tab.click(role(:tab, step))
+  tab
+}
 
 pub fn labels_on(tab: BrowserTab, screen: Str) -> List<Text> {
   tab.texts(css("#screen-{screen} text:not(.photo)"))
+}
+
+pub fn verdict(tab: BrowserTab) -> Text { tab.texts(css("aside h2"))[0] }
+
+// Finishes, and downloads branding.json.
+pub fn handed_over(tab: BrowserTab) -> json.Doc {
+  tab.click("Finish")
+  tab.click("Download branding.json")
+  json.parse(tab.downloads()[0].text())
 }

@@ -1,5 +1,5 @@
-import test_tabs { css, open_tab }
-import ../reading { labels_on }
+import test_tabs { BrowserTab, css, open_tab }
+import ../reading { handed_over, labels_on, open_form, verdict }
 
 with test_tabs
 
@@ -55,4 +55,30 @@ test "typing still works when nothing can be saved" {
   tab.set_storage_full(true)
   tab.type("App name", "Bar Miś")
   expect labels_on(tab, "menu")[1] == "Bar Miś"
+}
+
+test "a Vietnamese, Greek, Ukrainian or Romanian name that fits is handed over as it was typed" {
+  (name, drawn) = each(
+    ("Hương Vị Việt Nam", 163),
+    ("Ταβέρνα Ακρόπολη", 170),
+    ("Ресторан П\u{2bc}ятниця", 170),
+    ("Mămăligă și Țuică", 154),
+  )
+  tab = open_form("App")
+  tab.type("App name", name)
+  expect verdict(tab) == "No problems" and labels_on(tab, "menu")[1] == name
+  expect (metered_width(tab) - drawn).abs() <= 3
+  expect handed_over(tab).at("app_name").text() == name
+}
+
+test "a Vietnamese name that doesn't fit is told how much room it really needs" {
+  tab = open_form("App")
+  tab.type("App name", "Phở Việt Nam Sài Gòn")
+  expect (metered_width(tab) - 190).abs() <= 3
+  expect tab.texts(css(".problem > p"))
+    == ["“Phở Việt Nam Sài Gòn” needs {metered_width(tab)} px, and has 184."]
+}
+
+fn metered_width(tab: BrowserTab) -> Int {
+  tab.texts(css(".room"))[0].cut(' ').0.to_int() else panic("the meter begins with a number")
 }

@@ -1,17 +1,7 @@
-import test_tabs { BrowserTab, css, open_tab, role }
-import ../reading { labels_on }
+import test_tabs { BrowserTab, css, role }
+import ../reading { labels_on, open_form, verdict }
 
 with test_tabs
-
-// A blank form with a name, open at one of its steps.
-fn open_form(step: Str, choices: [Str] = []) -> BrowserTab {
-  tab = open_tab("/")
-  tab.click("Start your own")
-  tab.type("App name", "Bar Miś")
-  for choice in choices { tab.click(choice) }
-  tab.click(role(:tab, step))
-  tab
-}
 
 fn repairs_of(tab: BrowserTab, number: Int) -> List<Text> {
   tab.texts(css("#problem-{number} .what > span"))
@@ -22,8 +12,6 @@ fn notes_under(tab: BrowserTab, number: Int, repair: Int) -> List<Text> {
 }
 
 fn take_first_repair(tab: BrowserTab) { tab.click(css("#problem-1 .repair:first-child")) }
-
-fn verdict(tab: BrowserTab) -> Text { tab.texts(css("aside h2"))[0] }
 
 test "a written amount gives way to the placeholder, currency and all" {
   tab = open_form("Wording")

@@ -1,5 +1,5 @@
 import test_tabs { BrowserTab, css, open_tab, role, wait }
-import ../reading { labels_on }
+import ../reading { labels_on, open_form, verdict }
 
 with test_tabs
 
@@ -70,4 +70,12 @@ test "the keyboard reaches a placeholder's hint" {
   tab.press("tab")
   wait(1s)
   expect tab.is_visible("Required. The app puts an amount of money with its currency here.")
+}
+
+test "the Ukrainian apostrophe doesn't make a label too wide" {
+  tab = open_form("Wording", choices: ["Offer Ukrainian"])
+  tab.click(css("[aria-label='Language of the wording'] button", text: "Ukrainian"))
+  tab.type("Menu title and tab", "М\u{2bc}ясне меню")
+  expect verdict(tab) == "No problems"
+  expect labels_on(tab, "menu").count(label => label == "М\u{2bc}ясне меню") == 2
 }
