@@ -1,3 +1,5 @@
+import ./alphabets { written_characters }
+
 // Arial's published widths, in thousandths of an em, are 222 for "i", 944 for "W" and 556 for a
 // digit.
 test "width depends on the letters, and not just on how many there are" {
@@ -16,6 +18,23 @@ test "every Polish, Ukrainian and German letter is in the table" {
 
 expect regular(100).width("z\u{307}") == regular(100).width("ż")
 expect regular(10).width("🥟") == 13
+
+// Polytonic Greek, Pinyin, Welsh, a hair space, and letters of four other scripts.
+expect bold(10).width(each("ἀ", "ǎ", "ẁ", "\u{200a}", "寿", "ש", "ع", "ก")) == 13
+
+// Any other change of a width could give a finished draft a problem, so it has to be meant.
+test "every other character keeps the width that it has always had" {
+  listed = written_characters()
+  var regular_sum = 0, bold_sum = 0
+  for code in 0..0x20000 {
+    c = Char.of(code) else continue
+    if listed.has(c) { continue }
+    regular_sum += code * regular(10).units(c)
+    bold_sum += code * bold(10).units(c)
+  }
+
+  expect (regular_sum, bold_sum) == (22547123463695, 22547140346227)
+}
 
 // A phone's emoji keyboard adds U+FE0F, which has the sign drawn as an emoji.
 expect regular(10).width("®\u{fe0f}") == 13
