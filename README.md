@@ -6,7 +6,7 @@ screens. The page measures each label, checks contrast wherever two colors meet,
 Polish's plural forms: 1 pieróg, 2 pierogi, 5 pierogów, 1,5 pieroga.
 
     stet run --watch    # serves it at http://127.0.0.1:8080
-    stet test           # some tests need Chromium, and one needs Arial or Liberation Sans
+    stet test           # some tests need Chromium, Liberation Sans 1 and DejaVu Sans
     stet test --scripts # also checks the screens' pixels, which needs Python 3
     stet prove
     stet release        # writes the site to site/dist
@@ -21,9 +21,6 @@ Chromium.
    what's offered for "Płacę 49 złotych" and "PLN 49.99".
 2. **Can the app show a count such as 12,5 or 100?** Labels are measured with 1,5 and up to 99, so a
    client's label that only just fits would be cut. The standard wording fits both.
-3. **Should the table of widths have more letters?** Vietnamese letters, the Ukrainian apostrophe "ʼ"
-   and narrow spaces count as 1.3 em. So "Phở Hà Nội" is measured at 121 px and drawn at 96, and a
-   name that would fit can block finishing.
 4. **Should a shorter app name be marked as a guess?** It isn't, and "Pierogarnia Staropolska –
    Kraków" is first offered "– Kraków".
 5. **Should a guess be held back when two placeholders are wrong?** They're put in by order, so "O
@@ -130,8 +127,9 @@ use (handoff_file.stet, handoff.stet). Writing those out as JSON is only tested.
 - **Which colors meet** is compared with Chromium's pixels by site/test/drawn_colors.py, with no extra
   feature, each one and all of them. Two colors have to touch at just the places that the page
   checks, and no other color may be drawn. It uses the standard Polish wording, and hides the photos.
-- **Widths** are compared with some worked out by hand, and with what Chromium draws. Each line is
-  also brought to its limit, and has to be a problem exactly when some count cuts it short.
+- **Widths** are compared with some worked out by hand, and with what Chromium draws for every letter
+  of the app's languages, Romanian, Vietnamese and Greek. Each line is also brought to its limit, and
+  has to be a problem exactly when some count cuts it short.
 - **A line's wording** is typed differently into every line, and read back from branding.json.
 - **All that the page shows and does** is only tested, by page tests that read it back.
 
@@ -150,16 +148,20 @@ The owner has confirmed these.
 - **A disabled feature doesn't count as a use of a color.** Switching it on may bring new problems,
   and its switch says how many. Its wording and its own colors stay out of the handoff.
 - **A label has one line.** It's measured in Arial's widths, with counts up to 99 and fixed sample
-  values such as "Małgorzata" and "104,50 zł", so a longer name could still be cut. A character
-  that's not in the table of widths, such as an emoji, counts as 1.3 em. A device with no Arial or
-  twin of it draws the screens a little differently, but finds the same problems.
+  values such as "Małgorzata" and "104,50 zł", so a longer name could still be cut. A device with
+  other fonts draws the screens a little differently, but finds the same problems.
+- **The table of widths** has the Latin letters of most European languages, including Romanian, and
+  Vietnamese, modern Greek and the Cyrillic of Slavic languages. It also has common punctuation, the
+  apostrophe "ʼ", and thin and narrow no-break spaces. Other scripts, emoji and any other character
+  that takes room count as 1.3 em.
 - **A missing app name** is the one problem that has advice but no repair to press.
 
 ## The code
 
 - site/src/rules: mockups.stet lays out the screens, which the page draws and screens.stet reads to
   find where colors meet and words must fit. problems.stet, repairs.stet and handoff.stet build on
-  that. scripts/font_widths.py made the table of widths.
+  that. scripts/font_widths.py made the table of widths from Arial's twin, Liberation Sans 1. That
+  lacks "ʼ" and most Vietnamese letters, so theirs are from DejaVu Sans, as Chromium then draws them.
 - site/src: the state, in draft.stet, draft_files.stet, viewing.stet and finishing.stet.
 - site/src/views: the views, each with its styles.
 - site/test: the script that checks the screens' pixels.

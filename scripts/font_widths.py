@@ -1,15 +1,22 @@
 """Prints site/src/rules/font_widths.tsv, from a font's regular and bold TrueType files.
 
-    python3 scripts/font_widths.py LiberationSans-Regular.ttf LiberationSans-Bold.ttf
+    python3 scripts/font_widths.py LiberationSans-Regular.ttf LiberationSans-Bold.ttf DejaVuSans.ttf
 
 Each line has a regular width, a bold width and the characters that have them.
+
+Liberation Sans 1 lacks "ʼ" and most Vietnamese letters. Chromium takes those from the third font,
+and thickens them for bold, which leaves them as wide.
 """
 import struct
 import sys
 
 LATIN = [*range(0x20, 0x7F), *range(0xA0, 0xAD), *range(0xAE, 0x180)]
 CYRILLIC = [*range(0x401, 0x40D), *range(0x40E, 0x450), *range(0x451, 0x45D), 0x490, 0x491]
-PUNCTUATION = [ord(c) for c in "–—‘’‚“”„•…€№™"]
+ROMANIAN = [*range(0x218, 0x21C)]
+VIETNAMESE = [0x1A0, 0x1A1, 0x1AF, 0x1B0, *range(0x1EA0, 0x1EFA)]
+GREEK = [code for code in range(0x386, 0x3CF) if chr(code).isalpha()]
+PUNCTUATION = [ord(c) for c in "–—‘’‚“”„•…€№™ʼ"]
+THIN_SPACE, NARROW_SPACE = SPACES = [0x2009, 0x202F]
 
 
 def read_widths(path):
@@ -38,9 +45,16 @@ def read_widths(path):
     return widths
 
 
-regular, bold = map(read_widths, sys.argv[1:3])
+def drawn_widths(path, fallback_path):
+    widths = read_widths(path)
+    # If a font lacks these, a browser makes them a fifth of an em and half a space.
+    spaces = {THIN_SPACE: round(2048 / 5), NARROW_SPACE: widths[0x20] // 2}
+    return read_widths(fallback_path) | spaces | widths
+
+
+regular, bold = (drawn_widths(path, sys.argv[3]) for path in sys.argv[1:3])
 groups = {}
-for code in LATIN + CYRILLIC + PUNCTUATION:
+for code in LATIN + CYRILLIC + ROMANIAN + VIETNAMESE + GREEK + PUNCTUATION + SPACES:
     groups.setdefault((regular[code], bold[code]), []).append(chr(code))
 for (regular_width, bold_width), characters in sorted(groups.items()):
     print(regular_width, bold_width, "".join(characters), sep="\t")

@@ -3,10 +3,10 @@ import unicode
 
 const small_letters: [Str] = [
   "abcdefghijklmnopqrstuvwxyz",
-  "ąćęłńóśźż",  // Polish
-  "äöüß",  // German
-  "абвгґдеєжзиіїйклмнопрстуфхцчшщьюя",  // Ukrainian
-  "ăâîșțşţ",  // Romanian
+  "ąćęłńóśźż",                             // Polish
+  "äöüß",                                  // German
+  "абвгґдеєжзиіїйклмнопрстуфхцчшщьюя",     // Ukrainian
+  "ăâîșțşţ",                               // Romanian
   "αβγδεζηθικλμνξοπρσςτυφχψωάέήίόύώϊϋΐΰ",  // Greek
 ]
 
