@@ -82,3 +82,21 @@ test "a Vietnamese name that doesn't fit is told how much room it really needs" 
 fn metered_width(tab: BrowserTab) -> Int {
   tab.texts(css(".room"))[0].cut(' ').0.to_int() else panic("the meter begins with a number")
 }
+
+test "a name with no visible letter or digit is a missing name, however long it is" {
+  tab = open_form("App")
+  tab.type("App name", each("\u{2800}", "\u{301}", "---", "🥟".repeat(12)))
+  expect tab.texts(css(".problem h3 span:last-child")) == ["The app has no name"]
+  expect tab.has_text(css(".problem > p"), "It needs a visible letter or digit, in any alphabet.")
+  expect tab.count(css(".repair")) == 0
+  tab.click("Finish")
+  expect tab.count(css(".sheet")) == 0 and tab.is_focused("App name")
+}
+
+test "one letter or digit, in any alphabet, is enough for a name" {
+  name = each("4", "寿司", "🥟 Miś")
+  tab = open_form("App")
+  tab.type("App name", name)
+  expect verdict(tab) == "No problems"
+  expect handed_over(tab).at("app_name").text() == name
+}

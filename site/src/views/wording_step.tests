@@ -1,5 +1,5 @@
 import test_tabs { BrowserTab, css, open_tab, role, wait }
-import ../reading { labels_on, open_form, verdict }
+import ../reading { handed_over, labels_on, open_form, verdict }
 
 with test_tabs
 
@@ -78,4 +78,22 @@ test "the Ukrainian apostrophe doesn't make a label too wide" {
   tab.type("Menu title and tab", "М\u{2bc}ясне меню")
   expect verdict(tab) == "No problems"
   expect labels_on(tab, "menu").count(label => label == "М\u{2bc}ясне меню") == 2
+}
+
+test "wording needs no letter, but if none of it can be seen, it's as if nothing were typed" {
+  (typed, shown) = each(("+", "+"), ("\u{2800}", "Dodaj"), ("\u{301}", "Dodaj"))
+  tab = open_form("Wording")
+  tab.type("Add button", typed)
+  expect verdict(tab) == "No problems" and labels_on(tab, "menu").has(shown)
+  expect handed_over(tab).at("messages").at("pl").at("add_button").at("other").text() == shown
+}
+
+test "a plural form that can't be seen is missing" {
+  tab = open_form("Wording")
+  tab.type("Dishes on the menu, one", `{count} danie`)
+  tab.type("Dishes on the menu, few", "\u{2800}")
+  tab.type("Dishes on the menu, many", `{count} dań`)
+  tab.type("Dishes on the menu, other", `{count} dania`)
+  expect tab.texts(css(".problem h3 span:last-child")) == ["The “few” form is missing"]
+  expect tab.count(css("#message-dish_count .room")) == 3
 }
