@@ -2,7 +2,8 @@
 import ./catalog { Feature, Line, Message }
 import ./intake { Intake }
 import ./language { Language, cldr_form }
-import ./problems { is_ready, is_used, problems_in, used_lines, used_pairs }
+import ./names { has_letter_or_digit }
+import ./problems { fits, is_ready, is_used, problems_in, used_lines, used_pairs }
 import ./scheme { Limit, Pair, Role, Scheme }
 import ./screens { meetings }
 import ./template { doubles_currency, has_currency_after_total, is_exact }
@@ -16,6 +17,8 @@ pub type Handoff {
   pub readonly pairs: List<Pair>,
   pub readonly wording: Map<Line, Text>,
 }
+  // The app's header shows all of the name, and there's something in it to read.
+  claim fits(:app_name, @name) and has_letter_or_digit(@name)
   // Every message of every feature has all of its forms in every language, and there's nothing
   // else.
   claim every line: Line {

@@ -121,3 +121,38 @@ test "no control character or line break is handed over, or counts as wording" {
     expect problems_in(Intake { ..intake, name: "{c}" }) == [:no_name]
   }
 }
+
+// Accents, spaces, all that Unicode says to ignore, and the characters that are drawn as a blank.
+fn unseen_characters() -> List<Char> {
+  var found = every_character_in(["M", "Z", "Cc"])
+  found += every_character_in(["Cf", "Lo"]).filter(unicode.is_default_ignorable)
+  found + ['\u{2800}', '\u{fff9}', '\u{fffc}', '\u{13430}', '\u{13441}', '\u{13442}', '\u{1d159}']
+}
+
+test "nothing that can't be seen is a name or wording, alone or with others like it" {
+  line = Line { message: :add_button, language: :polish, form: :other }
+  for c in unseen_characters() {
+    for text in ["{c}", "\u{2800}{c} \u{301}\u{200b}{c}"] {
+      var intake = Intake { ..Intake.blank(), name: text }
+      intake.type_in(line, text)
+      expect problems.name_problem(intake.app_name()) == :no_name
+      expect intake.wording(line) == "Dodaj"
+      intake.type_in(line, "{text}+")
+      expect intake.wording(line).ends_with("+")
+    }
+  }
+}
+
+test "no mark, symbol or emoji is a name, though any of them can be in one" {
+  for c in every_character_in(["P", "S"]) + ['\u{2bc}', 'ˇ', 'ー', '\u{640}'] {
+    expect problems.name_problem("{c}") == :no_name
+    expect problems.name_problem("{c}".repeat(60)) == :no_name
+    expect problems.name_problem("{c}a{c}") is none
+  }
+}
+
+test "a letter or a digit of any alphabet is a name" {
+  name =
+    each("ż", "Ї", "ώ", "ữ", "ש", "ع", "ก", "क", "한", "の", "々", "〇", "0", "٤", "Ⅷ", "z\u{307}")
+  expect branding_of(Intake { ..Intake.blank(), name }).app_name == name
+}

@@ -3,9 +3,10 @@ import unicode
 import ./catalog { Line, Message }
 import ./color_repair { changes_pass }
 import ./intake { Intake }
+import ./names { has_letter_or_digit }
 import ./polish_nouns
 import ./problems {
-  Problem, has_problem, is_sound, is_standard_sound, is_used, name_problem, used_pairs,
+  Problem, fits, has_problem, is_sound, is_standard_sound, is_used, name_problem, used_pairs,
   wording_problem,
 }
 import ./rewording { keeps_counted }
@@ -50,7 +51,8 @@ pub fn repairs_for(intake: Intake, problem: Problem) -> List<Repair> {
   claim problem is :no_name | :long_name or not result.is_empty()
   claim every repair in result {
     match repair {
-      :rename(name) => name_problem(name) is none
+      :rename(name) =>
+        name_problem(name) is none and fits(:app_name, name) and has_letter_or_digit(name)
       :recolor(scheme) => changes_pass(intake, scheme)
       :reword(line, wording) => is_sound(line, wording)
         and not doubles_currency(wording)
