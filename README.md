@@ -25,7 +25,6 @@ Chromium.
    Kraków" is first offered "– Kraków".
 5. **Should a guess be held back when two placeholders are wrong?** They're put in by order, so "O
    {godzina} dla {liczba} osób" is offered as "O {count} dla {time} osób", with how that will read.
-6. **Does a name need a letter or a digit?** A blank Braille character or a lone accent passes as one.
 7. **Are ten earlier drafts enough?** An eleventh pushes out the oldest, and none can be removed by hand.
 8. **Should a client be told if their stored draft can't be read?** The page opens on the example,
    and says nothing. That takes a draft that was edited by hand, or saved by another version.
@@ -52,14 +51,19 @@ stop at four things that are only tested: the ratio of two colors, which colors 
 label is, and that a line's wording is what the client typed, or else the standard. "How the rest is
 tested" has those.
 
+**A name needs a visible letter or digit,** in any alphabet. One without, such as "---", "🥟🥟" or the
+apostrophe "ʼ", is a missing name however long it is. It's proved that the name in a handoff, and
+every suggested name, fits and has one (handoff.stet, repairs.stet). Which characters count, and
+finding one in a name, are only tested. Wording needs no letter, so "+" will do for a button.
+
 **Every message of an enabled feature is complete.** It's proved that a handoff has every plural form
 of every such message in each chosen language, and no other wording. Each has its required
 placeholders once, and no other braces (handoff.stet, template.stet). It's proved that the forms
 asked for are just those that some count takes under CLDR's rules, that the screens pick the form
 that CLDR gives, and that a handoff has wording for a count of any size (language.stet). CLDR's rules
 are written out there by hand, and tests list the counts up to 99 separately. That wording of
-nothing but invisible characters counts as missing, and that a pasted line break or control
-character becomes a space, are only tested.
+nothing but invisible characters, such as a Braille blank or a lone accent, counts as blank, and that
+a pasted line break or control character becomes a space, are only tested.
 
 **"zł" or "PLN" never comes straight after {total},** which has its own currency. Either, as a whole
 word, is a problem there in every language, in any letter case and with or without spaces between.
@@ -79,8 +83,9 @@ a time (problems.stet). That none is listed twice, and where its pins go, are on
 **A repair mends its problem, and brings no other.** That's proved for every repair that's offered,
 and so is that it's for the very name, pair or line that has the problem (repairs.stet). The proof
 supposes that the standard wording is complete and fits, which is tested for every line of it. It's
-proved that a problem with a color or with wording always has a repair. That a long name has one is
-only tested.
+proved that a problem with a color or with wording always has a repair. So has a name that doesn't fit,
+if it has a letter or digit. That proof supposes that any one letter or digit would do as a name,
+which is tested for all of Unicode.
 
 **A suggested color passes the chosen limit everywhere it's used.** It's proved that a pair of colors
 which fails always gets a suggestion, that each suggestion mends that pair, and that each color it

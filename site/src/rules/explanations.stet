@@ -33,7 +33,8 @@ fn fault_headline(line: Line, fault: Fault) -> Text {
 
 pub fn detail(intake: Intake, problem: Problem) -> Text {
   match problem {
-    :no_name => "Type the name that customers should see at the top of the menu."
+    :no_name => "Type the name that customers should see at the top of the menu. "
+      + "It needs a visible letter or digit, in any alphabet."
     :long_name => room_detail(:app_name, intake.app_name())
     :too_wide(line) => room_detail(:message(line.message), widest_text(line, intake.wording(line)))
     :faulty(line, :blank) => "{line.language.title} needs it for counts such as {examples(line)}."

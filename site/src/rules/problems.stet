@@ -3,10 +3,11 @@ import ./catalog { Feature, Line, Message }
 import ./intake { Intake }
 import ./language { Language }
 import ./layout { Words }
+import ./names { has_letter_or_digit }
 import ./scheme { Pair }
 import ./screens { meetings, slots }
 import ./standard
-import ./template { Fault, doubles_currency, fault_in, has_fault, is_exact, looks_blank }
+import ./template { Fault, doubles_currency, fault_in, has_fault, is_exact }
 
 pub type Problem = no_name | long_name | low_contrast(Pair) | faulty(Line, Fault) | too_wide(Line)
 
@@ -96,13 +97,13 @@ spec fn covers_unsound_lines(found: [Problem], intake: Intake) -> Bool {
 
 pub fn name_problem(name: Str) -> Problem? {
   claim match result {
-    none => not looks_blank(name) and fits(:app_name, name)
-    some(:no_name) => looks_blank(name)
-    some(:long_name) => not fits(:app_name, name)
+    none => has_letter_or_digit(name) and fits(:app_name, name)
+    some(:no_name) => not has_letter_or_digit(name)
+    some(:long_name) => has_letter_or_digit(name) and not fits(:app_name, name)
     else => false
   }
 
-  if looks_blank(name) { return :no_name }
+  if not has_letter_or_digit(name) { return :no_name }
   if fits(:app_name, name) { none } else { :long_name }
 }
 
@@ -217,6 +218,10 @@ fn wording_problems(intake: Intake) -> List<Problem> {
 
 pub fn problems_in(intake: Intake) -> List<Problem> {
   claim result.is_empty() == is_ready(intake)
+  claim if result.is_empty() {
+    fits(:app_name, intake.app_name()) and has_letter_or_digit(intake.app_name())
+  }
+
   claim covers_unsound_lines(result, intake)
   claim every problem: Problem { result.has(problem) == has_problem(intake, problem) }
 

@@ -3,7 +3,7 @@ import unicode
 import ./catalog { Line, Message }
 import ./color_repair { changes_pass }
 import ./intake { Intake }
-import ./names { has_letter_or_digit }
+import ./names { first_letter_or_digit, has_letter_or_digit, is_letter_or_digit }
 import ./polish_nouns
 import ./problems {
   Problem, fits, has_problem, is_sound, is_standard_sound, is_used, name_problem, used_pairs,
@@ -49,6 +49,10 @@ spec fn spares_counted(line: Line, written: Str, offered: Str) -> Bool {
 // A missing name has no repair but to type one.
 pub fn repairs_for(intake: Intake, problem: Problem) -> List<Repair> {
   claim problem is :no_name | :long_name or not result.is_empty()
+  claim if problem is :long_name and has_problem(intake, problem) and is_each_letter_a_good_name() {
+    not result.is_empty()
+  }
+
   claim every repair in result {
     match repair {
       :rename(name) =>
@@ -126,6 +130,13 @@ pub proof fn every_repair_mends(intake: Intake, problem: Problem, repair: Repair
 
 fn is_good_name(name: Str) -> Bool { tidy(name) == name and name_problem(name) is none }
 
+// Like `is_standard_sound`, claims suppose this, and a test tries every character.
+spec fn is_each_letter_a_good_name() -> Bool {
+  every c: Char {
+    if is_letter_or_digit(c) { is_good_name("{c}") }
+  }
+}
+
 fn is_good_wording(line: Line, wording: Str) -> Bool {
   claim result == (tidy(wording) == wording and is_sound(line, wording))
 
@@ -134,6 +145,7 @@ fn is_good_wording(line: Line, wording: Str) -> Bool {
 
 fn shorter_names(name: Str) -> List<Text> {
   claim every shorter in result { tidy(shorter) == shorter and name_problem(shorter) is none }
+  claim if has_letter_or_digit(name) and is_each_letter_a_good_name() { not result.is_empty() }
 
   var found = List<Text>()
   for proposals in [rewording.name_endings(name), rewording.shortenings(name)] {
@@ -142,14 +154,18 @@ fn shorter_names(name: Str) -> List<Text> {
   }
 
   if not found.is_empty() { return found }
-  visible = template.without_leading_space(name)
-  for letters in reverse 1..=60 {
-    start = tidy(unicode.first_graphemes(visible, letters))
-    if is_good_name(start) { return [start] }
+
+  // No whole word fits, so one is cut. The marks before its first letter go too, if they must.
+  from_letter = unicode.split_prefix_where(name, c => not is_letter_or_digit(c)).1
+  for rest in [template.without_leading_space(name), from_letter] {
+    for letters in reverse 1..=60 {
+      start = tidy(unicode.first_graphemes(rest, letters))
+      if is_good_name(start) { return [start] }
+    }
   }
 
   // Even one letter can be too wide, if it's many characters joined together.
-  first = visible.first_chars(1)
+  first = "{first_letter_or_digit(name) else return []}"
   if is_good_name(first) { [first] } else { [] }
 }
 

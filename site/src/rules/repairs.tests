@@ -189,7 +189,20 @@ expect shorter_names("Najlepszapierogarniawmiescie") == ["Najlepszapierogarnia"]
 test "a name that's too long has a repair, however it begins" {
   expect shorter_names("\u{a0}".repeat(70) + "Najlepszapierogarniawmiescie")
     == ["Najlepszapierogarnia"]
-  expect shorter_names("🥟\u{200d}".repeat(9) + "🥟") == ["🥟"]
+  expect shorter_names("🥟\u{200d}".repeat(9) + "🥟Miś") == ["Miś"]
+  expect shorter_names("-".repeat(190) + "Miś") == ["Miś"]
+  expect shorter_names("\u{1100}".repeat(12)) == ["\u{1100}"]  // These join into one Korean letter.
+}
+
+expect name_problem("🥟\u{200d}".repeat(9) + "🥟") == :no_name
+
+// This is `is_each_letter_a_good_name`.
+test "every letter and digit would do as a shorter name by itself" {
+  set_time_limit(120s)
+  for code in 0..=0x10ffff {
+    c = Char.of(code) else continue
+    if is_letter_or_digit(c) { expect is_good_name("{c}") }
+  }
 }
 
 test "any name that's too long has a repair" (start: Text, times: u8) {

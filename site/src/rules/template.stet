@@ -58,14 +58,24 @@ pub fn parse(text: Str) -> List<Part> {
 
 pub fn spell(parts: [Part]) -> Text { parts.map(part => part.spelling()).join("") }
 
-// A space or a zero-width character doesn't count as wording.
+// Spaces, blanks, zero-width characters and accents with nothing under them don't count as wording.
 pub fn looks_blank(text: Str) -> Bool {
   claim if text.is_empty() { result }
 
   unicode.trim_where(text, is_invisible).is_empty()
 }
 
-fn is_invisible(c: Char) -> Bool {
+pub fn is_invisible(c: Char) -> Bool {
+  is_space_or_zero_width(c) or is_drawn_blank(c) or unicode.mark_category(c) is not none
+}
+
+// No property of Unicode's covers these: the blanks of Braille, hieroglyphs and music, and the
+// marks that a word processor leaves for a note or a picture.
+fn is_drawn_blank(c: Char) -> Bool {
+  c is '\u{2800}' | '\u{13430}'..='\u{13442}' | '\u{1d159}' | '\u{fff9}'..='\u{fffc}'
+}
+
+fn is_space_or_zero_width(c: Char) -> Bool {
   is_gap(c) or unicode.trim("{c}").is_empty() or unicode.is_default_ignorable(c)
 }
 
@@ -148,7 +158,7 @@ pub fn without_leading_space(text: Str) -> Str {
     invariant if begins_with_currency(text) { begins_with_currency(rest) }
 
     var later = rest
-    if not (later.next_char() is some(first) and is_invisible(first)) { return rest }
+    if not (later.next_char() is some(first) and is_space_or_zero_width(first)) { return rest }
     rest = later
   }
 }

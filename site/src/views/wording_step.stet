@@ -7,6 +7,7 @@ import ../rules/language { Language }
 import ../rules/places { Field }
 import ../rules/problems { widest_text, wording_problem }
 import ../rules/standard
+import ../rules/template { looks_blank }
 import ../viewing
 import ./problem_note { ProblemNote }
 import ./room_meter { RoomMeter }
@@ -93,7 +94,7 @@ view LineField(line: Line, is_custom: Bool) {
       on.input={draft.change(intake => intake.type_in(line, value), field: :wording(line))}
     />
     <div class="note">
-      if is_custom and not @wording.is_empty() {
+      if is_custom and not looks_blank(@wording) {
         <RoomMeter words={:message(message)} text={widest_text(line, @wording)}/>
       }
       <ProblemNote field={:wording(line)}/>
