@@ -122,3 +122,20 @@ test "whatever it mends, a rewording is a guess, and reads with a count of its o
     == if reading.is_empty() { [] } else { ["It will read “{reading}”."] }
   expect not notes_under(tab, number, 2).any(note => note.contains("guess"))
 }
+
+test "a shorter name has no dash at either end, and is marked as a guess" {
+  (name, first, second) = each(
+    ("Pierogarnia Staropolska – Kraków", "Kraków", "Pierogarnia"),
+    ("Kuchnia Staropolska - Pod Lipami", "Pod Lipami", "Kuchnia Staropolska"),
+    ("Smaczne Pierogi & Naleśniki", "Pierogi & Naleśniki", "Smaczne Pierogi"),
+  )
+  tab = open_form("App")
+  tab.type("App name", name)
+  expect repairs_of(tab, 1) == ["Use “{first}”", "Use “{second}”"]
+  for repair in [1, 2] {
+    expect notes_under(tab, 1, repair) == ["A guess. Check that it says what you mean."]
+  }
+
+  take_first_repair(tab)
+  expect labels_on(tab, "menu")[1] == first and verdict(tab) == "No problems"
+}
