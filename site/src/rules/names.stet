@@ -18,3 +18,13 @@ pub fn first_letter_or_digit(text: Str) -> Char? {
 }
 
 pub fn has_letter_or_digit(text: Str) -> Bool { first_letter_or_digit(text) is not none }
+
+// Any kind of space parts two words, and so does the Braille blank, which looks like one.
+fn parts_words(c: Char) -> Bool { c.is_space() or c == '\u{2800}' }
+
+// The first word has a letter or a digit, and so has the last.
+pub fn has_lettered_ends(name: Str) -> Bool {
+  (first_word, _) = unicode.split_prefix_where(name, c => not parts_words(c))
+  (_, last_word) = unicode.split_suffix_where(name, c => not parts_words(c))
+  has_letter_or_digit(first_word) and has_letter_or_digit(last_word)
+}

@@ -3,7 +3,7 @@ import unicode
 import ./catalog { Line, Message }
 import ./color_repair { changes_pass }
 import ./intake { Intake }
-import ./names { first_letter_or_digit, has_letter_or_digit, is_letter_or_digit }
+import ./names { first_letter_or_digit, has_letter_or_digit, has_lettered_ends, is_letter_or_digit }
 import ./polish_nouns
 import ./problems {
   Problem, fits, has_problem, is_sound, is_standard_sound, is_used, name_problem, used_pairs,
@@ -55,8 +55,10 @@ pub fn repairs_for(intake: Intake, problem: Problem) -> List<Repair> {
 
   claim every repair in result {
     match repair {
-      :rename(name) =>
-        name_problem(name) is none and fits(:app_name, name) and has_letter_or_digit(name)
+      :rename(name) => name_problem(name) is none
+        and fits(:app_name, name)
+        and has_letter_or_digit(name)
+        and has_lettered_ends(name)
       :recolor(scheme) => changes_pass(intake, scheme)
       :reword(line, wording) => is_sound(line, wording)
         and not doubles_currency(wording)
