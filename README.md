@@ -21,8 +21,6 @@ Chromium.
    what's offered for "Płacę 49 złotych" and "PLN 49.99".
 2. **Can the app show a count such as 12,5 or 100?** Labels are measured with 1,5 and up to 99, so a
    client's label that only just fits would be cut. The standard wording fits both.
-4. **Should a shorter app name be marked as a guess?** It isn't, and "Pierogarnia Staropolska –
-   Kraków" is first offered "– Kraków".
 5. **Should a guess be held back when two placeholders are wrong?** They're put in by order, so "O
    {godzina} dla {liczba} osób" is offered as "O {count} dla {time} osób", with how that will read.
 7. **Are ten earlier drafts enough?** An eleventh pushes out the oldest, and none can be removed by hand.
@@ -117,8 +115,12 @@ with nothing where the count belongs is never shortened.
 **Every rewording but the standard is a guess,** and is marked as one to be checked. Nothing checks
 its grammar or its sense, so "Masz jedną gwiazdkę" is offered as "Masz jedną {count} gwiazdkę", and
 has no problems once it's taken. If it has placeholders, its button also shows how it will read,
-with the sample values and a count that takes its form: "Masz jedną 1 gwiazdkę". A shorter app name
-isn't wording, and isn't marked.
+with the sample values and a count that takes its form: "Masz jedną 1 gwiazdkę".
+
+**Every shorter name is a guess too,** and is marked as one. The page can't know which words matter,
+so "Pierogarnia Staropolska – Kraków" is offered "Kraków" and "Pierogarnia". Its one rule is that a
+shorter name never begins or ends with a word that has no letter or digit, which is proved
+(repairs.stet). Finding those words, which any kind of space parts, is only tested.
 
 It's also proved that suggested wording has exactly its placeholders, and fits as the page measures
 it (repairs.stet). For branding.json, it's proved that each line is filed under its own language,

@@ -130,7 +130,9 @@ pub proof fn every_repair_mends(intake: Intake, problem: Problem, repair: Repair
   }
 }
 
-fn is_good_name(name: Str) -> Bool { tidy(name) == name and name_problem(name) is none }
+fn is_good_name(name: Str) -> Bool {
+  tidy(name) == name and name_problem(name) is none and has_lettered_ends(name)
+}
 
 // Like `is_standard_sound`, claims suppose this, and a test tries every character.
 spec fn is_each_letter_a_good_name() -> Bool {
@@ -146,11 +148,17 @@ fn is_good_wording(line: Line, wording: Str) -> Bool {
 }
 
 fn shorter_names(name: Str) -> List<Text> {
-  claim every shorter in result { tidy(shorter) == shorter and name_problem(shorter) is none }
+  claim every shorter in result {
+    tidy(shorter) == shorter
+      and name_problem(shorter) is none
+      and fits(:app_name, shorter)
+      and has_lettered_ends(shorter)
+  }
+
   claim if has_letter_or_digit(name) and is_each_letter_a_good_name() { not result.is_empty() }
 
   var found = List<Text>()
-  for proposals in [rewording.name_endings(name), rewording.shortenings(name)] {
+  for proposals in [rewording.name_endings(name), rewording.name_beginnings(name)] {
     shorter = proposals.first_where(is_good_name) else continue
     if not found.has(shorter) { found.push(shorter) }
   }

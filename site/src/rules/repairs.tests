@@ -186,6 +186,16 @@ test "a missing Polish form is guessed from another" {
 expect shorter_names("Pierogarnia u Babci Zosi") == ["U Babci Zosi", "Pierogarnia u Babci"]
 expect shorter_names("Najlepszapierogarniawmiescie") == ["Najlepszapierogarnia"]
 
+test "only the words at its ends that have no letter are taken off a shorter name" {
+  expect shorter_names("🥟 Pierogarnia Staropolska 🥟") == ["Staropolska", "Pierogarnia"]
+  expect shorter_names("Pierogarnia Staropolska – u Babci Zosi") == ["U Babci Zosi", "Pierogarnia"]
+  expect shorter_names("„Pierogarnia” (Staropolska)") == ["(Staropolska)", "„Pierogarnia”"]
+  expect shorter_names("Kuchnia Staropolska –\u{a0}Pod Lipami")
+    == ["Pod Lipami", "Kuchnia Staropolska"]
+  expect shorter_names("Kuchnia Staropolska\u{a0}– Pod Lipami")
+    == ["Pod Lipami", "Kuchnia Staropolska"]
+}
+
 test "a name that's too long has a repair, however it begins" {
   expect shorter_names("\u{a0}".repeat(70) + "Najlepszapierogarniawmiescie")
     == ["Najlepszapierogarnia"]

@@ -1,5 +1,6 @@
 // Proposes better wording. Nothing here has to be right, since repairs.stet checks each proposal.
 import unicode
+import ./names { with_lettered_ends }
 import ./template { Part, Placeholder, after_currency, parse, spell, tidy }
 
 // Puts back the placeholders that the client probably meant, and takes out any others.
@@ -199,9 +200,11 @@ fn without_trailing_marks(text: Str) -> Text {
 pub fn name_endings(name: Str) -> List<Text> {
   words = words_of(name)
   var found = List<Text>()
-  for first in 1..words.size { found.push(capitalized(words[first..].join(" "))) }
+  for first in 1..words.size { found.push(capitalized(with_lettered_ends(words[first..].join(" ")))) }
   found
 }
+
+pub fn name_beginnings(name: Str) -> List<Text> { shortenings(name).map(with_lettered_ends) }
 
 fn capitalized(text: Str) -> Text {
   first = unicode.first_graphemes(text, 1)

@@ -8,6 +8,8 @@ import ../rules/repairs { Repair, repairs_for }
 import ../rules/scheme { Scheme, hex }
 import ../rules/standard
 
+const guess_note = "A guess. Check that it says what you mean."
+
 pub view RepairButtons(problem: Problem) {
   live repairs = repairs_for(draft.intake, problem)
 
@@ -23,7 +25,10 @@ pub view RepairButtons(problem: Problem) {
 
 view Description(problem: Problem, repair: Repair) {
   match repair {
-    :rename(name) => <span>"Use “{name}”"</span>
+    :rename(name) => {
+      <span>"Use “{name}”"</span>
+      <small>{guess_note}</small>
+    }
     :reword(line, wording) => {
       <span>"Use “{wording}”"</span>
       if not line.message.placeholders.is_empty() {
@@ -32,7 +37,7 @@ view Description(problem: Problem, repair: Repair) {
       if problem is :faulty(_, :blank) {
         <small>"A guess from your other forms. Check the grammar."</small>
       } else {
-        <small>"A guess. Check that it says what you mean."</small>
+        <small>{guess_note}</small>
       }
     }
     :use_standard(line) => {
