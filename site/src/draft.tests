@@ -1,4 +1,4 @@
-import test_tabs { BrowserTab, open_tab, wait }
+import test_tabs { BrowserTab, open_tab, role, wait }
 import ./reading { open_form }
 
 with test_tabs
@@ -35,4 +35,46 @@ test "a first visit has no notice, and nor has a draft that can be read" {
   tab = open_form("App")
   tab.reload()
   expect tab.value("App name") == "Bar Miś" and not has_notice(tab)
+}
+
+test "whatever is stored, and however it's damaged, the client is told and it isn't erased" {
+  set_time_limit(120s)
+  key = each("intake", "earlier_drafts")
+  tab = open_form("App")
+  tab.click("Draft")
+  tab.click("Nocny Ramen")
+  whole = tab.stored(:local, key) else panic("nothing is stored")
+  for text in ["", "null", "[", whole.replace("polish", "czech"), whole.replace("#", "?"), whole] {
+    tab.store(:local, key, text)
+    tab.reload()
+    expect has_notice(tab) == (key == "intake" and text != whole)
+    tab.click("Draft")
+    expect tab.is_visible("Your earlier drafts couldn’t be read.")
+      == (key == "earlier_drafts" and text != whole)
+    expect tab.stored(:local, key) == text
+  }
+}
+
+type Change = typing | unsaved_typing | blank_form | other_tab
+
+test "the notice outlasts looking around, and goes with any change to the draft" {
+  tab = open_form("App")
+  damaged = reload_damaged(tab)
+  tab.click("Finish")
+  tab.click(role(:tab, "App"))
+  expect has_notice(tab) and stored_draft(tab) == damaged
+  match each(Change.all) {
+    :typing => {
+      tab.type("App name", "Bar")
+      tab.click("Undo")
+    }
+    :unsaved_typing => {
+      tab.set_storage_full(true)
+      tab.type("App name", "Bar")
+    }
+    :blank_form => tab.click("Start your own")
+    :other_tab => open_tab("/").type("App name", "Bar")
+  }
+
+  expect not has_notice(tab)
 }
