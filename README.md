@@ -24,8 +24,6 @@ Chromium.
 5. **Should a guess be held back when two placeholders are wrong?** They're put in by order, so "O
    {godzina} dla {liczba} osób" is offered as "O {count} dla {time} osób", with how that will read.
 7. **Are ten earlier drafts enough?** An eleventh pushes out the oldest, and none can be removed by hand.
-8. **Should a client be told if their stored draft can't be read?** The page opens on the example,
-   and says nothing. That takes a draft that was edited by hand, or saved by another version.
 
 ## Using it
 
@@ -41,6 +39,10 @@ The draft is kept in the browser, but Undo is forgotten on a reload, or when ano
 draft. So **Draft** can bring back the last ten drafts that were replaced by a blank form, an example
 or a file. It also saves the draft as a file, for someone else to open. A field takes 200
 characters, and a file with much more in one is refused.
+
+If the stored draft can't be read, the page opens on the example, and a notice says so until it's
+dismissed or the draft is changed. What was stored stays as it is until that change, which moves it
+to the storage key "intake.unread". If the earlier drafts can't be read, **Draft** says so.
 
 ## The rules, and what's proved
 

@@ -1,6 +1,7 @@
 // The intake that's being filled in, which is saved in the browser as it changes.
 import storage
 import extra/undo
+import widgets/toasts
 import ./rules/examples
 import ./rules/intake { Intake }
 import ./rules/places { Field }
@@ -18,6 +19,14 @@ pub live intake = @saved.value
 pub live problems = problems_in(@intake)
 pub live can_undo = @history.can_undo()
 pub live can_redo = @history.can_redo()
+
+// Any change to the draft stops this, even one that can't be saved, and the toast goes with it.
+task tell_of_unreadable_draft {
+  run while @saved.is_unreadable and @saved.found is none
+
+  notice = "Your saved draft couldn’t be read, so this is an example."
+  _ = await toasts.show_with_button(notice, "OK", kind: :warning, duration: 0s)
+}
 
 pub fn number_of(problem: Problem) -> Int? { @problems.find(problem).map(index => index + 1) }
 

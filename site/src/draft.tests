@@ -26,7 +26,7 @@ test "a client is told that their draft couldn't be read, until they dismiss tha
   expect tab.value("App name") == "Pierogarnia Zosi" and has_notice(tab)
   wait(1m)
   expect has_notice(tab) and stored_draft(tab) == damaged
-  tab.click("Dismiss")
+  tab.click(each("Dismiss", "OK"))
   expect not has_notice(tab) and stored_draft(tab) == damaged
 }
 
@@ -72,7 +72,10 @@ test "the notice outlasts looking around, and goes with any change to the draft"
       tab.set_storage_full(true)
       tab.type("App name", "Bar")
     }
-    :blank_form => tab.click("Start your own")
+    :blank_form => {
+      tab.click("Start your own")
+      expect tab.stored(:local, "intake.unread") == damaged
+    }
     :other_tab => open_tab("/").type("App name", "Bar")
   }
 

@@ -15,6 +15,7 @@ live kept = storage.slot("earlier_drafts", EarlierDrafts {})
 
 // A draft stays in storage when it's brought back, since Undo may take it away again.
 pub live earlier = @kept.value.drafts.filter(other => other != draft.intake)
+pub live is_earlier_unreadable = @kept.is_unreadable
 
 pub fn start_from(start: Intake, notice: Str) {
   replaced = copy draft.intake

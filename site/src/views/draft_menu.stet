@@ -57,6 +57,7 @@ pub view DraftMenu() {
 }
 
 view EarlierChoices() {
+  if draft_files.is_earlier_unreadable { <small>"Your earlier drafts couldn’t be read."</small> }
   if not draft_files.earlier.is_empty() { <small>"Earlier drafts (the last {max_kept})"</small> }
   for index, earlier in draft_files.earlier key index {
     name = if looks_blank(earlier.name) { "a draft with no name" } else { earlier.app_name() }
