@@ -14,17 +14,6 @@ Polish's plural forms: 1 pieróg, 2 pierogi, 5 pierogów, 1,5 pieroga.
 It has no server. It's written in Stet, whose pages are experimental, and has been tried only in
 Chromium.
 
-## Open questions for the owner
-
-1. **Should more ways of doubling the currency be problems?** "Płacę {total} złotych", "PLN {total}"
-   and "{total},- zł" all pass, and the first reads "Płacę 104,50 zł złotych". The first two are also
-   what's offered for "Płacę 49 złotych" and "PLN 49.99".
-2. **Can the app show a count such as 12,5 or 100?** Labels are measured with 1,5 and up to 99, so a
-   client's label that only just fits would be cut. The standard wording fits both.
-5. **Should a guess be held back when two placeholders are wrong?** They're put in by order, so "O
-   {godzina} dla {liczba} osób" is offered as "O {count} dla {time} osób", with how that will read.
-7. **Are ten earlier drafts enough?** An eleventh pushes out the oldest, and none can be removed by hand.
-
 ## Using it
 
 It opens on an example client with six problems. **Draft** has a blank form and a second example.
@@ -47,9 +36,9 @@ to the storage key "intake.unread". If the earlier drafts can't be read, **Draft
 ## The rules, and what's proved
 
 The proofs are in site/src/rules, which has no vars or views. They're about calls that return. They
-stop at four things that are only tested: the ratio of two colors, which colors meet, how wide a
-label is, and that a line's wording is what the client typed, or else the standard. "How the rest is
-tested" has those.
+stop at five things that are only tested: the ratio of two colors, which colors meet, how wide a
+label is, which characters are letters or can't be seen, and that a line's wording is what the client
+typed, or else the standard. "How the rest is tested" has those.
 
 **A name needs a visible letter or digit,** in any alphabet. One without, such as "---", "🥟🥟" or the
 apostrophe "ʼ", is a missing name however long it is. It's proved that the name in a handoff, and
@@ -138,7 +127,10 @@ use (handoff_file.stet, handoff.stet). Writing those out as JSON is only tested.
   checks, and no other color may be drawn. It uses the standard Polish wording, and hides the photos.
 - **Widths** are compared with some worked out by hand, and with what Chromium draws for every letter
   of the app's languages, Romanian, Vietnamese and Greek. Each line is also brought to its limit, and
-  has to be a problem exactly when some count cuts it short.
+  has to be a problem exactly when some count cuts it short. An accent that's stored apart from its
+  letter takes no room, so Vietnamese that's pasted in that rare form can be drawn 5% wider.
+- **Which characters count** is tried with every accent, space, mark and symbol that Unicode lists,
+  and with letters and digits of a dozen scripts.
 - **A line's wording** is typed differently into every line, and read back from branding.json.
 - **All that the page shows and does** is only tested, by page tests that read it back.
 
@@ -164,6 +156,11 @@ The owner has confirmed these.
   apostrophe "ʼ", and thin and narrow no-break spaces. Other scripts, emoji and any other character
   that takes room count as 1.3 em.
 - **A missing app name** is the one problem that has advice but no repair to press.
+- **Only "zł" and "PLN" straight after {total} are checked.** Names for money have no end, "złoty"
+  also means golden, and the screen shows how the wording reads.
+- **The app's counts stop at 99,** and a fraction is below 10 with one decimal place.
+- **A guess may swap placeholders,** since it's marked and shows how it will read.
+- **Ten earlier drafts are enough.**
 
 ## The code
 
