@@ -130,7 +130,7 @@ use (handoff_file.stet, handoff.stet). Writing those out as JSON is only tested.
   has to be a problem exactly when some count cuts it short. An accent that's stored apart from its
   letter takes no room, so Vietnamese that's pasted in that rare form can be drawn 5% wider.
 - **Which characters count** is tried with every accent, space, mark and symbol that Unicode lists,
-  and with letters and digits of a dozen scripts.
+  and with letters and digits of ten scripts.
 - **A line's wording** is typed differently into every line, and read back from branding.json.
 - **All that the page shows and does** is only tested, by page tests that read it back.
 
