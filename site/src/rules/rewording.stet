@@ -200,7 +200,10 @@ fn without_trailing_marks(text: Str) -> Text {
 pub fn name_endings(name: Str) -> List<Text> {
   words = words_of(name)
   var found = List<Text>()
-  for first in 1..words.size { found.push(capitalized(with_lettered_ends(words[first..].join(" ")))) }
+  for first in 1..words.size {
+    found.push(capitalized(with_lettered_ends(words[first..].join(" "))))
+  }
+
   found
 }
 
