@@ -20,9 +20,11 @@ It opens on an example client with six problems. **Draft** has a blank form and 
 
 1. Fill in **App**, **Colors** and **Wording**. Pressing a part of a screen opens its field.
 2. Try other languages and counts with the controls above the screens.
-3. Each problem has a numbered pin on the screens that it spoils, which leads to its field. Its card
-   has a close-up, and repairs that take one press. Any change can be undone.
-4. **Finish** gives a handoff to print, and `branding.json` for the agency.
+3. Each problem has a numbered pin on the screens that it spoils, which leads to its field. A pin
+   keeps off words wherever there's room beside what it marks. The problem's card has a close-up,
+   and repairs that take one press. Any change can be undone.
+4. **Finish** gives a handoff to print, and `branding.json` for the agency. The handoff's screens
+   stand in even rows, and are printed in every chosen language.
 
 The draft is kept in the browser, but Undo is forgotten on a reload, or when another tab changes the
 draft. So **Draft** can bring back the last ten drafts that were replaced by a blank form, an example
@@ -32,6 +34,31 @@ characters, and a file with much more in one is refused.
 If the stored draft can't be read, the page opens on the example, and a notice says so until it's
 dismissed or the draft is changed. What was stored stays as it is until that change, which moves it
 to the storage key "intake.unread". If the earlier drafts can't be read, **Draft** says so.
+
+## Keeping a brand's own colors
+
+**Inks.** Brand and Accent are fills, and each has an ink. Brand ink draws the prices, the open tab
+and the icons on cards. Accent ink draws Accent's words and icons, the route and the progress bar. An
+ink follows its fill until it's given a color, and the two are then one color, under the fill's name.
+With its own color, it's checked, pinned and repaired like any other.
+
+**Outlines.** A fill's Outline switch draws a 2 px line of its ink round each of its shapes, and under
+a header. The line lies outside the shape, so words keep their room. The ink then meets Background
+and Cards there, and the fill doesn't. An ink needn't stand out from its own fill.
+
+**A repair that keeps the color** comes first when Brand or Accent is too faint on Background or
+Cards. It keeps the fill and the words on it, and switches the outline on. The ink takes the fill's
+nearest shade that passes wherever the ink is then drawn, unless the client's own ink passes there.
+It's left out only if there's no such shade, or it would change a locked ink.
+
+**Locks.** Any color can be locked, except an ink that follows, so setting an ink to follow again
+also unlocks it. A locked color can be edited and is checked, but no repair changes it or a lock. A
+repair may still outline a locked fill, and give its ink a color. If locks leave a problem with no
+repair, its card says so and links to those in the way. Unlocking them brings one.
+
+**In branding.json,** "colors" and "contrast" have "brand_ink" or "accent_ink" just when it has its
+own color and an enabled feature draws it. "outlined" and "locked" name the colors in "colors" that
+are so, in that order. Drafts keep inks, outlines and locks, and older drafts open with none.
 
 ## The rules, and what's proved
 
