@@ -12,6 +12,26 @@ pub fn open_form(step: Str, choices: [Str] = []) -> BrowserTab {
   tab
 }
 
+// The form's colors, with a yellow brand that has dark words on it.
+pub fn open_yellow(choices: [Str] = []) -> BrowserTab {
+  tab = open_form("Colors", choices: choices)
+  tab.type("Brand color", "#FFC72C")
+  tab.type("Button text color", "#27251F")
+  tab
+}
+
+// Each problem's headline, with the ratio that its card gives.
+pub fn faint_pairs(tab: BrowserTab) -> List<Text> {
+  details = tab.texts(css(".problem > p"))
+  var found = List<Text>()
+  for index, headline in tab.texts(css(".problem h3 span:last-child")) {
+    ratio = details[index].words().list().first_where(word => word.ends_with(":1,")) else ""
+    found.push("{headline.replace(" is too faint", "")} {ratio.replace(",", "")}")
+  }
+
+  found
+}
+
 pub fn labels_on(tab: BrowserTab, screen: Str) -> List<Text> {
   tab.texts(css("#screen-{screen} text:not(.photo)"))
 }

@@ -1,7 +1,7 @@
 #!/usr/bin/env python3
 """Compares the colors that touch in Chromium's pixels with the places that the page checks.
 
-The draft has ten colors that are all too alike, so each place where the page thinks that two of
+The draft has twelve colors that are all too alike, so each place where the page thinks that two of
 them meet is a problem, which it will outline. Nothing here knows the layouts.
 """
 import functools, http.server, json, os, pathlib, shutil, signal, subprocess, sys
@@ -10,8 +10,10 @@ import tempfile, threading, time
 ROLES = {
     "brand": ("Brand", "#c83c32"),
     "on_brand": ("Button text", "#2f8f3b"),
+    "brand_ink": ("Brand ink", "#8a5a44"),
     "accent": ("Accent", "#3a6fd8"),
     "on_accent": ("Badge text", "#a8791c"),
+    "accent_ink": ("Accent ink", "#5c6670"),
     "background": ("Background", "#9d4fc4"),
     "card": ("Cards", "#1d8a93"),
     "text": ("Text", "#d1338a"),
@@ -21,7 +23,8 @@ ROLES = {
 }
 TITLES = {color: title for title, color in ROLES.values()}
 EXTRAS = ["delivery", "loyalty", "coupons", "booking"]
-MAY_BE_ALIKE = {"Cards", "Background"}
+INKS = ["brand_ink", "accent_ink"]
+MAY_BE_ALIKE = [{"Cards", "Background"}, {"Brand", "Brand ink"}, {"Accent", "Accent ink"}]
 SCREEN_WIDTH = 240
 ZOOM = 4  # At this size, even the thinnest letters have pixels of their own color.
 HELPERS = pathlib.Path(__file__).with_name("drawn_colors.js").read_text()
@@ -97,7 +100,7 @@ def mismatches(screen, drawn, places):
     missed = {
         " and ".join(sorted(touch["pair"])): touch
         for touch in touches
-        if touch["pair"] != MAY_BE_ALIKE and not any(is_in(touch, place) for place in places)
+        if touch["pair"] not in MAY_BE_ALIKE and not any(is_in(touch, place) for place in places)
     }
     for names, touch in missed.items():
         yield f"{screen}: {names} touch at {touch['x']}, {touch['y']}, and aren't checked there"
@@ -106,24 +109,32 @@ def mismatches(screen, drawn, places):
             yield f"{screen}: {place['pair']} are checked at {place['area']}, and don't touch there"
 
 
-def check(browser, address, extras):
+def check(browser, address, extras, inks):
     draft = {"name": "Bar Miś", "extras": extras, "languages": ["polish"], "limit": "strict"}
-    draft.update(scheme={role: color for role, (_, color) in ROLES.items()}, typed=[])
+    colors = {role: color for role, (_, color) in ROLES.items() if role in inks or role not in INKS}
+    draft.update(scheme=colors, typed=[])
     browser.run(f"localStorage.setItem('intake', {json.dumps(json.dumps(draft))})")
-    browser.visit(f"{address}?{'-'.join(extras)}")
+    browser.visit(f"{address}?{'-'.join(extras + inks)}")
     browser.run(HELPERS)
 
     drawn = {}
     for screen, box in browser.run("bareScreens()").items():
         clip = {**box, "scale": ZOOM * SCREEN_WIDTH / box["width"]}
         picture = browser.call("Page.captureScreenshot", clip=clip)["data"]
-        drawn[screen] = browser.run(f"readPixels('{picture}', {list(TITLES)}, {ZOOM})")
+        drawn[screen] = browser.run(f"readPixels('{picture}', {list(colors.values())}, {ZOOM})")
 
     places = browser.run("checkedPlaces()")
     if len(drawn) != 2 + len(extras) or not places:
         yield f"there are {len(drawn)} screens, and {len(places)} places on them"
     for screen in drawn:
         yield from mismatches(screen, drawn[screen], [it for it in places if it["screen"] == screen])
+
+
+def cases():
+    """The extra features, and the inks that have their own color."""
+    for extras in [[], *([extra] for extra in EXTRAS), EXTRAS]:
+        yield extras, []
+        yield extras, INKS
 
 
 class Files(http.server.SimpleHTTPRequestHandler):
@@ -144,8 +155,8 @@ def main():
         try:
             browser.open_tab()
             browser.visit(address)
-            for extras in [[], *([extra] for extra in EXTRAS), EXTRAS]:
-                found += [f"With {extras}, {what}." for what in check(browser, address, extras)]
+            for case in cases():
+                found += [f"With {case}, {what}." for what in check(browser, address, *case)]
         finally:
             browser.close()
     sys.exit("\n".join(found) or 0)

@@ -2,7 +2,7 @@
 import ./catalog { Feature, Line }
 import ./intake { Intake }
 import ./language { Language }
-import ./scheme { Limit, Role, rgb }
+import ./scheme { Fill, Limit, Role, rgb }
 import ./template { Part }
 
 // The values of a test's parameters lean toward small numbers, so they're scattered over the
@@ -15,6 +15,7 @@ pub type Entry =
   | language(Language, Bool)
   | limit(Limit)
   | color(Role, u32)
+  | follow(Fill)
   | wording(Line, List<Part>)
   | long_wording(Line)
 
@@ -26,7 +27,8 @@ pub fn intake_of(entries: [Entry]) -> Intake {
       :feature(feature, is_enabled) => intake.set_enabled(feature, is_enabled)
       :language(language, is_chosen) => intake.set_chosen(language, is_chosen)
       :limit(limit) => intake.limit = limit
-      :color(role, seed) => intake.scheme.color(role) = scattered(seed)
+      :color(role, seed) => intake.scheme.set_color(role, scattered(seed))
+      :follow(fill) => intake.scheme.set_following(fill)
       :wording(line, parts) => intake.type_in(line, template.spell(parts))
       :long_wording(line) => {
         intake.copy_standard(line.message, line.language)

@@ -38,17 +38,14 @@ pub fn suggest(intake: Intake, pair: Pair) -> List<Scheme> {
   }
 
   pairs = used_pairs(intake)
+  Pair { ink, ground } = intake.scheme.named(pair)
   var found = List<Scheme>()
-  if with_shade(intake.scheme, pair.ink, pairs, intake.limit) is some(changed) {
-    found.push(changed)
-  }
+  if with_shade(intake.scheme, ink, pairs, intake.limit) is some(changed) { found.push(changed) }
 
-  if with_shade(intake.scheme, pair.ground, pairs, intake.limit) is some(changed) {
-    found.push(changed)
-  }
+  if with_shade(intake.scheme, ground, pairs, intake.limit) is some(changed) { found.push(changed) }
 
   if found.is_empty() {
-    fill = if words_on(pair.ink) is none { pair.ground } else { pair.ink }
+    fill = if words_on(ink) is none { ground } else { ink }
     return [with_fill_and_words(intake.scheme, fill, pairs, intake.limit) else rebalance(intake)]
   }
 
@@ -64,7 +61,10 @@ fn with_shade(scheme: Scheme, role: Role, pairs: [Pair], limit: Limit) -> Scheme
   claim if result is some(changed) {
     every pair in pairs {
       if pair.has(role) { changed.passes(pair, limit) }
-    } and every other: Role { other == role or changed.color(other) == scheme.color(other) }
+    }
+      and every other: Role {
+        other == role or changed.own_color(other) == scheme.own_color(other)
+      }
   }
 
   own_pairs = pairs.filter(pair => pair.has(role))
@@ -118,7 +118,7 @@ fn faded(lightness: F64, a: F64, b: F64, strength: F64) -> Solid {
 // Squaring makes a few small changes cost less than one that loses a color altogether.
 fn distance(from: Scheme, to: Scheme) -> F64 {
   var total = 0.0
-  for role in Role.all {
+  for role in from.own_roles() {
     change = from.color(role).to_oklab().0 - to.color(role).to_oklab().0
     total += change * change
   }
@@ -131,12 +131,21 @@ type Foolproof = Scheme where meetings.all(meeting => it.passes(meeting.pair, :s
 // The build fails unless the agency's own colors pass everywhere.
 const last_resort: Foolproof = Foolproof.of(plain_scheme) else panic("the plain scheme fails")
 
+// The agency's colors in place of the client's. An ink that had a color of its own still has one.
+fn in_plain_colors(scheme: Scheme) -> Scheme {
+  Scheme {
+    ..last_resort,
+    brand_ink: scheme.brand_ink.map(_ => last_resort.color(:brand_ink)),
+    accent_ink: scheme.accent_ink.map(_ => last_resort.color(:accent_ink)),
+  }
+}
+
 // Where nothing smaller will do, this moves several colors, so that every pair passes.
 fn rebalance(intake: Intake) -> Scheme {
   claim every pair in used_pairs(intake) { result.passes(pair, intake.limit) }
 
   pairs = used_pairs(intake)
-  var best: Scheme = last_resort, least = F64.max_value()
+  var best = in_plain_colors(intake.scheme), least = F64.max_value()
   for proposed in proposals(intake.scheme, pairs, intake.limit) {
     invariant pairs.all(pair => best.passes(pair, intake.limit))
 
@@ -162,13 +171,13 @@ fn proposals(scheme: Scheme, pairs: [Pair], limit: Limit) -> List<Scheme> {
       against_black = 21.0 * limit.ratio / against_white
       var proposed = scheme
       for index, role in roles {
-        proposed.color(role) = if role.is_deep == is_dark_theme {
-          shades[index].first_where(shade => contrast_between(shade, black) >= against_black)
-            else white
+        shade = if role.is_deep == is_dark_theme {
+          shades[index].first_where(it => contrast_between(it, black) >= against_black) else white
         } else {
-          shades[index].first_where(shade => contrast_between(shade, white) >= against_white)
-            else black
+          shades[index].first_where(it => contrast_between(it, white) >= against_white) else black
         }
+
+        proposed.set_color(role, shade)
       }
 
       found.push(eased(proposed, scheme, pairs, limit))
@@ -180,7 +189,7 @@ fn proposals(scheme: Scheme, pairs: [Pair], limit: Limit) -> List<Scheme> {
 
 // Gives the client back each color that didn't have to move.
 fn eased(take proposed: Scheme, original: Scheme, pairs: [Pair], limit: Limit) -> Scheme {
-  for role in Role.all {
+  for role in original.own_roles() {
     restored = proposed.with_color(role, original.color(role))
     if pairs.all(pair => restored.passes(pair, limit)) { proposed = restored }
   }
@@ -189,5 +198,5 @@ fn eased(take proposed: Scheme, original: Scheme, pairs: [Pair], limit: Limit) -
 }
 
 pub fn changed_roles(from: Scheme, to: Scheme) -> List<Role> {
-  Role.all.filter(role => from.color(role) != to.color(role))
+  Role.all.filter(role => from.own_color(role) != to.own_color(role))
 }

@@ -42,7 +42,7 @@ test "yellow with black words on it needs two colors to move" {
 }
 
 // Each color that has words on it, and what it lies on.
-table Fill   | role: Role  | words: Role | grounds: List<Role> {
+table Filled | role: Role  | words: Role | grounds: List<Role> {
   brand      | :brand      | :on_brand   | [:background, :card]
   accent     | :accent     | :on_accent  | [:background, :card]
   stamp_card | :stamp_card | :stamp      | [:background]
@@ -59,7 +59,7 @@ fn one_color_can_mend(intake: Intake, pair: Pair) -> Bool {
 
 // Checks what's suggested for each of a fill's problems, and says how many needed its words to
 // move.
-fn check_suggestions(intake: Intake, fill: Fill) -> Int {
+fn check_suggestions(intake: Intake, fill: Filled) -> Int {
   (scheme, needed) = (intake.scheme, intake.limit.ratio)
   nearest = shades_of(scheme.color(fill.role)).first_where(shade => {
     fill.grounds.all(ground => contrast_between(shade, scheme.color(ground)) >= needed)
@@ -96,12 +96,12 @@ test "in either theme and at each limit, a fill takes its nearest shade and only
     scheme: theme,
   }
 
-  fill = each(Fill.all)
+  fill = each(Filled.all)
   var checked = 0
   for seed in 0..20 {
     for words in [rgb(0x111111), rgb(0x4a4a4a), rgb(0x777777), rgb(0xaaaaaa), white] {
-      intake.scheme.color(fill.role) = scattered(u32(seed))
-      intake.scheme.color(fill.words) = words
+      intake.scheme.set_color(fill.role, scattered(u32(seed)))
+      intake.scheme.set_color(fill.words, words)
       checked += check_suggestions(intake, fill)
     }
   }
@@ -114,11 +114,11 @@ test "among any colors, a fill takes its nearest shade and only its words follow
   limit: Limit,
 ) {
   var intake = Intake { ..Intake.blank(), limit, extras: Feature.all }
-  for index, role in Role.all {
-    intake.scheme.color(role) = scattered(seed +% u32(index) *% 7919)
+  for index, role in plain_scheme.own_roles() {
+    intake.scheme.set_color(role, scattered(seed +% u32(index) *% 7919))
   }
 
-  for fill in Fill.all { _ = check_suggestions(intake, fill) }
+  for fill in Filled.all { _ = check_suggestions(intake, fill) }
 }
 
 test "any colors can be rebalanced without falling back on the agency's" (
@@ -127,8 +127,8 @@ test "any colors can be rebalanced without falling back on the agency's" (
   extras: List<Feature>,
 ) {
   var intake = Intake { ..Intake.blank(), limit, extras }
-  for index, role in Role.all {
-    intake.scheme.color(role) = scattered(seed +% u32(index) *% 7919)
+  for index, role in plain_scheme.own_roles() {
+    intake.scheme.set_color(role, scattered(seed +% u32(index) *% 7919))
   }
 
   rebalanced = rebalance(intake)
@@ -138,7 +138,7 @@ test "any colors can be rebalanced without falling back on the agency's" (
 
 test "ten identical grays can be rebalanced" {
   var intake = Intake { ..Intake.blank(), limit: :strict, extras: Feature.all }
-  for role in Role.all { intake.scheme.color(role) = rgb(0x777777) }
+  for role in plain_scheme.own_roles() { intake.scheme.set_color(role, rgb(0x777777)) }
   rebalanced = rebalance(intake)
   expect rebalanced != plain_scheme
   for role in Role.all { expect lowest_ratio(rebalanced, intake, role) >= 7.0 }

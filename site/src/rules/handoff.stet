@@ -39,8 +39,9 @@ pub type Handoff {
   }
   // The contrast report has just the pairs that a customer can see.
   claim every pair: Pair {
-    @pairs.has(pair)
-      == any meeting in meetings { meeting.pair == pair and @features.has(meeting.feature) }
+    @pairs.has(pair) == any meeting in meetings {
+      meeting.pair_in(@scheme) == pair and @features.has(meeting.feature)
+    }
   }
 
 pub fn finish(intake: Intake) -> Handoff? {
@@ -75,16 +76,21 @@ fn used_wording(intake: Intake) -> Map<Line, Text> {
   Map.of(used_lines(intake), line => (line, intake.wording(line)))
 }
 
-// A color that only a disabled feature uses hasn't been checked, so it isn't handed over.
+// A color that only a disabled feature uses hasn't been checked, so it isn't handed over. Nor is an
+// ink that follows its fill.
 pub fn Handoff.roles(self) -> List<Role> {
   claim every role: Role {
     result.has(role) == any meeting in meetings {
-      @features.has(meeting.feature) and (meeting.pair.ink == role or meeting.pair.ground == role)
+      @features.has(meeting.feature)
+        and meeting.pair_in(@scheme) is some(pair)
+        and (pair.ink == role or pair.ground == role)
     }
   }
 
   prove every pair in @pairs {
-    any meeting in meetings { meeting.pair == pair and @features.has(meeting.feature) }
+    any meeting in meetings {
+      meeting.pair_in(@scheme) == pair and @features.has(meeting.feature)
+    }
   } by {
     prove @pairs.has(pair)
   }

@@ -80,7 +80,8 @@ test "the file has just what the form had, under the names that the agency reads
   expect branding.languages.size == Language.all.count(language => languages.has(language))
   expect branding.contrast_limit == limit.title
   for role in Role.all {
-    is_shown = role is not :stamp | :stamp_card or extras.has(:loyalty)
+    is_shown = (role is not :stamp | :stamp_card or extras.has(:loyalty))
+      and role is not :brand_ink | :accent_ink
     expect read_color(branding.colors.get(role.name) else "")
       == if is_shown { form.scheme.color(role) } else { none }
   }

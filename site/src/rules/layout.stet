@@ -2,7 +2,7 @@
 // so what's checked is what's shown.
 import ./catalog { Feature, Message }
 import ./font { Font }
-import ./scheme { Pair, Role }
+import ./scheme { Fill, Pair, Role }
 
 pub const screen_width = 240
 pub const screen_height = 440
@@ -102,7 +102,9 @@ pub fn pairs_at(pieces: [Piece], index: Size) -> List<Pair> {
 }
 
 // Two panels of one color make a single shape. Cards and the background are meant to be alike, and
-// nothing is read from the edge between them.
+// nothing is read from the edge between them, or from that between a fill and its ink.
 fn may_blend(pair: Pair) -> Bool {
-  pair.ink == pair.ground or (pair.has(:card) and pair.has(:background))
+  pair.ink == pair.ground
+    or (pair.has(:card) and pair.has(:background))
+    or Fill.all.any(fill => pair.has(fill.role) and pair.has(fill.ink))
 }

@@ -47,7 +47,7 @@ fn dish_card(dish: Dish, y: Int) -> List<Piece> {
     photo(dish.emoji, 20, y + 16, 60),
     label(:sample(dish.name), :text, bold(13), at(90, y + 14, 128, 18)),
     label(:sample(dish.portion), :muted, regular(10), at(90, y + 33, 128, 14)),
-    label(:price(dish.cents), :brand, bold(13), at(90, y + 58, 62, 24)),
+    label(:price(dish.cents), :brand_ink, bold(13), at(90, y + 58, 62, 24)),
   ]
 
   details + button(:add_button, at(158, y + 58, 62, 24), 11)
@@ -82,7 +82,7 @@ pub fn menu() -> List<Piece> {
   ])
 
   pieces.push(panel(:card, at(0, 388, screen_width, 52)))
-  pieces += tab(:cutlery, :menu_title, :brand, 0)
+  pieces += tab(:cutlery, :menu_title, :brand_ink, 0)
   pieces += tab(:basket, :basket_title, :muted, 80)
   pieces + tab(:person, :account_tab, :muted, 160)
 }
@@ -92,7 +92,13 @@ fn basket_row(dish: Dish, quantity: Int, y: Int) -> List<Piece> {
     photo(dish.emoji, 20, y, 38),
     label(:sample(dish.name), :text, bold(12), at(66, y + 3, 150, 16)),
     label(:sample("× {quantity}"), :muted, regular(11), at(66, y + 21, 40, 16)),
-    label(:price(dish.cents * quantity), :brand, bold(12), at(150, y + 21, 68, 16), align: :end),
+    label(
+      :price(dish.cents * quantity),
+      :brand_ink,
+      bold(12),
+      at(150, y + 21, 68, 16),
+      align: :end,
+    ),
   ]
 }
 
@@ -109,9 +115,9 @@ pub fn basket() -> List<Piece> {
 
   pieces += only_with(:delivery, [
     card(270, 38),
-    icon(:bike, :accent, 24, 280),
+    icon(:bike, :accent_ink, 24, 280),
     label(:message(:delivery_title), :text, regular(12), at(50, 280, 116, 18)),
-    label(:price(0), :accent, bold(12), at(170, 280, 48, 18), align: :end),
+    label(:price(0), :accent_ink, bold(12), at(170, 280, 48, 18), align: :end),
   ])
 
   pieces += only_with(:loyalty, [
@@ -128,9 +134,9 @@ fn street_map() -> List<Piece> {
   for x in [52, 116, 180] { pieces.push(panel(:background, at(x, 76, 10, 152))) }
   for y in [110, 180] { pieces.push(panel(:background, at(12, y, 216, 10))) }
   pieces + [
-    panel(:accent, at(57, 183, 66, 4), radius: 2),
-    panel(:accent, at(119, 113, 4, 74), radius: 2),
-    panel(:accent, at(119, 113, 62, 4), radius: 2),
+    panel(:accent_ink, at(57, 183, 66, 4), radius: 2),
+    panel(:accent_ink, at(119, 113, 4, 74), radius: 2),
+    panel(:accent_ink, at(119, 113, 62, 4), radius: 2),
     panel(:accent, at(42, 170, 30, 30), radius: 15),
     icon(:bike, :on_accent, 48, 176),
     panel(:brand, at(185, 100, 30, 30), radius: 15),
@@ -142,9 +148,9 @@ pub fn delivery() -> List<Piece> {
   progress: List<Piece> = [
     card(238, 132),
     label(:message(:arrival), :text, bold(16), at(24, 252, 192, 22)),
-    label(:message(:minutes_left), :accent, bold(12), at(24, 278, 192, 18)),
+    label(:message(:minutes_left), :accent_ink, bold(12), at(24, 278, 192, 18)),
     panel(:background, at(24, 308, 192, 8), radius: 4),
-    panel(:accent, at(24, 308, 128, 8), radius: 4),
+    panel(:accent_ink, at(24, 308, 128, 8), radius: 4),
     icon(:pin, :muted, 24, 334, size: 16),
     label(:message(:distance), :muted, regular(11), at(46, 333, 170, 18)),
   ]
@@ -168,7 +174,7 @@ pub fn stamps() -> List<Piece> {
     card(266, 84),
     photo("🍰", 22, 280, 56),
     label(:sample("Sernik"), :text, bold(14), at(90, 288, 128, 20)),
-    label(:price(0), :accent, bold(13), at(90, 310, 128, 18)),
+    label(:price(0), :accent_ink, bold(13), at(90, 310, 128, 18)),
   ]
 
   pieces + main_button(:reward_button)
@@ -187,7 +193,7 @@ fn coupon(y: Int, fill: Role, title: Role, detail: Role) -> List<Piece> {
 pub fn coupons() -> List<Piece> {
   var pieces = header(:coupons_title)
   pieces.push(label(:message(:coupon_count), :muted, regular(12), at(14, 74, 212, 18)))
-  pieces += coupon(100, :accent, :on_accent, :on_accent) + coupon(236, :card, :accent, :muted)
+  pieces += coupon(100, :accent, :on_accent, :on_accent) + coupon(236, :card, :accent_ink, :muted)
   pieces + main_button(:coupon_button)
 }
 
@@ -203,9 +209,9 @@ pub fn booking() -> List<Piece> {
   var pieces = header(:booking_title) + [
     card(78, 148),
     photo("🍽️", 84, 92, 72),
-    icon(:people, :brand, 24, 184),
+    icon(:people, :brand_ink, 24, 184),
     label(:message(:party), :text, bold(14), at(50, 183, 168, 20)),
-    label(:message(:tables_left), :accent, bold(12), at(14, 240, 212, 18)),
+    label(:message(:tables_left), :accent_ink, bold(12), at(14, 240, 212, 18)),
   ]
 
   for place, time in ["18:30", "18:45", "19:00", "19:15", "19:30", "19:45"] {

@@ -16,7 +16,7 @@ fn expect_apart_and_on_screen(pins: [Pin]) {
 
 test "when every color is the same, the pins are still apart and on the screen" {
   var intake = Intake { ..Intake.blank(), extras: Feature.all }
-  for role in Role.all { intake.scheme.color(role) = rgb(0x777777) }
+  for role in Role.all { intake.scheme.set_color(role, rgb(0x777777)) }
   preview = Preview { language: each(Language.all), count: :whole(5) }
   pins = pins_on(each(Screen.all), intake, problems_in(intake), preview)
   expect pins.size >= 5
@@ -47,7 +47,7 @@ test "whatever is wrong, each problem in view has a pin, on the screen and clear
   var rng = random.new(seed)
   var intake = Intake { ..Intake.blank(), extras: Feature.all, languages: [preview.language] }
   for role in Role.all {
-    if rng.below(4) > 0 { intake.scheme.color(role) = rgb(0x777777) }
+    if rng.below(4) > 0 { intake.scheme.set_color(role, rgb(0x777777)) }
   }
 
   for message in Message.all {

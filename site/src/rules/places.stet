@@ -4,7 +4,7 @@ import ./intake { Intake }
 import ./layout { Piece, Words }
 import ./preview { Preview }
 import ./problems { Problem }
-import ./scheme { Role }
+import ./scheme { Role, Scheme }
 import ./screens { Spot, meetings, slots }
 
 pub type Field = name | color(Role) | wording(Line)
@@ -52,7 +52,9 @@ pub fn spoiled_spots(intake: Intake, problem: Problem) -> List<Spot> {
     }
     :low_contrast(pair) => {
       meetings
-        .filter(meeting => meeting.pair == pair and intake.is_enabled(meeting.feature))
+        .filter(
+          meeting => meeting.pair_in(intake.scheme) == pair and intake.is_enabled(meeting.feature)
+        )
         .map(meeting => meeting.spot)
     }
   }
@@ -95,11 +97,11 @@ pub fn spots_filled_by(field: Field) -> List<Spot> {
 }
 
 // The field that a client most likely wants when they point at a piece.
-pub fn field_behind(piece: Piece, preview: Preview) -> Field? {
+pub fn field_behind(piece: Piece, scheme: Scheme, preview: Preview) -> Field? {
   if piece.shape is :label(label) {
     if label.words is :message(message) { return :wording(preview.line_of(message)) }
     if label.words is :app_name { return :name }
   }
 
-  :color(try piece.color)
+  :color(scheme.source(try piece.color))
 }

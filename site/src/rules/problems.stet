@@ -4,7 +4,7 @@ import ./intake { Intake }
 import ./language { Language }
 import ./layout { Words }
 import ./names { has_letter_or_digit }
-import ./scheme { Pair }
+import ./scheme { Pair, Scheme }
 import ./screens { meetings, slots }
 import ./standard
 import ./template { Fault, doubles_currency, fault_in, has_fault, is_exact }
@@ -16,11 +16,11 @@ pub spec fn Problem.is_about(self, line: Line) -> Bool {
 }
 
 // A pair of colors may meet in several features.
-pub spec fn Problem.shows_in(self, feature: Feature) -> Bool {
+pub spec fn Problem.shows_in(self, scheme: Scheme, feature: Feature) -> Bool {
   match self {
     :no_name | :long_name => feature == :ordering
     :low_contrast(pair) => any meeting in meetings {
-      meeting.pair == pair and meeting.feature == feature
+      meeting.pair_in(scheme) == pair and meeting.feature == feature
     }
     :faulty(line, _) | :too_wide(line) => line.message.feature == feature
   }
@@ -62,6 +62,13 @@ pub spec fn is_standard_sound() -> Bool {
   }
 }
 
+// The two colors meet in an enabled feature.
+pub spec fn is_drawn(intake: Intake, pair: Pair) -> Bool {
+  any meeting in meetings {
+    meeting.pair_in(intake.scheme) == pair and intake.is_enabled(meeting.feature)
+  }
+}
+
 pub spec fn has_contrast(intake: Intake) -> Bool {
   every meeting in meetings {
     if intake.is_enabled(meeting.feature) { intake.passes(meeting.pair) }
@@ -79,8 +86,7 @@ pub spec fn has_problem(intake: Intake, problem: Problem) -> Bool {
   opaque
   match problem {
     :no_name | :long_name => name_problem(intake.app_name()) == problem
-    :low_contrast(pair) => not intake.passes(pair)
-      and any meeting in meetings { meeting.pair == pair and intake.is_enabled(meeting.feature) }
+    :low_contrast(pair) => not intake.passes(pair) and is_drawn(intake, pair)
     :faulty(line, _) | :too_wide(line) =>
       is_used(intake, line) and problem_at(intake, line) == problem
   }
@@ -132,16 +138,12 @@ pub fn problem_at(intake: Intake, line: Line) -> Problem? {
 
 // Each pair of colors that meet in an enabled feature, once.
 pub fn used_pairs(intake: Intake) -> List<Pair> {
-  claim every pair: Pair {
-    result.has(pair)
-      == any meeting in meetings { meeting.pair == pair and intake.is_enabled(meeting.feature) }
-  }
+  claim every pair: Pair { result.has(pair) == is_drawn(intake, pair) }
 
   var pairs = List<Pair>()
   for meeting in meetings {
-    if intake.is_enabled(meeting.feature) and not pairs.has(meeting.pair) {
-      pairs.push(meeting.pair)
-    }
+    pair = meeting.pair_in(intake.scheme) else continue
+    if intake.is_enabled(meeting.feature) and not pairs.has(pair) { pairs.push(pair) }
   }
 
   pairs
@@ -250,7 +252,7 @@ pub proof fn switching_off_unblocks(intake: Intake, feature: Feature) {
   require feature != :ordering
   require every problem in problems_in(intake) {
     every other: Feature {
-      if intake.is_enabled(other) and problem.shows_in(other) { other == feature }
+      if intake.is_enabled(other) and problem.shows_in(intake.scheme, other) { other == feature }
     }
   }
 
@@ -264,7 +266,7 @@ pub proof fn switching_off_unblocks(intake: Intake, feature: Feature) {
 pub proof fn disabled_features_never_block(before: Intake, after: Intake) {
   require every problem in problems_in(before) {
     every feature: Feature {
-      not (problem.shows_in(feature) and after.is_enabled(feature))
+      not (problem.shows_in(before.scheme, feature) and after.is_enabled(feature))
     }
   }
 
@@ -290,7 +292,7 @@ pub proof fn disabled_features_never_block(before: Intake, after: Intake) {
   prove every meeting in meetings {
     if after.is_enabled(meeting.feature) { before.passes(meeting.pair) }
   } by {
-    prove not problems_in(before).has(:low_contrast(meeting.pair))
+    prove not problems_in(before).has(:low_contrast(before.scheme.named(meeting.pair)))
   }
 
   prove name_problem(before.app_name()) is none

@@ -8,14 +8,35 @@ import unicode
 pub table Role | title: Str    | usage: Str                       | is_deep: Bool {
   brand        | "Brand"       | "Headers, buttons and prices"    | true
   on_brand     | "Button text" | "Words on headers and buttons"   | false
+  brand_ink    | "Brand ink"   | "Prices, icons and outlines"     | true
   accent       | "Accent"      | "Badges, coupons and the route"  | true
   on_accent    | "Badge text"  | "Words on badges and coupons"    | false
+  accent_ink   | "Accent ink"  | "Offers, outlines and the route" | true
   background   | "Background"  | "Behind everything"              | false
   card         | "Cards"       | "Dishes, panels and the tab bar" | false
   text         | "Text"        | "Headings and names"             | true
   muted        | "Quiet text"  | "Details and idle tabs"          | true
   stamp_card   | "Stamp card"  | "The loyalty card"               | true
   stamp        | "Stamps"      | "Stamps and words on that card"  | false
+}
+
+// The two colors that a client is known by. Each fills shapes, and leaves thin things to its ink.
+pub table Fill | role: Role | words: Role | ink: Role   | shapes: Str {
+  brand        | :brand     | :on_brand   | :brand_ink  | "Headers and buttons"
+  accent       | :accent    | :on_accent  | :accent_ink | "Badges and coupons"
+}
+
+pub table Role.as_fill(self) -> Fill? {
+  :brand  => :brand
+  :accent => :accent
+  else    => none
+}
+
+// The fill that this is the ink of.
+pub table Role.inked_fill(self) -> Fill? {
+  :brand_ink  => :brand
+  :accent_ink => :accent
+  else        => none
 }
 
 // What shows through a see-through color would change its contrast.
@@ -32,14 +53,19 @@ pub data Scheme is Json {
   muted: Solid,
   stamp_card: Solid,
   stamp: Solid,
+  brand_ink: Solid? = none,
+  accent_ink: Solid? = none,
 }
 
-pub fn Scheme.color(self, role: Role) -> edit Solid {
+// An ink that follows its fill has none.
+pub fn Scheme.own_color(self, role: Role) -> Solid? {
   match role {
     :brand => @brand
     :on_brand => @on_brand
+    :brand_ink => @brand_ink
     :accent => @accent
     :on_accent => @on_accent
+    :accent_ink => @accent_ink
     :background => @background
     :card => @card
     :text => @text
@@ -49,20 +75,78 @@ pub fn Scheme.color(self, role: Role) -> edit Solid {
   }
 }
 
+pub fn Scheme.follows(self, role: Role) -> Bool { @own_color(role) is none }
+
+// While an ink follows its fill, the two are one color, which goes by the fill's name.
+pub fn Scheme.source(self, role: Role) -> Role {
+  claim not @follows(result)
+
+  match role {
+    :brand_ink if @brand_ink is none => :brand
+    :accent_ink if @accent_ink is none => :accent
+    else => role
+  }
+}
+
+pub fn Scheme.color(self, role: Role) -> Solid {
+  @own_color(@source(role)) else panic("a fill always has a color")
+}
+
+// All but the inks that follow.
+pub fn Scheme.own_roles(self) -> List<Role> { Role.all.filter(role => not @follows(role)) }
+
+pub fn Scheme.set_color(edit self, role: Role, color: Solid) {
+  claim every other: Role {
+    @own_color(other) == if other == role { some(color) } else { old @own_color(other) }
+  }
+
+  match role {
+    :brand => @brand = color
+    :on_brand => @on_brand = color
+    :brand_ink => @brand_ink = color
+    :accent => @accent = color
+    :on_accent => @on_accent = color
+    :accent_ink => @accent_ink = color
+    :background => @background = color
+    :card => @card = color
+    :text => @text = color
+    :muted => @muted = color
+    :stamp_card => @stamp_card = color
+    :stamp => @stamp = color
+  }
+}
+
 pub fn Scheme.with_color(self, role: Role, color: Solid) -> Scheme {
   claim every other: Role {
-    result.color(other) == if other == role { color } else { @color(other) }
+    result.own_color(other) == if other == role { some(color) } else { @own_color(other) }
   }
 
   var changed = self
-  changed.color(role) = color
+  changed.set_color(role, color)
   changed
+}
+
+pub fn Scheme.set_following(edit self, fill: Fill) {
+  match fill {
+    :brand => @brand_ink = none
+    :accent => @accent_ink = none
+  }
+}
+
+// A fill does less once its ink has a color of its own.
+pub fn Scheme.usage(self, role: Role) -> Str {
+  if role.as_fill() is some(fill) and not @follows(fill.ink) { fill.shapes } else { role.usage }
 }
 
 // Two colors that meet: `ink` is drawn on `ground`.
 pub data Pair { ink: Role, ground: Role }
 
 pub fn Pair.has(self, role: Role) -> Bool { @ink == role or @ground == role }
+
+// The pair as the client knows it, with each ink that follows named for its fill.
+pub fn Scheme.named(self, pair: Pair) -> Pair {
+  Pair { ink: @source(pair.ink), ground: @source(pair.ground) }
+}
 
 pub table Limit | ratio: F64 | title: Str | summary: Str {
   basic         | 3.0        | "3:1"      | "Large text only"

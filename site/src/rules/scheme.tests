@@ -53,9 +53,9 @@ expect Limit.all.map(limit => Text(limit.title)) == ["3:1", "4.5:1", "7:1"]
 
 test "each role has the color that a draft saves under its name" {
   var scheme = plain_scheme
-  for index, role in Role.all { scheme.color(role) = rgb(u32(index)) }
+  for index, role in Role.all { scheme.set_color(role, rgb(u32(index))) }
   saved = json.parse(json.encode(scheme))
-  for index, role in Role.all { expect saved.at(role.name).text() == "#00000{index}" }
+  for index, role in Role.all { expect saved.at(role.name).text() == "#{index.hex(6)}" }
 }
 
 test "a near miss is never rounded up to the limit" {

@@ -3,7 +3,7 @@ import ./catalog { Feature }
 import ./font { Font }
 import ./layout { Piece, Words, only_with, pairs_at }
 import ./mockups
-import ./scheme { Pair }
+import ./scheme { Pair, Scheme }
 
 pub table Screen | title: Str | feature: Feature {
   menu           | "Menu"     | :ordering
@@ -36,6 +36,9 @@ pub fn Spot.piece(self) -> Piece { @screen.pieces()[@index] }
 
 // A place where two colors meet.
 pub data Meeting { spot: Spot, feature: Feature, pair: Pair }
+
+// The two colors that meet here, by the names that they have in this scheme.
+pub fn Meeting.pair_in(self, scheme: Scheme) -> Pair? { scheme.named(@pair) }
 
 // A place where words have to fit.
 pub data Slot { spot: Spot, words: Words, font: Font, room: Int }

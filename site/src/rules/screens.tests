@@ -4,10 +4,11 @@ import ./layout { panels_behind }
 import ./scheme { Role, plain_scheme }
 import ./standard
 
-fn pairs_in(feature: Feature) -> List<Text> {
+fn pairs_in(feature: Feature, scheme: Scheme = plain_scheme) -> List<Text> {
   names = meetings
     .filter(meeting => meeting.feature == feature)
-    .map(meeting => "{meeting.pair.ink.name}/{meeting.pair.ground.name}")
+    .filter_map(meeting => meeting.pair_in(scheme))
+    .map(pair => "{pair.ink.name}/{pair.ground.name}")
   Set.of(names).keys().sorted()
 }
 
@@ -16,6 +17,32 @@ test "these are the colors that meet in every app" {
     "accent/background", "accent/card", "brand/background", "brand/card", "muted/background",
     "muted/card", "on_accent/accent", "on_brand/brand", "text/background", "text/card",
   ]
+}
+
+fn own_inks() -> Scheme {
+  Scheme { ..plain_scheme, brand_ink: plain_scheme.text, accent_ink: plain_scheme.text }
+}
+
+test "a fill draws only shapes, and an ink only words, icons, the route and the progress bar" {
+  for screen in Screen.all {
+    for piece in screen.pieces() {
+      is_shape = piece.shape is :panel(_) and min(piece.area.width, piece.area.height) > 8
+      if piece.color is some(:brand | :accent) { expect is_shape }
+      if piece.color is some(:brand_ink | :accent_ink) { expect not is_shape }
+    }
+  }
+}
+
+test "an ink of its own meets what it's drawn on, and never its fill" {
+  (feature, expected) = each(
+    (Feature.ordering, "brand_ink/card"),
+    (:delivery, "accent_ink/background accent_ink/card"),
+    (:loyalty, "accent_ink/card"),
+    (:coupons, "accent_ink/card"),
+    (:booking, "accent_ink/background brand_ink/card"),
+  )
+  expect pairs_in(feature, scheme: own_inks()).filter(it => it.contains("_ink")).join(" ")
+    == expected
 }
 
 test "the stamp card's colors are used by loyalty alone" {

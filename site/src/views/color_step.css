@@ -30,6 +30,11 @@ input[type="color"]::-moz-color-swatch { border: 0 }
 
 .code { width: 100%; font-family: ui-monospace, monospace; scroll-margin-block: 5rem }
 
+.options { grid-column: 1 / -1; display: flex; align-items: center; gap: 1rem }
+.options:empty { display: none }
+.options label { display: flex; align-items: center; gap: 0.4rem; font-size: 0.8125rem; font-weight: 400; cursor: pointer }
+.options input { margin: 0 }
+
 ul {
   grid-column: 1 / -1;
   display: flex;

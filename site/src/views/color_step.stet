@@ -4,7 +4,7 @@ import widgets/toasts
 import ../draft
 import ../rules/places { Field }
 import ../rules/problems { used_pairs }
-import ../rules/scheme { Limit, Pair, Role, Solid, hex, read_color, write_ratio }
+import ../rules/scheme { Fill, Limit, Pair, Role, Solid, hex, read_color, write_ratio }
 import ../viewing
 
 pub view ColorStep() {
@@ -33,19 +33,20 @@ pub view ColorStep() {
 }
 
 fn set_color(role: Role, color: Solid) {
-  draft.change(intake => intake.scheme.color(role) = color, field: :color(role))
+  draft.change(intake => intake.scheme.set_color(role, color), field: :color(role))
 }
 
 view ColorField(role: Role, pairs: List<Pair>) {
   // What's in the field while it's being typed in.
   var typed: Text? = none
 
-  // The color from before the typing began, which comes back if the text is refused.
-  var color_before = draft.intake.scheme.color(role)
+  // The color from before the typing began, which comes back if the text is refused. It's none for
+  // an ink that was following.
+  var color_before = draft.intake.scheme.own_color(role)
 
   // A short code waits until the field is left, since "#EE6" is also the start of "#EE6C4D".
   fn keep_typing(text: Str) {
-    if @typed is none { @color_before = draft.intake.scheme.color(role) }
+    if @typed is none { @color_before = draft.intake.scheme.own_color(role) }
     @typed = text
     if unicode.trim(text).replace("#", "").size == 6 and read_color(text) is some(found) {
       set_color(role, found)
@@ -55,9 +56,14 @@ view ColorField(role: Role, pairs: List<Pair>) {
   fn finish_typing() {
     text = @typed.take() else return
     if read_color(text) is some(found) { return set_color(role, found) }
-    set_color(role, @color_before)
+    if @color_before is some(color) {
+      set_color(role, color)
+    } else if role.inked_fill() is some(fill) {
+      draft.change(intake => intake.scheme.set_following(fill), field: :color(role))
+    }
+
     toasts.show(
-      "“{text}” isn’t a solid color, so {role.title} is still {hex(@color_before)}.",
+      "“{text}” isn’t a solid color, so {role.title} is still {hex(draft.intake.scheme.color(role))}.",
       kind: :warning,
     )
   }
@@ -72,7 +78,11 @@ view ColorField(role: Role, pairs: List<Pair>) {
     <label for={Field.color(role).id()}>
       <b>{role.title}</b>
       <small>
-        if pairs.is_empty() { "Not used by your features" } else { {role.usage} }
+        if pairs.is_empty() and not draft.intake.scheme.follows(role) {
+          "Not used by your features"
+        } else {
+          {draft.intake.scheme.usage(role)}
+        }
       </small>
     </label>
     <input
@@ -88,10 +98,34 @@ view ColorField(role: Role, pairs: List<Pair>) {
       on.blur={finish_typing()}
       on.keydown.enter={finish_typing()}
     />
+    <div class="options">
+      if role.inked_fill() is some(fill) { <FollowSwitch fill={fill}/> }
+    </div>
     <ul>
       for pair in pairs key (pair.ink.name, pair.ground.name) { <Ratio pair={pair} role={role}/> }
     </ul>
   </div>
+}
+
+// An ink that stops following starts from its fill's color.
+view FollowSwitch(fill: Fill) {
+  fn set_following(follows: Bool) {
+    draft.change(intake => if follows {
+      intake.scheme.set_following(fill)
+    } else {
+      intake.scheme.set_color(fill.ink, intake.scheme.color(fill.role))
+    })
+  }
+
+  <label>
+    <input
+      type="checkbox"
+      role="switch"
+      checked={draft.intake.scheme.follows(fill.ink)}
+      on.change={set_following(checked)}
+    />
+    "Follow {fill.role.title}"
+  </label>
 }
 
 view Ratio(pair: Pair, role: Role) {

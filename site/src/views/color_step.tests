@@ -1,4 +1,5 @@
 import test_tabs { BrowserTab, css, open_tab, role }
+import ../reading { faint_pairs, open_form, open_yellow }
 
 with test_tabs
 
@@ -75,4 +76,54 @@ test "a color that no enabled feature uses isn't checked" {
   tab.click(role(:tab, "Colors"))
   expect tab.count(css("#role-stamp .ratio")) == 0
   expect tab.texts(css("#role-stamp small")) == ["Not used by your features"]
+}
+
+const yellow_problems: List<Text> = ["Brand on Background 1.40:1", "Brand on Cards 1.56:1"]
+
+test "an ink follows its fill until it's given a color, and can be set to follow again" {
+  tab = open_yellow()
+  expect tab.value("Brand ink color") == "#FFC72C" and tab.is_checked("Follow Brand")
+  expect faint_pairs(tab) == yellow_problems
+  tab.type("Brand ink color", "#999999")
+  tab.type("Brand color", "#FFC72D")
+  expect tab.value("Brand ink color") == "#999999" and not tab.is_checked("Follow Brand")
+  expect faint_pairs(tab)
+    == ["Brand on Background 1.40:1", "Brand ink on Cards 2.84:1", "Brand on Cards 1.56:1"]
+  expect tab.texts(css("#role-brand small")) == ["Headers and buttons"]
+  tab.click("Follow Brand")
+  expect tab.value("Brand ink color") == "#FFC72D" and faint_pairs(tab) == yellow_problems
+  tab.click("Undo")
+  expect tab.value("Brand ink color") == "#999999"
+}
+
+test "an ink that stops following keeps its color when the fill changes" {
+  tab = open_form("Colors")
+  tab.click("Follow Accent")
+  tab.type("Accent color", "#000000")
+  expect tab.value("Accent ink color") == "#8F2450"
+  expect tab.texts(css("#role-accent_ink small")) == ["Not used by your features"]
+}
+
+test "a code that's refused leaves an ink following" {
+  tab = open_yellow()
+  for text in ["#112233", "#1122334"] { tab.type("Brand ink color", text) }
+  tab.press("enter")
+  expect tab.is_checked("Follow Brand") and tab.value("Brand ink color") == "#FFC72C"
+}
+
+test "an ink of its own is painted, pinned and repaired, and what it draws opens its field" {
+  tab = open_form("Colors")
+  price = css("#screen-menu text", text: "34,50 zł")
+  tab.click(price)
+  expect tab.is_focused("Brand color")
+  tab.type("Brand ink color", "#999999")
+  expect tab.texts(css("#screen-menu g[style*='153, 153, 153'] text"))
+    == ["34,50 zł", "35,00 zł", "Menu"]
+  tab.click(price)
+  expect tab.is_focused("Brand ink color")
+  tab.click(role(:tab, "App"))
+  tab.click("Problem 1 on Basket")
+  expect tab.is_focused("Brand ink color")
+  tab.click(css("#problem-1 .repair:first-child"))
+  expect faint_pairs(tab) == [] and tab.value("Brand color") == "#1F4A8A"
 }

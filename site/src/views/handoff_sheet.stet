@@ -94,7 +94,7 @@ view Swatches(handoff: Handoff) {
     for role in handoff.roles() {
       <li>
         <i style.background-color={handoff.scheme.color(role)}></i>
-        <div><b>{role.title}</b><small>{role.usage}</small></div>
+        <div><b>{role.title}</b><small>{handoff.scheme.usage(role)}</small></div>
         <code>{hex(handoff.scheme.color(role))}</code>
       </li>
     }

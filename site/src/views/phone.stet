@@ -24,7 +24,9 @@ pub view Phone(screen: Screen) {
         role="group"
         aria-label="{screen.title} screen"
         on.point={
-          if field_behind(value, viewing.preview) is some(field) { viewing.open_field(field) }
+          if field_behind(value, draft.intake.scheme, viewing.preview) is some(field) {
+            viewing.open_field(field)
+          }
         }
       >
         for spot in viewing.outlined.filter(spot => spot.screen == screen) key spot.index {
