@@ -23,8 +23,11 @@ ROLES = {
 }
 TITLES = {color: title for title, color in ROLES.values()}
 EXTRAS = ["delivery", "loyalty", "coupons", "booking"]
+FILLS = ["brand", "accent"]
 INKS = ["brand_ink", "accent_ink"]
 MAY_BE_ALIKE = [{"Cards", "Background"}, {"Brand", "Brand ink"}, {"Accent", "Accent ink"}]
+# Tall and deep letters, out to both ends of their room, to try the words against an outline.
+CROWDED = {"new_badge": "ŻĘjẪŚgĄjŹj", "add_button": "ŻjẪĘgŹjŻ", "call_button": "ŻjẪĘgŹ" * 4}
 SCREEN_WIDTH = 240
 ZOOM = 4  # At this size, even the thinnest letters have pixels of their own color.
 HELPERS = pathlib.Path(__file__).with_name("drawn_colors.js").read_text()
@@ -109,12 +112,17 @@ def mismatches(screen, drawn, places):
             yield f"{screen}: {place['pair']} are checked at {place['area']}, and don't touch there"
 
 
-def check(browser, address, extras, inks):
+def check(browser, address, extras, inks, outlined):
     draft = {"name": "Bar Miś", "extras": extras, "languages": ["polish"], "limit": "strict"}
     colors = {role: color for role, (_, color) in ROLES.items() if role in inks or role not in INKS}
-    draft.update(scheme=colors, typed=[])
+    draft.update(scheme={**colors, **{f"is_{fill}_outlined": True for fill in outlined}}, typed=[])
+    if outlined:
+        draft["typed"] = [
+            [{"message": message, "language": "polish", "form": "other"}, wording]
+            for message, wording in CROWDED.items()
+        ]
     browser.run(f"localStorage.setItem('intake', {json.dumps(json.dumps(draft))})")
-    browser.visit(f"{address}?{'-'.join(extras + inks)}")
+    browser.visit(f"{address}?{'-'.join(extras + inks + outlined)}")
     browser.run(HELPERS)
 
     drawn = {}
@@ -131,10 +139,15 @@ def check(browser, address, extras, inks):
 
 
 def cases():
-    """The extra features, and the inks that have their own color."""
+    """The extra features, the inks that have their own color, and the fills that are outlined."""
     for extras in [[], *([extra] for extra in EXTRAS), EXTRAS]:
-        yield extras, []
-        yield extras, INKS
+        yield extras, [], []
+        yield extras, INKS, []
+        yield extras, INKS, FILLS
+    yield EXTRAS, [], FILLS
+    for ink in INKS:
+        for fill in FILLS:
+            yield EXTRAS, [ink], [fill]
 
 
 class Files(http.server.SimpleHTTPRequestHandler):

@@ -16,6 +16,7 @@ pub type Entry =
   | limit(Limit)
   | color(Role, u32)
   | follow(Fill)
+  | outline(Fill, Bool)
   | wording(Line, List<Part>)
   | long_wording(Line)
 
@@ -29,6 +30,7 @@ pub fn intake_of(entries: [Entry]) -> Intake {
       :limit(limit) => intake.limit = limit
       :color(role, seed) => intake.scheme.set_color(role, scattered(seed))
       :follow(fill) => intake.scheme.set_following(fill)
+      :outline(fill, is_outlined) => intake.scheme.set_outlined(fill, is_outlined)
       :wording(line, parts) => intake.type_in(line, template.spell(parts))
       :long_wording(line) => {
         intake.copy_standard(line.message, line.language)

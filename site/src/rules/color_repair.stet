@@ -12,13 +12,17 @@ const white = rgb(0xffffff)
 // How many shades lie between black and white.
 const shade_count = 250
 
-// Wherever two colors meet in an enabled feature, either they pass or neither has been changed.
+// Wherever two colors meet in an enabled feature, either they pass, or they met there before and
+// neither has been changed.
 pub spec fn changes_pass(intake: Intake, suggested: Scheme) -> Bool {
   every meeting in meetings {
     pair = meeting.pair
-    is_untouched = suggested.color(pair.ink) == intake.scheme.color(pair.ink)
+    is_untouched = meeting.happens_in(intake.scheme)
+      and suggested.color(pair.ink) == intake.scheme.color(pair.ink)
       and suggested.color(pair.ground) == intake.scheme.color(pair.ground)
-    if intake.is_enabled(meeting.feature) { is_untouched or suggested.passes(pair, intake.limit) }
+    if intake.is_enabled(meeting.feature) and meeting.happens_in(suggested) {
+      is_untouched or suggested.passes(pair, intake.limit)
+    }
   }
 }
 
@@ -131,12 +135,15 @@ type Foolproof = Scheme where meetings.all(meeting => it.passes(meeting.pair, :s
 // The build fails unless the agency's own colors pass everywhere.
 const last_resort: Foolproof = Foolproof.of(plain_scheme) else panic("the plain scheme fails")
 
-// The agency's colors in place of the client's. An ink that had a color of its own still has one.
+// The agency's colors in place of the client's. The outlines stay, and an ink that had a color of
+// its own still has one.
 fn in_plain_colors(scheme: Scheme) -> Scheme {
   Scheme {
     ..last_resort,
     brand_ink: scheme.brand_ink.map(_ => last_resort.color(:brand_ink)),
     accent_ink: scheme.accent_ink.map(_ => last_resort.color(:accent_ink)),
+    is_brand_outlined: scheme.is_brand_outlined,
+    is_accent_outlined: scheme.is_accent_outlined,
   }
 }
 

@@ -35,7 +35,9 @@ pub type Handoff {
   }
   // Nothing that a customer can see falls below the limit.
   claim every meeting in meetings {
-    if @features.has(meeting.feature) { @scheme.passes(meeting.pair, @limit) }
+    if @features.has(meeting.feature) and meeting.happens_in(@scheme) {
+      @scheme.passes(meeting.pair, @limit)
+    }
   }
   // The contrast report has just the pairs that a customer can see.
   claim every pair: Pair {

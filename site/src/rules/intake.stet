@@ -2,6 +2,7 @@
 import json { Json }
 import ./catalog { Feature, Line, Message }
 import ./language { Language }
+import ./layout { Piece }
 import ./scheme { Limit, Pair, Scheme, plain_scheme }
 import ./standard
 import ./template { looks_blank, tidy }
@@ -73,6 +74,11 @@ pub fn Intake.set_chosen(edit self, language: Language, is_chosen: Bool) {
   var languages = @languages.filter(other => other != language)
   if is_chosen { languages.push(language) }
   @languages = Languages.of(languages) else return
+}
+
+pub fn Intake.draws(self, piece: Piece) -> Bool {
+  if piece.outline_of is some(fill) and not @scheme.is_outlined(fill.role) { return false }
+  @is_enabled(piece.feature)
 }
 
 pub fn Intake.passes(self, pair: Pair) -> Bool { @scheme.passes(pair, @limit) }

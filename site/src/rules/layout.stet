@@ -14,6 +14,15 @@ pub fn at(x: Int, y: Int, width: Int, height: Int) -> Area { Area { x, y, width,
 pub fn Area.right(self) -> Int { @x + @width }
 pub fn Area.bottom(self) -> Int { @y + @height }
 
+pub fn Area.grown(self, margin: Int) -> Area {
+  at(@x - margin, @y - margin, @width + 2 * margin, @height + 2 * margin)
+}
+
+fn Area.on_screen(self) -> Area {
+  (x, y) = (max(@x, 0), max(@y, 0))
+  at(x, y, min(@right(), screen_width) - x, min(@bottom(), screen_height) - y)
+}
+
 pub fn Area.overlaps(self, other: Area) -> Bool {
   @x < other.right() and other.x < @right() and @y < other.bottom() and other.y < @bottom()
 }
@@ -43,8 +52,15 @@ pub type Glyph =
 
 pub type Shape = panel(radius: Int) | label(Label) | icon(Glyph) | photo(Text)
 
-// A photo has no color. A piece is drawn only while its feature is enabled.
-pub data Piece { shape: Shape, area: Area, color: Role?, feature: Feature = :ordering }
+// A photo has no color. A piece is drawn only while its feature is enabled, and an outline only
+// while it's switched on too.
+pub data Piece {
+  shape: Shape,
+  area: Area,
+  color: Role?,
+  feature: Feature = :ordering,
+  outline_of: Fill? = none,
+}
 
 pub fn panel(color: Role, area: Area, radius: Int = 0) -> Piece {
   Piece { shape: :panel(radius), area, color }
@@ -67,19 +83,45 @@ pub fn only_with(feature: Feature, pieces: [Piece]) -> List<Piece> {
   pieces.map(piece => Piece { ..piece, feature })
 }
 
+const outline_width = 2
+
+// Puts a larger panel of its ink behind each shape of a fill. So an outline takes no room from the
+// words on a shape, and all that shows of a header's is its lower edge.
+pub fn with_outlines(pieces: [Piece]) -> List<Piece> {
+  var outlined = List<Piece>()
+  for piece in pieces {
+    if piece.shape is :panel(radius)
+        and piece.color is some(role)
+        and role.as_fill() is some(fill) {
+      outlined.push(Piece {
+        ..piece,
+        shape: :panel(if radius == 0 { 0 } else { radius + outline_width }),
+        area: piece.area.grown(outline_width).on_screen(),
+        color: fill.ink,
+        outline_of: fill,
+      })
+    }
+
+    outlined.push(piece)
+  }
+
+  outlined
+}
+
 // A panel is painted right up to its edges, so it also touches whatever lies just beyond them.
 fn Piece.reach(self) -> Area {
-  if @shape is not :panel(_) { return @area }
-  at(@area.x - 1, @area.y - 1, @area.width + 2, @area.height + 2)
+  if @shape is :panel(_) { @area.grown(1) } else { @area }
 }
 
 // The panels that show around a piece, from the top down. Pieces are listed in the order that
-// they're painted, so a panel that covers all of its area hides whatever came before.
+// they're painted, so a panel that covers all of its area hides whatever came before. Outlines
+// are left out, since nothing but its own shape lies on one.
 pub fn panels_behind(pieces: [Piece], index: Size) -> List<Piece> {
   area = pieces[index].reach()
   var panels = List<Piece>()
   for below in reverse pieces[..index] {
     if below.shape is not :panel(_) or not below.area.overlaps(area) { continue }
+    if below.outline_of is not none { continue }
     panels.push(below)
     if below.area.covers(area) { break }
   }

@@ -11,7 +11,7 @@ test "a problem spoils something that's on show, and can be brought into view" (
   for problem in problems_in(intake) {
     spots = spoiled_spots(intake, problem)
     expect not spots.is_empty()
-    expect spots.all(spot => intake.is_enabled(spot.piece().feature))
+    expect spots.all(spot => intake.draws(spot.piece()))
     if field_of(problem) is :wording(line) {
       expect revealing(problem, Preview { language, count }).shows(line)
     }

@@ -71,7 +71,9 @@ pub spec fn is_drawn(intake: Intake, pair: Pair) -> Bool {
 
 pub spec fn has_contrast(intake: Intake) -> Bool {
   every meeting in meetings {
-    if intake.is_enabled(meeting.feature) { intake.passes(meeting.pair) }
+    if intake.is_enabled(meeting.feature) and meeting.happens_in(intake.scheme) {
+      intake.passes(meeting.pair)
+    }
   }
 }
 
@@ -281,8 +283,9 @@ pub proof fn disabled_features_never_block(before: Intake, after: Intake) {
   }
 
   require every meeting in meetings {
-    if after.is_enabled(meeting.feature) {
-      after.scheme.color(meeting.pair.ink) == before.scheme.color(meeting.pair.ink)
+    if after.is_enabled(meeting.feature) and meeting.happens_in(after.scheme) {
+      meeting.happens_in(before.scheme)
+        and after.scheme.color(meeting.pair.ink) == before.scheme.color(meeting.pair.ink)
         and after.scheme.color(meeting.pair.ground) == before.scheme.color(meeting.pair.ground)
     }
   }
@@ -290,7 +293,9 @@ pub proof fn disabled_features_never_block(before: Intake, after: Intake) {
   claim is_ready(after)
 
   prove every meeting in meetings {
-    if after.is_enabled(meeting.feature) { before.passes(meeting.pair) }
+    if after.is_enabled(meeting.feature) and meeting.happens_in(after.scheme) {
+      before.passes(meeting.pair)
+    }
   } by {
     prove not problems_in(before).has(:low_contrast(before.scheme.named(meeting.pair)))
   }

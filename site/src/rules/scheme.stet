@@ -55,6 +55,8 @@ pub data Scheme is Json {
   stamp: Solid,
   brand_ink: Solid? = none,
   accent_ink: Solid? = none,
+  is_brand_outlined: Bool = false,
+  is_accent_outlined: Bool = false,
 }
 
 // An ink that follows its fill has none.
@@ -97,7 +99,8 @@ pub fn Scheme.own_roles(self) -> List<Role> { Role.all.filter(role => not @follo
 
 pub fn Scheme.set_color(edit self, role: Role, color: Solid) {
   claim every other: Role {
-    @own_color(other) == if other == role { some(color) } else { old @own_color(other) }
+    @own_color(other) == (if other == role { some(color) } else { old @own_color(other) })
+      and @is_outlined(other) == old @is_outlined(other)
   }
 
   match role {
@@ -118,7 +121,8 @@ pub fn Scheme.set_color(edit self, role: Role, color: Solid) {
 
 pub fn Scheme.with_color(self, role: Role, color: Solid) -> Scheme {
   claim every other: Role {
-    result.own_color(other) == if other == role { some(color) } else { @own_color(other) }
+    result.own_color(other) == (if other == role { some(color) } else { @own_color(other) })
+      and result.is_outlined(other) == @is_outlined(other)
   }
 
   var changed = self
@@ -130,6 +134,18 @@ pub fn Scheme.set_following(edit self, fill: Fill) {
   match fill {
     :brand => @brand_ink = none
     :accent => @accent_ink = none
+  }
+}
+
+// Only a fill can be.
+pub fn Scheme.is_outlined(self, role: Role) -> Bool {
+  (role == :brand and @is_brand_outlined) or (role == :accent and @is_accent_outlined)
+}
+
+pub fn Scheme.set_outlined(edit self, fill: Fill, is_outlined: Bool) {
+  match fill {
+    :brand => @is_brand_outlined = is_outlined
+    :accent => @is_accent_outlined = is_outlined
   }
 }
 

@@ -1,7 +1,7 @@
 // The six sample screens, and the places on them where something can go wrong.
 import ./catalog { Feature }
 import ./font { Font }
-import ./layout { Piece, Words, only_with, pairs_at }
+import ./layout { Piece, Words, only_with, pairs_at, with_outlines }
 import ./mockups
 import ./scheme { Pair, Scheme }
 
@@ -25,7 +25,7 @@ fn lay_out(screen: Screen) -> List<Piece> {
   }
 }
 
-const layouts: List<List<Piece>> = Screen.all.map(lay_out)
+const layouts: List<List<Piece>> = Screen.all.map(screen => with_outlines(lay_out(screen)))
 
 pub fn Screen.pieces(self) -> [Piece] { layouts[Int(self)] }
 
@@ -34,11 +34,19 @@ pub data Spot { screen: Screen, index: Size }
 
 pub fn Spot.piece(self) -> Piece { @screen.pieces()[@index] }
 
-// A place where two colors meet.
-pub data Meeting { spot: Spot, feature: Feature, pair: Pair }
+// A place where two colors can meet.
+pub data Meeting { spot: Spot, feature: Feature, pair: Pair, is_outline: Bool }
+
+// An outline meets what's around a shape in place of its fill.
+pub fn Meeting.happens_in(self, scheme: Scheme) -> Bool {
+  if @is_outline and @pair.ink.inked_fill() is some(fill) { return scheme.is_outlined(fill.role) }
+  not scheme.is_outlined(@pair.ink)
+}
 
 // The two colors that meet here, by the names that they have in this scheme.
-pub fn Meeting.pair_in(self, scheme: Scheme) -> Pair? { scheme.named(@pair) }
+pub fn Meeting.pair_in(self, scheme: Scheme) -> Pair? {
+  if @happens_in(scheme) { scheme.named(@pair) } else { none }
+}
 
 // A place where words have to fit.
 pub data Slot { spot: Spot, words: Words, font: Font, room: Int }
@@ -51,7 +59,12 @@ fn find_meetings() -> List<Meeting> {
   for screen in Screen.all {
     for index, piece in screen.pieces() {
       for pair in pairs_at(screen.pieces(), index) {
-        found.push(Meeting { spot: Spot { screen, index }, feature: piece.feature, pair })
+        found.push(Meeting {
+          spot: Spot { screen, index },
+          feature: piece.feature,
+          pair,
+          is_outline: piece.outline_of is not none,
+        })
       }
     }
   }

@@ -1,7 +1,7 @@
 import ./catalog { Message }
 import ./language { Language }
 import ./layout { panels_behind }
-import ./scheme { Role, plain_scheme }
+import ./scheme { Fill, Role, plain_scheme }
 import ./standard
 
 fn pairs_in(feature: Feature, scheme: Scheme = plain_scheme) -> List<Text> {
@@ -25,7 +25,7 @@ fn own_inks() -> Scheme {
 
 test "a fill draws only shapes, and an ink only words, icons, the route and the progress bar" {
   for screen in Screen.all {
-    for piece in screen.pieces() {
+    for piece in screen.pieces().filter(piece => piece.outline_of is none) {
       is_shape = piece.shape is :panel(_) and min(piece.area.width, piece.area.height) > 8
       if piece.color is some(:brand | :accent) { expect is_shape }
       if piece.color is some(:brand_ink | :accent_ink) { expect not is_shape }
@@ -43,6 +43,38 @@ test "an ink of its own meets what it's drawn on, and never its fill" {
   )
   expect pairs_in(feature, scheme: own_inks()).filter(it => it.contains("_ink")).join(" ")
     == expected
+}
+
+test "an outline meets just what its fill would have, and the fill then meets only its words" {
+  (feature, fill) = (each(Feature.all), each(Fill.all))
+  var scheme = own_inks()
+  bare = pairs_in(feature, scheme: scheme)
+  scheme.set_outlined(fill, true)
+  renamed = bare.map(pair => {
+    (ink, ground) = pair.cut('/')
+    "{if ink == fill.role.name { fill.ink.name } else { ink }}/{ground else ""}"
+  })
+
+  expect pairs_in(feature, scheme: scheme) == Set.of(renamed).keys().sorted()
+}
+
+// Otherwise an outline would change which colors meet somewhere else.
+test "an outline is 2 px wide, and nothing lies on it but its shape and what's within that" {
+  pieces = each(Screen.all).pieces()
+  for index, outline in pieces {
+    if outline.outline_of is none { continue }
+    shape = pieces[index + 1].area
+    is_header = shape.y == 0
+    expect outline.area
+      == if is_header { layout.at(0, 0, 240, shape.height + 2) } else { shape.grown(2) }
+    for above in pieces[index + 2..] {
+      expect shape.covers(above.area) or not above.area.overlaps(outline.area.grown(1))
+    }
+
+    for below in pieces[..index].filter(piece => piece.shape is not :panel(_)) {
+      expect not below.area.overlaps(outline.area.grown(1))
+    }
+  }
 }
 
 test "the stamp card's colors are used by loyalty alone" {

@@ -99,12 +99,26 @@ view ColorField(role: Role, pairs: List<Pair>) {
       on.keydown.enter={finish_typing()}
     />
     <div class="options">
+      if role.as_fill() is some(fill) { <OutlineSwitch fill={fill}/> }
       if role.inked_fill() is some(fill) { <FollowSwitch fill={fill}/> }
     </div>
     <ul>
       for pair in pairs key (pair.ink.name, pair.ground.name) { <Ratio pair={pair} role={role}/> }
     </ul>
   </div>
+}
+
+view OutlineSwitch(fill: Fill) {
+  <label>
+    <input
+      type="checkbox"
+      role="switch"
+      aria-label="Outline {fill.role.title}"
+      checked={draft.intake.scheme.is_outlined(fill.role)}
+      on.change={draft.change(intake => intake.scheme.set_outlined(fill, checked))}
+    />
+    "Outline"
+  </label>
 }
 
 // An ink that stops following starts from its fill's color.

@@ -127,3 +127,37 @@ test "an ink of its own is painted, pinned and repaired, and what it draws opens
   tab.click(css("#problem-1 .repair:first-child"))
   expect faint_pairs(tab) == [] and tab.value("Brand color") == "#1F4A8A"
 }
+
+test "an outline alone, or an ink alone, leaves a yellow brand its two problems" {
+  tab = open_yellow()
+  expect not tab.is_checked("Outline Brand")
+  if each(true, false) {
+    tab.click("Outline Brand")
+  } else {
+    tab.type("Brand ink color", "#27251F")
+  }
+
+  expect faint_pairs(tab) == yellow_problems
+}
+
+test "an outline's ink is checked in place of its fill, and pressing it opens the ink's field" {
+  tab = open_yellow()
+  tab.type("Brand ink color", "#937215")
+  expect faint_pairs(tab) == yellow_problems
+  expect tab.texts(css("#role-brand_ink .ratio")) == ["Cards 4.50:1"]
+  outlines = css("#screen-menu g[style*='147, 114, 21'] rect")
+  expect tab.count(outlines) == 0
+  tab.click("Outline Brand")
+  expect faint_pairs(tab) == ["Brand ink on Background 4.05:1"]
+  expect tab.count(outlines) == 3
+  expect tab.texts(css("#role-brand .ratio")) == ["Button text 9.81:1"]
+  for (y, field) in [(65.0, "Brand ink color"), (58.0, "Brand color")] {
+    tab.point_at(css("#screen-basket .drawing"), 20.0, y)
+    tab.pointer_down()
+    tab.pointer_up()
+    expect tab.is_focused(field)
+  }
+
+  tab.click("Undo")
+  expect faint_pairs(tab) == yellow_problems
+}

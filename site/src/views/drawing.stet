@@ -25,7 +25,7 @@ pub view Drawing(
     ...
   >
     for index, piece in screen.pieces() key index {
-      if intake.is_enabled(piece.feature) and piece.area.overlaps(window) {
+      if intake.draws(piece) and piece.area.overlaps(window) {
         <Painted
           piece={piece}
           intake={intake}
