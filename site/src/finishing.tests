@@ -6,7 +6,8 @@ import ./rules/intake { Intake }
 with test_tabs
 
 fn repair_all(tab: BrowserTab) {
-  for _ in 0..4 { tab.click(css(".problem:first-child .repair:first-child")) }
+  tab.click(css("#problem-1 .repair:last-child"))
+  for _ in 0..3 { tab.click(css(".problem:first-child .repair:first-child")) }
 }
 
 test "Finish leads to the first problem while there is one" {

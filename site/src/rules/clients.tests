@@ -1,5 +1,7 @@
 // Generated clients, for the tests of the other rules.
+import random
 import ./catalog { Feature, Line }
+import ./examples
 import ./intake { Intake }
 import ./language { Language }
 import ./scheme { Fill, Limit, Role, rgb }
@@ -37,6 +39,21 @@ pub fn intake_of(entries: [Entry]) -> Intake {
         intake.type_in(line, "{intake.typed_in(line)} i jeszcze trochę więcej")
       }
     }
+  }
+
+  intake
+}
+
+// A light or a dark theme with a few colors or many gone astray, and any inks and outlines.
+pub fn palette_of(seed: u64) -> Intake {
+  var rng = random.new(seed)
+  var intake = Intake { ..Intake.blank(), name: "Bar Mleczny", limit: Limit.all[rng.below(3)] }
+  if rng.below(2) == 0 { intake.scheme = examples.ramen_bar().scheme }
+  for feature in Feature.all { intake.set_enabled(feature, rng.below(2) == 0) }
+  for fill in Fill.all { intake.scheme.set_outlined(fill, rng.below(2) == 0) }
+  odds = 2 + rng.below(3)
+  for role in Role.all {
+    if rng.below(odds) == 0 { intake.scheme.set_color(role, rgb(u32(rng.below(1 << 24)))) }
   }
 
   intake

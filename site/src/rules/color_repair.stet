@@ -3,7 +3,7 @@
 import colors
 import ./intake { Intake }
 import ./problems { used_pairs }
-import ./scheme { Limit, Pair, Role, Scheme, Solid, contrast_between, plain_scheme, rgb }
+import ./scheme { Fill, Limit, Pair, Role, Scheme, Solid, contrast_between, plain_scheme, rgb }
 import ./screens { meetings }
 
 const black = rgb(0x000000)
@@ -26,19 +26,55 @@ pub spec fn changes_pass(intake: Intake, suggested: Scheme) -> Bool {
   }
 }
 
-// Ways to mend a pair, with the smallest change first.
+// The colors that meet once a suggestion is taken.
+pub fn pairs_after(intake: Intake, suggested: Scheme) -> List<Pair> {
+  used_pairs(Intake { ..intake, scheme: suggested })
+}
+
+// The pair is mended, and nothing is too faint that wasn't so before.
+pub spec fn mends_pair(intake: Intake, pair: Pair, suggested: Scheme) -> Bool {
+  every other in pairs_after(intake, suggested) {
+    suggested.passes(other, intake.limit)
+      or (other != pair and used_pairs(intake).has(other) and not intake.passes(other))
+  }
+}
+
+// Ways to mend a pair. One that keeps the client's color comes first.
 pub fn suggest(intake: Intake, pair: Pair) -> List<Scheme> {
   claim not result.is_empty()
-  claim every suggested in result { changes_pass(intake, suggested) }
-  claim if used_pairs(intake).has(pair) {
-    every suggested in result { suggested.passes(pair, intake.limit) }
+  claim every suggested in result {
+    changes_pass(intake, suggested) and mends_pair(intake, pair, suggested)
   }
 
-  // Taking a suggestion never spoils something that could be read before.
+  var found = recolorings(intake, pair)
+  if with_outline(intake, pair) is some(outlined) { found.insert(0, outlined) }
+  found
+}
+
+// The fill that's too faint on what lies around it, if that's the trouble with this pair.
+fn faint_fill(pair: Pair) -> Fill? {
+  if pair.ground is :background | :card { pair.ink.as_fill() } else { none }
+}
+
+// Keeps a faint fill and the words on it, and leaves it to the ink to stand out.
+fn with_outline(intake: Intake, pair: Pair) -> Scheme? {
+  fill = try faint_fill(pair)
+  var outlined = intake.scheme
+  outlined.set_outlined(fill, true)
+  from_fill = outlined.with_color(fill.ink, outlined.color(fill.role))
+  pairs = pairs_after(intake, from_fill).filter(other => other.has(fill.ink))
+  if not outlined.follows(fill.ink) and pairs.all(other => outlined.passes(other, intake.limit)) {
+    return outlined
+  }
+
+  with_shade(from_fill, fill.ink, pairs, intake.limit)
+}
+
+// Ways to mend a pair by changing colors alone, with the smallest change first.
+fn recolorings(intake: Intake, pair: Pair) -> List<Scheme> {
+  claim not result.is_empty()
   claim every suggested in result {
-    every other in used_pairs(intake) {
-      if intake.passes(other) { suggested.passes(other, intake.limit) }
-    }
+    changes_pass(intake, suggested) and mends_pair(intake, pair, suggested)
   }
 
   pairs = used_pairs(intake)
@@ -196,12 +232,29 @@ fn proposals(scheme: Scheme, pairs: [Pair], limit: Limit) -> List<Scheme> {
 
 // Gives the client back each color that didn't have to move.
 fn eased(take proposed: Scheme, original: Scheme, pairs: [Pair], limit: Limit) -> Scheme {
+  // A fill that meets only its words may have both back, though neither would pass alone.
+  for fill in Fill.all {
+    if not original.is_outlined(fill.role) or original.follows(fill.ink) { continue }
+    restored = proposed
+      .with_color(fill.role, original.color(fill.role))
+      .with_color(fill.words, original.color(fill.words))
+    if pairs.all(pair => restored.passes(pair, limit)) { proposed = restored }
+  }
+
   for role in original.own_roles() {
     restored = proposed.with_color(role, original.color(role))
     if pairs.all(pair => restored.passes(pair, limit)) { proposed = restored }
   }
 
   proposed
+}
+
+// The fill that a suggestion keeps, by outlining it or by parting its ink from it.
+pub fn kept_fill(from: Scheme, to: Scheme) -> Fill? {
+  Fill.all.first_where(fill => {
+    from.is_outlined(fill.role) != to.is_outlined(fill.role)
+      or from.follows(fill.ink) != to.follows(fill.ink)
+  })
 }
 
 pub fn changed_roles(from: Scheme, to: Scheme) -> List<Role> {

@@ -1,5 +1,5 @@
 import ./catalog { Feature }
-import ./clients { scattered }
+import ./clients { palette_of, scattered }
 import ./examples
 
 const price = Pair { ink: :brand, ground: :card }
@@ -16,7 +16,8 @@ fn lowest_ratio(scheme: Scheme, intake: Intake, role: Role) -> F64 {
 test "an orange that's too pale stays orange, and goes only as dark as all of its uses need" {
   var intake = Intake.blank()
   intake.scheme.brand = rgb(0xf07020)
-  [suggested] = suggest(intake, price) else panic("only the brand's color can mend this")
+  [_, suggested] =
+    suggest(intake, price) else panic("only an outline or the brand's color can mend this")
   expect changed_roles(intake.scheme, suggested) == [:brand]
   expect suggested.brand.red() > suggested.brand.green() > suggested.brand.blue()
 
@@ -37,7 +38,7 @@ test "yellow with black words on it needs two colors to move" {
   var intake = Intake { ..Intake.blank(), limit: :strict }
   intake.scheme.brand = rgb(0xffc72c)
   intake.scheme.on_brand = black
-  [suggested] = suggest(intake, price) else panic("there should be one suggestion")
+  [_, suggested] = suggest(intake, price) else panic("one should follow the outline")
   expect changed_roles(intake.scheme, suggested) == [:brand, :on_brand]
 }
 
@@ -67,7 +68,7 @@ fn check_suggestions(intake: Intake, fill: Filled) -> Int {
 
   var checked = 0
   for pair in used_pairs(intake).filter(used => used.has(fill.role) and not intake.passes(used)) {
-    suggestions = suggest(intake, pair)
+    suggestions = recolorings(intake, pair)
     if one_color_can_mend(intake, pair) {
       expect suggestions.all(suggested => changed_roles(scheme, suggested).size == 1)
     } else if nearest is some(shade) {
@@ -142,4 +143,63 @@ test "ten identical grays can be rebalanced" {
   rebalanced = rebalance(intake)
   expect rebalanced != plain_scheme
   for role in Role.all { expect lowest_ratio(rebalanced, intake, role) >= 7.0 }
+}
+
+fn failing_pairs(intake: Intake) -> List<Pair> {
+  used_pairs(intake).filter(pair => not intake.passes(pair))
+}
+
+// The ticket's words, without the table of meetings: the badge lies on Background and on Cards, and
+// so do Brand's header and buttons. So an outline's ink always meets just those two.
+fn ink_that_keeps(intake: Intake, fill: Fill) -> Solid? {
+  scheme = intake.scheme
+  var inks = shades_of(scheme.color(fill.role))
+  if scheme.own_color(fill.ink) is some(own) { inks.insert(0, own) }
+  inks.first_where(ink => {
+    [scheme.background, scheme.card].all(
+      ground => contrast_between(ink, ground) >= intake.limit.ratio
+    )
+  })
+}
+
+test "a faint fill is first offered an outline and an ink, and then the other suggestions" (
+  seed: u64,
+) {
+  intake = palette_of(seed)
+  for pair in failing_pairs(intake) {
+    var expected = recolorings(intake, pair)
+    fill = Fill.all.first_where(it => it.role == pair.ink)
+    if fill is some(faint) and ink_that_keeps(intake, faint) is some(ink) {
+      var kept = intake.scheme.with_color(faint.ink, ink)
+      kept.set_outlined(faint, true)
+      expected.insert(0, kept)
+    }
+
+    expect suggest(intake, pair) == expected
+    expect expected.count(it => kept_fill(intake.scheme, it) is not none)
+      == expected.size - recolorings(intake, pair).size
+  }
+}
+
+test "no outline is offered if no shade passes on both Background and Cards" {
+  var intake = Intake { ..Intake.blank(), limit: :strict }
+  (intake.scheme.brand, intake.scheme.background) = (rgb(0xffc72c), black)
+  expect suggest(intake, price).all(suggested => not suggested.is_brand_outlined)
+}
+
+test "a rebalancing leaves a kept fill and its words alone" {
+  var intake = Intake { ..Intake.blank(), limit: :strict }
+  intake.scheme = Scheme {
+    ..plain_scheme,
+    brand: rgb(0xffc72c),
+    on_brand: rgb(0x27251f),
+    brand_ink: rgb(0x27251f),
+    is_brand_outlined: true,
+    accent: rgb(0x777777),
+    background: rgb(0x999999),
+    text: rgb(0x777777),
+  }
+
+  rebalanced = rebalance(intake)
+  expect rebalanced.brand == intake.scheme.brand and rebalanced.on_brand == intake.scheme.on_brand
 }

@@ -1,16 +1,15 @@
 // What the page offers to do about each problem.
 import unicode
 import ./catalog { Line, Message }
-import ./color_repair { changes_pass }
+import ./color_repair { changes_pass, mends_pair }
 import ./intake { Intake }
 import ./names { first_letter_or_digit, has_letter_or_digit, has_lettered_ends, is_letter_or_digit }
 import ./polish_nouns
 import ./problems {
-  Problem, fits, has_problem, is_sound, is_standard_sound, is_used, name_problem, used_pairs,
-  wording_problem,
+  Problem, fits, has_problem, is_sound, is_standard_sound, is_used, name_problem, wording_problem,
 }
 import ./rewording { keeps_counted }
-import ./scheme { Pair, Scheme }
+import ./scheme { Scheme }
 import ./template {
   doubles_currency, fault_in, has_currency_after_total, is_exact, looks_blank, tidy,
 }
@@ -26,12 +25,6 @@ spec fn Repair.is_for(self, intake: Intake, problem: Problem) -> Bool {
     :reword(line, wording) =>
       problem.is_about(line) and tidy(wording) == wording and is_sound(line, wording)
     :use_standard(line) => problem.is_about(line)
-  }
-}
-
-spec fn mends_pair(intake: Intake, pair: Pair, scheme: Scheme) -> Bool {
-  every other in used_pairs(intake) {
-    if other == pair or intake.passes(other) { scheme.passes(other, intake.limit) }
   }
 }
 

@@ -26,7 +26,7 @@ test "the example's problems are listed and explained" {
 
 test "one suggested color mends all three of the brand's problems, and can be undone" {
   tab = open_tab("/")
-  tab.click(css(".problem:nth-child(3) .repair"))
+  tab.click(css(".problem:nth-child(3) .repair:last-child"))
   expect headlines(tab).size == 3 and headlines(tab)[0] == "The “many” form is missing"
   tab.click("Undo")
   expect headlines(tab).size == 6
@@ -34,7 +34,7 @@ test "one suggested color mends all three of the brand's problems, and can be un
 
 test "the first suggestions leave the screens whole" {
   tab = open_tab("/")
-  for _ in 0..4 { tab.click(css(".problem:first-child .repair:first-child")) }
+  for _ in 0..5 { tab.click(css(".problem:first-child .repair:first-child")) }
   expect tab.texts(css("aside h2")) == ["No problems"]
   expect labels_on(tab, "menu").has("5 pierogów") and labels_on(tab, "menu").has("Dodaj")
   expect labels_on(tab, "delivery").has("Będziemy o 18:45")

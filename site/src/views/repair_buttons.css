@@ -25,3 +25,7 @@ small { font-size: 0.71875rem; font-weight: 400; color: var(--muted-foreground) 
 i { flex: none; width: 1.125rem; height: 1.125rem; box-shadow: inset 0 0 0 1px rgb(128 128 128 / 0.35); forced-color-adjust: none }
 i:first-of-type { margin-inline-start: auto; border-radius: 0.5rem 0 0 0.5rem }
 i:last-of-type { border-radius: 0 0.5rem 0.5rem 0 }
+
+.keeping { display: flex; justify-content: space-between; align-items: center; gap: 0.375rem }
+.ground { flex: none; display: flex; padding: 0.2rem; border-radius: 0.4rem; box-shadow: inset 0 0 0 1px rgb(128 128 128 / 0.35); forced-color-adjust: none }
+.ground b { padding: 0 0.4rem; border: 2px solid; border-radius: 1rem; font-size: 0.6875rem }

@@ -1,11 +1,11 @@
 // The suggested repairs for a problem. Each is made by one press.
 import icons { Icon }
 import ../draft
-import ../rules/color_repair { changed_roles }
+import ../rules/color_repair { changed_roles, kept_fill }
 import ../rules/explanations { reading }
 import ../rules/problems { Problem }
 import ../rules/repairs { Repair, repairs_for }
-import ../rules/scheme { Scheme, hex }
+import ../rules/scheme { Fill, Scheme, hex }
 import ../rules/standard
 
 const guess_note = "A guess. Check that it says what you mean."
@@ -51,6 +51,7 @@ view Description(problem: Problem, repair: Repair) {
 view Recoloring(scheme: Scheme) {
   roles = changed_roles(draft.intake.scheme, scheme)
 
+  if kept_fill(draft.intake.scheme, scheme) is some(fill) { <Keeping fill={fill} scheme={scheme}/> }
   for role in roles {
     <span class="recoloring">
       "Make {role.title} {hex(scheme.color(role))}"
@@ -59,6 +60,28 @@ view Recoloring(scheme: Scheme) {
     </span>
   }
   <small>
-    "Passes {draft.intake.limit.title} everywhere {if roles.size == 1 { "it’s" } else { "they’re" }} used."
+    "Passes {draft.intake.limit.title} everywhere {if roles.size <= 1 { "it’s" } else { "they’re" }} used."
   </small>
+}
+
+// Shows a shape of the fill as it will be, with its words and its outline.
+view Keeping(fill: Fill, scheme: Scheme) {
+  kept = "Keep {fill.role.title} {hex(scheme.color(fill.role))}"
+
+  <span class="keeping">
+    if draft.intake.scheme.is_outlined(fill.role) {
+      "{kept} and its outline"
+    } else {
+      "{kept} and outline it"
+    }
+    <span class="ground" aria-hidden="true" style.background-color={scheme.background}>
+      <b
+        style.color={scheme.color(fill.words)}
+        style.background-color={scheme.color(fill.role)}
+        style.border-color={scheme.color(fill.ink)}
+      >
+        "Aa"
+      </b>
+    </span>
+  </span>
 }

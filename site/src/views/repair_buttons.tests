@@ -1,10 +1,16 @@
 import test_tabs { BrowserTab, css, role }
-import ../reading { labels_on, open_form, verdict }
+import ../reading { faint_pairs, labels_on, open_form, open_yellow, verdict }
 
 with test_tabs
 
 fn repairs_of(tab: BrowserTab, number: Int) -> List<Text> {
   tab.texts(css("#problem-{number} .what > span"))
+}
+
+// What one repair's button says that it does, without the sample letters.
+fn lines_of(tab: BrowserTab, number: Int, repair: Int) -> List<Text> {
+  lines = tab.texts(css("#problem-{number} .repair:nth-child({repair}) .what > span"))
+  lines.map(line => Text(line.replace("Aa", "").trim()))
 }
 
 fn notes_under(tab: BrowserTab, number: Int, repair: Int) -> List<Text> {
@@ -57,9 +63,9 @@ test "a bright fill with dark words goes only as dark as it must, and its words 
   tab = open_form("Colors")
   tab.type("{fill} color", "#FFC72C")
   tab.type("{words} color", "#111111")
-  [first, second] = repairs_of(tab, 1) else panic("two colors should change")
+  [first, second] = lines_of(tab, 1, 2) else panic("two colors should change")
   expect first == "Make {fill} #896A13" and second.starts_with("Make {words} #")
-  take_first_repair(tab)
+  tab.click(css("#problem-1 .repair:nth-child(2)"))
   expect verdict(tab) == "No problems"
 }
 
@@ -68,9 +74,9 @@ test "a bright brand goes only as dark as it must at the strict limit too" {
   tab.click(css(".limits button", text: "7:1 WCAG AAA"))
   tab.type("Brand color", "#00CCBC")
   tab.type("Button text color", "#111111")
-  [first, second] = repairs_of(tab, 1) else panic("two colors should change")
+  [first, second] = lines_of(tab, 1, 2) else panic("two colors should change")
   expect first == "Make Brand #005C55" and second.starts_with("Make Button text #")
-  take_first_repair(tab)
+  tab.click(css("#problem-1 .repair:nth-child(2)"))
   expect verdict(tab) == "No problems"
 }
 
@@ -138,4 +144,45 @@ test "a shorter name has no dash at either end, and is marked as a guess" {
 
   take_first_repair(tab)
   expect labels_on(tab, "menu")[1] == first and verdict(tab) == "No problems"
+}
+
+const outline_yellow = "Keep Brand #FFC72C and outline it"
+
+test "a yellow brand is kept by an outline and a darker ink, which one Undo takes back" {
+  tab = open_yellow()
+  for number in [1, 2] {
+    expect lines_of(tab, number, 1) == [outline_yellow, "Make Brand ink #896A13"]
+    expect lines_of(tab, number, 2)[0] == "Make Brand #896A13"
+  }
+
+  (yellow, olive) = ("255, 199, 44", "137, 106, 19")
+  expect tab.count(css("#problem-1 .keeping b[style*='{yellow}'][style*='{olive}']")) == 1
+  tab.click(css("#problem-{each(1, 2)} .repair:first-child"))
+  expect verdict(tab) == "No problems" and tab.value("Button text color") == "#27251F"
+
+  // The menu has a header and two buttons.
+  expect tab.count(css("#screen-menu g[style*='{yellow}'] > rect")) == 3
+  expect tab.count(css("#screen-menu g[style*='{olive}'] > rect")) == 3
+  expect tab.texts(css("#screen-menu g[style*='{olive}'] text")) == ["34,50 zł", "35,00 zł", "Menu"]
+  tab.click("Undo")
+  expect faint_pairs(tab) == ["Brand on Background 1.40:1", "Brand on Cards 1.56:1"]
+}
+
+test "a client's own ink is kept if it passes, and the outline is no help once it follows again" {
+  tab = open_yellow()
+  tab.type("Brand ink color", "#27251F")
+  expect lines_of(tab, 1, 1) == [outline_yellow]
+  take_first_repair(tab)
+  expect verdict(tab) == "No problems" and tab.value("Brand ink color") == "#27251F"
+  tab.click("Follow Brand")
+  expect faint_pairs(tab) == ["Brand on Background 1.40:1", "Brand on Cards 1.56:1"]
+  expect lines_of(tab, 1, 1) == ["Keep Brand #FFC72C and its outline", "Make Brand ink #896A13"]
+}
+
+test "an ink that would fail as an outline gives way to the fill's nearest shade" {
+  tab = open_yellow()
+  tab.type("Brand ink color", "#937215")
+  for number in [1, 2] {
+    expect lines_of(tab, number, 1) == [outline_yellow, "Make Brand ink #896A13"]
+  }
 }
