@@ -1,7 +1,8 @@
-import test_tabs { BrowserTab, css, open_tab }
-import ./reading { labels_on }
+import test_tabs { BrowserTab, css, open_tab, role }
+import ./reading { labels_on, open_dark_theme, verdict }
 import ./rules/catalog { Feature, Message }
 import ./rules/language { Language }
+import ./rules/scheme { Role }
 
 with test_tabs
 
@@ -61,11 +62,12 @@ test "a file with a name that no field could hold is refused" {
 
 test "no part of a file can be much larger than the form could make it" {
   var intake = Intake.blank()
-  match each("name", "wording", "unused wording", "features", "languages") {
+  match each("name", "wording", "unused wording", "features", "locks", "languages") {
     "name" => intake.name = "a".repeat(300)
     "wording" => intake.type_in(Message.greeting.lines(:polish)[0], "a".repeat(300))
     "unused wording" => intake.type_in(Message.party.lines(:german)[0], "a".repeat(300))
     "features" => intake.extras = List.filled(300, Feature.coupons)
+    "locks" => intake.locked = List.filled(300, Role.brand)
     else => intake.languages = List.filled(300, Language.german)
   }
 
@@ -158,4 +160,65 @@ test "however a draft is replaced, and whatever comes next, all of it can be bro
 
   bring_back(tab, "Bar Miś")
   expect tab.stored(:local, "intake") == written
+}
+
+test "an ink, an outline and a lock outlast a reload, a file and a replacement" {
+  var tab = open_dark_theme()
+  tab.click(css("#problem-1 .repair:first-child"))
+  match each("reload", "file", "replacement") {
+    "reload" => tab.reload()
+    "file" => {
+      tab.click("Draft")
+      tab.click("Save the draft as a file")
+      saved = tab.downloads()[0].body
+      tab = open_tab("/", browser: "agency")
+      open_file(tab, "draft.json", saved)
+    }
+    else => {
+      replace_draft(tab, :blank)
+      bring_back(tab, "Bar Miś")
+    }
+  }
+
+  tab.click(role(:tab, "Colors"))
+  expect tab.value("Brand ink color") == "#718DB8" and tab.is_checked("Outline Brand")
+  expect tab.attribute("Lock Brand", "aria-pressed") == "true" and verdict(tab) == "No problems"
+}
+
+test "a draft from before inks, outlines and locks opens with none, and with its problems" {
+  old_draft = `{"name":"Pierogarnia Zosi","extras":["delivery","loyalty","coupons"],`
+    + `"languages":["polish","english"],"limit":"standard","scheme":{"brand":"#ee6c4d",`
+    + `"on_brand":"#ffffff","accent":"#2d6a4f","on_accent":"#ffffff",`
+    + `"background":"#fdf3e3","card":"#ffffff","text":"#33231b","muted":"#7a6558",`
+    + `"stamp_card":"#4a2c1d","stamp":"#ffcf5c"},"typed":[[{"message":"greeting",`
+    + `"language":"polish","form":"other"},"Smacznego, {customer}!"],`
+    + `[{"message":"dish_count","language":"polish","form":"one"},"{count} pieróg"],`
+    + `[{"message":"dish_count","language":"polish","form":"few"},"{count} pierogi"],`
+    + `[{"message":"dish_count","language":"polish","form":"other"},"{count} pieroga"],`
+    + `[{"message":"add_button","language":"polish","form":"other"},"Dodaj do koszyka"],`
+    + `[{"message":"arrival","language":"polish","form":"other"},"Będziemy o {godzina}"],`
+    + `[{"message":"book_button","language":"polish","form":"other"},`
+    + `"Zarezerwuj stolik u Babci Zosi już teraz"]]}`
+  tab = open_tab("/")
+  tab.click("Start your own")
+  match each("stored", "earlier", "file") {
+    "stored" => {
+      tab.store(:local, "intake", old_draft)
+      tab.reload()
+    }
+    "earlier" => {
+      tab.store(:local, "earlier_drafts", `{"drafts":[` + old_draft + "]}")
+      bring_back(tab, "Pierogarnia Zosi")
+    }
+    else => open_file(tab, "draft.json", old_draft)
+  }
+
+  expect tab.value("App name") == "Pierogarnia Zosi" and verdict(tab) == "6 problems to fix"
+  expect not tab.screen().contains("be read")
+  tab.click(role(:tab, "Colors"))
+  for fill in ["Brand", "Accent"] {
+    expect tab.is_checked("Follow {fill}") and not tab.is_checked("Outline {fill}")
+  }
+
+  expect tab.count(css(".lock[aria-pressed='false']")) == 12
 }

@@ -20,6 +20,20 @@ pub fn open_yellow(choices: [Str] = []) -> BrowserTab {
   tab
 }
 
+// A dark theme whose brand is a locked blue that's too faint on it.
+pub fn open_dark_theme() -> BrowserTab {
+  tab = open_form("Colors")
+  for (title, color) in [
+    ("Background", "#12121C"), ("Cards", "#232336"), ("Text", "#F4F1FF"),
+    ("Quiet text", "#C9C5E0"), ("Accent", "#FF9EBD"), ("Badge text", "#14060B"),
+  ] {
+    tab.type("{title} color", color)
+  }
+
+  tab.click("Lock Brand")
+  tab
+}
+
 // Each problem's headline, with the ratio that its card gives.
 pub fn faint_pairs(tab: BrowserTab) -> List<Text> {
   details = tab.texts(css(".problem > p"))

@@ -18,6 +18,7 @@ pub type Entry =
   | limit(Limit)
   | color(Role, u32)
   | follow(Fill)
+  | lock(Role, Bool)
   | outline(Fill, Bool)
   | wording(Line, List<Part>)
   | long_wording(Line)
@@ -31,8 +32,9 @@ pub fn intake_of(entries: [Entry]) -> Intake {
       :language(language, is_chosen) => intake.set_chosen(language, is_chosen)
       :limit(limit) => intake.limit = limit
       :color(role, seed) => intake.scheme.set_color(role, scattered(seed))
-      :follow(fill) => intake.scheme.set_following(fill)
+      :follow(fill) => intake.set_following(fill)
       :outline(fill, is_outlined) => intake.scheme.set_outlined(fill, is_outlined)
+      :lock(role, is_locked) => intake.set_locked(role, is_locked)
       :wording(line, parts) => intake.type_in(line, template.spell(parts))
       :long_wording(line) => {
         intake.copy_standard(line.message, line.language)

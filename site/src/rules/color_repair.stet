@@ -39,7 +39,7 @@ pub spec fn mends_pair(intake: Intake, pair: Pair, suggested: Scheme) -> Bool {
   }
 }
 
-// Ways to mend a pair. One that keeps the client's color comes first.
+// Ways to mend a pair, whatever is locked. One that keeps the client's color comes first.
 pub fn suggest(intake: Intake, pair: Pair) -> List<Scheme> {
   claim not result.is_empty()
   claim every suggested in result {
@@ -85,8 +85,7 @@ fn recolorings(intake: Intake, pair: Pair) -> List<Scheme> {
   if with_shade(intake.scheme, ground, pairs, intake.limit) is some(changed) { found.push(changed) }
 
   if found.is_empty() {
-    fill = if words_on(ink) is none { ground } else { ink }
-    return [with_fill_and_words(intake.scheme, fill, pairs, intake.limit) else rebalance(intake)]
+    return [with_fill_and_words(intake, pair) else rebalance(intake)]
   }
 
   if found.size == 2 and distance(intake.scheme, found[1]) < distance(intake.scheme, found[0]) {
@@ -126,9 +125,12 @@ table words_on(fill: Role) -> Role? {
 
 // A client is known by a fill and not by the words on it. So the fill moves only as far as its
 // surroundings need, and the words then go as far as they must.
-fn with_fill_and_words(scheme: Scheme, fill: Role, pairs: [Pair], limit: Limit) -> Scheme? {
+fn with_fill_and_words(intake: Intake, pair: Pair) -> Scheme? {
+  (scheme, pairs, limit) = (intake.scheme, used_pairs(intake), intake.limit)
+  Pair { ink, ground } = scheme.named(pair)
+  fill = if words_on(ink) is none { ground } else { ink }
   words = try words_on(fill)
-  shaded = try with_shade(scheme, fill, pairs.filter(pair => not pair.has(words)), limit)
+  shaded = try with_shade(scheme, fill, pairs.filter(other => not other.has(words)), limit)
   with_shade(shaded, words, pairs, limit)
 }
 
@@ -247,6 +249,57 @@ fn eased(take proposed: Scheme, original: Scheme, pairs: [Pair], limit: Limit) -
   }
 
   proposed
+}
+
+// More ways to mend a pair, for when locks rule out the usual ones. Unlike a rebalancing, these
+// leave other problems alone, so a lock that has nothing to do with this one isn't in their way.
+pub fn alternatives(intake: Intake, pair: Pair) -> List<Scheme> {
+  claim every suggested in result {
+    changes_pass(intake, suggested) and mends_pair(intake, pair, suggested)
+  }
+
+  named = intake.scheme.named(pair)
+  pairs = used_pairs(intake)
+  var found = List<Scheme>()
+  for proposed in proposals(intake.scheme, pairs, intake.limit) {
+    for first in [named.ink, named.ground] {
+      if with_part_of(intake, proposed, first, named, pairs) is some(changed) {
+        found.push(changed)
+      }
+    }
+  }
+
+  found.sort_by(changed => distance(intake.scheme, changed))
+  if with_fill_and_words(intake, pair) is some(changed) { found.insert(0, changed) }
+  found
+}
+
+// Takes one color from a proposal, and then each other that has to go with it.
+fn with_part_of(
+  intake: Intake,
+  proposed: Scheme,
+  first: Role,
+  pair: Pair,
+  pairs: [Pair],
+) -> Scheme? {
+  var changed = intake.scheme.with_color(first, proposed.color(first))
+  for _ in Role.all {
+    moved = changed_roles(intake.scheme, changed)
+    failing = pairs.first_where(other => {
+      (other == pair or moved.has(other.ink) or moved.has(other.ground))
+        and not changed.passes(other, intake.limit)
+    }) else return changed
+
+    next = if changed.color(failing.ink) == proposed.color(failing.ink) {
+      failing.ground
+    } else {
+      failing.ink
+    }
+
+    changed.set_color(next, proposed.color(next))
+  }
+
+  none
 }
 
 // The fill that a suggestion keeps, by outlining it or by parting its ink from it.

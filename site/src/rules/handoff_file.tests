@@ -5,6 +5,7 @@ import ./examples
 import ./handoff { finish }
 import ./intake { Intake }
 import ./language { Language }
+import ./locks { locks_in_the_way }
 import ./problems { problems_in }
 import ./repairs { repairs_for }
 import ./scheme { Limit, Role, read_color }
@@ -34,6 +35,11 @@ test "taking the first suggestion each time always ends in a complete file" (ent
   var intake = intake_of(entries)
   while problems_in(intake).first() is some(problem) {
     expect finish(intake) is none
+    if problem is :low_contrast(pair) and repairs_for(intake, problem).is_empty() {
+      for role in locks_in_the_way(intake, pair) { intake.set_locked(role, false) }
+      expect not repairs_for(intake, problem).is_empty()
+    }
+
     (repairs_for(intake, problem).first() else :rename("Bar")).apply(edit intake)
   }
 

@@ -3,7 +3,7 @@ import json { Json }
 import ./catalog { Feature, Line, Message }
 import ./language { Language }
 import ./layout { Piece }
-import ./scheme { Limit, Pair, Scheme, plain_scheme }
+import ./scheme { Fill, Limit, Pair, Role, Scheme, plain_scheme }
 import ./standard
 import ./template { looks_blank, tidy }
 
@@ -20,6 +20,8 @@ pub data Intake is Json {
   scheme: Scheme,
   // This is kept even for a feature or a language that's been switched off.
   typed: Map<Line, Text>,
+  // The colors that no repair may change.
+  locked: List<Role> = [],
 }
 
 pub fn Intake.blank() -> Intake {
@@ -40,6 +42,8 @@ pub fn Intake.could_be_entered(self) -> Bool {
     and @typed.all((_, text) => text.char_count() <= most)
     and @extras.size <= Feature.all.size
     and @languages.size <= Language.all.size
+    and @locked.size <= Role.all.size
+    and @locked.all(role => not @scheme.follows(role))
 }
 
 pub fn Intake.is_enabled(self, feature: Feature) -> Bool {
@@ -74,6 +78,25 @@ pub fn Intake.set_chosen(edit self, language: Language, is_chosen: Bool) {
   var languages = @languages.filter(other => other != language)
   if is_chosen { languages.push(language) }
   @languages = Languages.of(languages) else return
+}
+
+pub fn Intake.is_locked(self, role: Role) -> Bool { @locked.has(role) }
+
+// An ink that follows has no color to lock.
+pub fn Intake.set_locked(edit self, role: Role, is_locked: Bool) {
+  claim @is_locked(role) == (is_locked and not @scheme.follows(role))
+  claim every other: Role { other == role or @is_locked(other) == old @is_locked(other) }
+  claim identical(self, Intake { ..old self, locked: @locked })
+
+  @locked.retain(other => other != role)
+  if is_locked and not @scheme.follows(role) { @locked.push(role) }
+}
+
+pub fn Intake.set_following(edit self, fill: Fill) {
+  claim @scheme.follows(fill.ink) and not @is_locked(fill.ink)
+
+  @scheme.set_following(fill)
+  @set_locked(fill.ink, false)
 }
 
 pub fn Intake.draws(self, piece: Piece) -> Bool {

@@ -41,3 +41,15 @@ test "a file with no language or a see-through color is refused" {
   expect json.try_decode<Intake>(saved.replace(`["polish"]`, "[]")) is none
   expect json.try_decode<Intake>(saved.replace("#1f4a8a", "#1f4a8a80")) is none
 }
+
+test "an ink that follows can't be locked, in the form or in a file" {
+  var intake = Intake.blank()
+  intake.set_locked(:brand_ink, true)
+  expect intake == Intake.blank()
+  intake.scheme.brand_ink = plain_scheme.text
+  intake.set_locked(:brand_ink, true)
+  expect intake.is_locked(:brand_ink) and intake.could_be_entered()
+  intake.set_following(:brand)
+  expect intake == Intake.blank()
+  expect not Intake { ..intake, locked: [:brand_ink] }.could_be_entered()
+}

@@ -3,6 +3,7 @@ import unicode
 import ./catalog { Line, Message }
 import ./color_repair { changes_pass, mends_pair }
 import ./intake { Intake }
+import ./locks { allowed_suggestions, keeps_locked_colors }
 import ./names { first_letter_or_digit, has_letter_or_digit, has_lettered_ends, is_letter_or_digit }
 import ./polish_nouns
 import ./problems {
@@ -39,9 +40,10 @@ spec fn spares_counted(line: Line, written: Str, offered: Str) -> Bool {
   }
 }
 
-// A missing name has no repair but to type one.
+// A missing name has no repair but to type one, and locks may leave a pair of colors with none.
 pub fn repairs_for(intake: Intake, problem: Problem) -> List<Repair> {
-  claim problem is :no_name | :long_name or not result.is_empty()
+  claim if problem is :faulty(_, _) | :too_wide(_) { not result.is_empty() }
+  claim if problem is :low_contrast(_) and intake.locked.is_empty() { not result.is_empty() }
   claim if problem is :long_name and has_problem(intake, problem) and is_each_letter_a_good_name() {
     not result.is_empty()
   }
@@ -52,7 +54,7 @@ pub fn repairs_for(intake: Intake, problem: Problem) -> List<Repair> {
         and fits(:app_name, name)
         and has_letter_or_digit(name)
         and has_lettered_ends(name)
-      :recolor(scheme) => changes_pass(intake, scheme)
+      :recolor(scheme) => changes_pass(intake, scheme) and keeps_locked_colors(intake, scheme)
       :reword(line, wording) => is_sound(line, wording)
         and not doubles_currency(wording)
         and not has_currency_after_total(wording)
@@ -68,7 +70,7 @@ pub fn repairs_for(intake: Intake, problem: Problem) -> List<Repair> {
   match problem {
     :no_name => []
     :long_name => shorter_names(intake.app_name()).map(name => Repair.rename(name))
-    :low_contrast(pair) => color_repair.suggest(intake, pair).map(scheme => Repair.recolor(scheme))
+    :low_contrast(pair) => allowed_suggestions(intake, pair).map(scheme => Repair.recolor(scheme))
     :faulty(line, _) | :too_wide(line) =>
       rewordings(intake, line).map(wording => Repair.reword(line, wording)) + [:use_standard(line)]
   }
@@ -120,6 +122,17 @@ pub proof fn every_repair_mends(intake: Intake, problem: Problem, repair: Repair
       prove mends(intake, after, problem)
     }
     :use_standard(_) => prove mends(intake, after, problem)
+  }
+}
+
+pub proof fn no_repair_changes_what_is_locked(intake: Intake, problem: Problem, repair: Repair) {
+  require repairs_for(intake, problem).has(repair)
+
+  spec after = repair.applied_to(intake)
+  claim after.locked == intake.locked
+  claim every role in intake.locked {
+    intake.scheme.follows(role)
+      or (after.scheme.color(role) == intake.scheme.color(role) and not after.scheme.follows(role))
   }
 }
 

@@ -20,6 +20,8 @@ pub table Role | title: Str    | usage: Str                       | is_deep: Boo
   stamp        | "Stamps"      | "Stamps and words on that card"  | false
 }
 
+pub Role is Json
+
 // The two colors that a client is known by. Each fills shapes, and leaves thin things to its ink.
 pub table Fill | role: Role | words: Role | ink: Role   | shapes: Str {
   brand        | :brand     | :on_brand   | :brand_ink  | "Headers and buttons"

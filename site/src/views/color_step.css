@@ -4,7 +4,7 @@
 
 .color {
   display: grid;
-  grid-template-columns: auto minmax(0, 1fr) 6.25rem;
+  grid-template-columns: auto minmax(0, 1fr) 5.75rem auto;
   align-items: center;
   gap: 0.375rem 0.625rem;
   padding: 0.75rem 0;
@@ -29,6 +29,9 @@ input[type="color"]::-webkit-color-swatch { border: 0; border-radius: 0 }
 input[type="color"]::-moz-color-swatch { border: 0 }
 
 .code { width: 100%; font-family: ui-monospace, monospace; scroll-margin-block: 5rem }
+
+.lock { margin-inline-start: -0.375rem; color: var(--muted-foreground) }
+.lock[aria-pressed="true"] { background: var(--foreground); color: var(--background) }
 
 .options { grid-column: 1 / -1; display: flex; align-items: center; gap: 1rem }
 .options:empty { display: none }

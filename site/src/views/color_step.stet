@@ -1,4 +1,5 @@
 // The second step: the contrast limit, and each color beside those that it meets.
+import icons { Icon }
 import unicode
 import widgets/toasts
 import ../draft
@@ -12,7 +13,9 @@ pub view ColorStep() {
 
   <hgroup>
     <h2>"Colors"</h2>
-    <p>"Each color is checked against just those that it meets on your screens."</p>
+    <p>
+      "Each color is checked against just those that it meets on your screens. Lock any that can’t change."
+    </p>
   </hgroup>
   <div class="limits segmented" role="group" aria-label="Least contrast">
     for limit in Limit.all {
@@ -59,7 +62,7 @@ view ColorField(role: Role, pairs: List<Pair>) {
     if @color_before is some(color) {
       set_color(role, color)
     } else if role.inked_fill() is some(fill) {
-      draft.change(intake => intake.scheme.set_following(fill), field: :color(role))
+      draft.change(intake => intake.set_following(fill), field: :color(role))
     }
 
     toasts.show(
@@ -98,6 +101,7 @@ view ColorField(role: Role, pairs: List<Pair>) {
       on.blur={finish_typing()}
       on.keydown.enter={finish_typing()}
     />
+    <LockButton role={role}/>
     <div class="options">
       if role.as_fill() is some(fill) { <OutlineSwitch fill={fill}/> }
       if role.inked_fill() is some(fill) { <FollowSwitch fill={fill}/> }
@@ -106,6 +110,27 @@ view ColorField(role: Role, pairs: List<Pair>) {
       for pair in pairs key (pair.ink.name, pair.ground.name) { <Ratio pair={pair} role={role}/> }
     </ul>
   </div>
+}
+
+view LockButton(role: Role) {
+  is_locked = draft.intake.is_locked(role)
+
+  <button
+    class="ghost icon lock"
+    aria-label="Lock {role.title}"
+    aria-pressed={is_locked}
+    data-tip={
+      if is_locked {
+        "Locked, so no repair changes it"
+      } else {
+        "Lock it, so that no repair changes it"
+      }
+    }
+    disabled={draft.intake.scheme.follows(role)}
+    on.click={draft.change(intake => intake.set_locked(role, not is_locked))}
+  >
+    <Icon name={if is_locked { icons.lock } else { icons.lock_open }}/>
+  </button>
 }
 
 view OutlineSwitch(fill: Fill) {
@@ -125,7 +150,7 @@ view OutlineSwitch(fill: Fill) {
 view FollowSwitch(fill: Fill) {
   fn set_following(follows: Bool) {
     draft.change(intake => if follows {
-      intake.scheme.set_following(fill)
+      intake.set_following(fill)
     } else {
       intake.scheme.set_color(fill.ink, intake.scheme.color(fill.role))
     })

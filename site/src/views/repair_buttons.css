@@ -29,3 +29,7 @@ i:last-of-type { border-radius: 0 0.5rem 0.5rem 0 }
 .keeping { display: flex; justify-content: space-between; align-items: center; gap: 0.375rem }
 .ground { flex: none; display: flex; padding: 0.2rem; border-radius: 0.4rem; box-shadow: inset 0 0 0 1px rgb(128 128 128 / 0.35); forced-color-adjust: none }
 .ground b { padding: 0 0.4rem; border: 2px solid; border-radius: 1rem; font-size: 0.6875rem }
+
+.blocked { display: flex; flex-wrap: wrap; gap: 0.25rem 1rem; padding: 0.4rem 0.55rem; border-radius: var(--radius); background: var(--muted); font-size: 0.8125rem }
+.blocked p { flex-basis: 100%; margin: 0 }
+.blocked button { display: flex; align-items: center; gap: 0.35rem; font-size: 1em }

@@ -3,10 +3,12 @@ import icons { Icon }
 import ../draft
 import ../rules/color_repair { changed_roles, kept_fill }
 import ../rules/explanations { reading }
+import ../rules/locks { locks_in_the_way }
 import ../rules/problems { Problem }
 import ../rules/repairs { Repair, repairs_for }
-import ../rules/scheme { Fill, Scheme, hex }
+import ../rules/scheme { Fill, Pair, Scheme, hex }
 import ../rules/standard
+import ../viewing
 
 const guess_note = "A guess. Check that it says what you mean."
 
@@ -18,6 +20,20 @@ pub view RepairButtons(problem: Problem) {
       <button class="repair" on.click={draft.change(intake => repair.apply(edit intake))}>
         <Icon name={icons.wand_sparkles}/>
         <span class="what"><Description problem={problem} repair={repair}/></span>
+      </button>
+    }
+    if @repairs.is_empty() and problem is :low_contrast(pair) { <LocksInTheWay pair={pair}/> }
+  </div>
+}
+
+view LocksInTheWay(pair: Pair) {
+  live roles = locks_in_the_way(draft.intake, pair)
+
+  <div class="blocked">
+    <p>"No repair was found that keeps your locked colors. To get one, unlock:"</p>
+    for role in @roles {
+      <button class="link" on.click={viewing.open_field(:color(role))}>
+        <Icon name={icons.lock}/>{role.title}
       </button>
     }
   </div>

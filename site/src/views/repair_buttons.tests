@@ -1,5 +1,5 @@
 import test_tabs { BrowserTab, css, role }
-import ../reading { faint_pairs, labels_on, open_form, open_yellow, verdict }
+import ../reading { faint_pairs, labels_on, open_dark_theme, open_form, open_yellow, verdict }
 
 with test_tabs
 
@@ -185,4 +185,58 @@ test "an ink that would fail as an outline gives way to the fill's nearest shade
   for number in [1, 2] {
     expect lines_of(tab, number, 1) == [outline_yellow, "Make Brand ink #896A13"]
   }
+}
+
+test "the outline isn't offered if it would change a locked ink" {
+  tab = open_yellow()
+  tab.type("Brand ink color", "#937215")
+  tab.click("Lock Brand ink")
+  expect tab.count(css(".keeping")) == 0 and lines_of(tab, 1, 1)[0] == "Make Brand #896A13"
+  tab.type("Brand ink color", "#27251F")
+  expect lines_of(tab, 1, 1) == [outline_yellow]
+}
+
+test "a repair changes the color that isn't locked, and with both locked the card links to them" {
+  tab = open_form("Colors")
+  tab.type("Quiet text color", "#767676")
+  tab.click("Lock Quiet text")
+  expect faint_pairs(tab) == ["Quiet text on Background 4.08:1"]
+  expect repairs_of(tab, 1) == ["Make Background #FFFFFF"] and tab.count(css(".blocked")) == 0
+  tab.click("Undo")
+  tab.click("Lock Background")
+  expect repairs_of(tab, 1) == ["Make Quiet text #6F6F6F"]
+  for title in ["Quiet text", "Text"] { tab.click("Lock {title}") }
+  expect tab.count(css(".repair")) == 0
+  expect tab.is_visible("No repair was found that keeps your locked colors. To get one, unlock:")
+  expect tab.texts(css(".blocked button")) == ["Background", "Quiet text"]
+  tab.click("Finish")
+  expect tab.count(css(".sheet")) == 0
+  for title in ["Background", "Quiet text"] {
+    tab.click(role(:tab, "App"))
+    tab.click(css(".blocked button", text: title))
+    expect tab.is_focused("{title} color")
+  }
+}
+
+test "a locked fill that no words can be read on has no repair until it's unlocked" {
+  tab = open_form("Colors")
+  tab.click(css(".limits button", text: "7:1 WCAG AAA"))
+  tab.click("Lock Brand")
+  tab.type("Brand color", "#EE6C4D")
+  tab.click("Outline Brand")
+  tab.type("Brand ink color", "#171B24")
+  expect faint_pairs(tab) == ["Button text on Brand 3.04:1"]
+  expect tab.count(css(".repair")) == 0 and tab.texts(css(".blocked button")) == ["Brand"]
+  tab.click("Lock Brand")
+  take_first_repair(tab)
+  expect verdict(tab) == "No problems"
+}
+
+test "in a dark theme, a locked fill is outlined in a lighter ink" {
+  tab = open_dark_theme()
+  expect faint_pairs(tab) == ["Brand on Background 2.12:1", "Brand on Cards 1.76:1"]
+  expect lines_of(tab, 1, 1) == ["Keep Brand #1F4A8A and outline it", "Make Brand ink #718DB8"]
+  expect tab.is_disabled("Lock Brand ink")
+  take_first_repair(tab)
+  expect verdict(tab) == "No problems" and not tab.is_disabled("Lock Brand ink")
 }
