@@ -1,5 +1,6 @@
 import json
 import test_tabs { BrowserTab, css, open_tab, role }
+import ./reading { faint_pairs, handed_over, open_dark_theme, open_form, open_yellow }
 import ./rules/catalog { Feature, Message }
 import ./rules/intake { Intake }
 
@@ -102,4 +103,54 @@ test "the handoff has a column for each language, and a screen for each feature"
   ]
   expect tab.count(css(".gallery > svg")) == 4
   expect tab.count(css(".gallery [aria-label='Coupons screen']")) == 0
+}
+
+test "a kept yellow is handed over with its ink and its outline" {
+  tab = open_yellow()
+  tab.click(css("#problem-1 .repair:first-child"))
+  file = handed_over(tab)
+  for (name, color) in [("brand", "#FFC72C"), ("on_brand", "#27251F"), ("brand_ink", "#896A13")] {
+    expect file.at("colors").at(name).text() == color
+  }
+
+  expect not tab.downloads()[0].text().contains("accent_ink")
+  expect file.at("outlined").decode<List<Text>>() == ["brand"]
+  expect file.at("locked").decode<List<Text>>() == []
+  pairs = file.at("contrast").decode<List<Map<Text, Text>>>().map(pair => pair.values().join(" "))
+  expect pairs.size == 10
+  expect pairs.filter(pair => pair.contains("brand"))
+    == ["brand_ink background 4.57:1", "on_brand brand 9.81:1", "brand_ink card 5.07:1"]
+
+  expect tab.texts(css(".swatches b"))[..4] == ["Brand", "Button text", "Brand ink", "Accent"]
+  expect tab.texts(css(".swatches .badge")) == ["Outlined"]
+  expect tab.count(css(".swatches .outlined[style*='137, 106, 19']")) == 1
+  expect tab.count(css(".gallery g[style*='137, 106, 19'] > rect")) == 5
+}
+
+test "a lock is handed over, and shows on the sheet" {
+  tab = open_dark_theme()
+  tab.click(css("#problem-1 .repair:first-child"))
+  expect handed_over(tab).at("locked").decode<List<Text>>() == ["brand"]
+  expect tab.texts(css(".swatches li:first-child .badge")) == ["Outlined", "Locked"]
+  expect tab.count(css(".swatches .badge")) == 2
+}
+
+test "an ink that nothing draws has no problems and isn't handed over, even if it's locked" {
+  tab = open_form("Colors")
+  tab.type("Accent ink color", "#FF9EBD")
+  tab.click("Lock Accent ink")
+  _ = handed_over(tab)
+  expect not tab.downloads()[0].text().contains("accent_ink")
+  tab.click("Keep editing")
+  (on_cards, on_background) = ("Accent ink on Cards 1.93:1", "Accent ink on Background 1.73:1")
+  for (step, choice, expected) in [
+    ("App", "Coupons", on_cards),
+    ("App", "Table booking", on_background),
+    ("Colors", "Outline Accent", "{on_cards}, {on_background}"),
+  ] {
+    tab.click(role(:tab, step))
+    tab.click(choice)
+    expect faint_pairs(tab).join(", ") == expected
+    tab.click(choice)
+  }
 }

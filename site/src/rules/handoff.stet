@@ -14,6 +14,7 @@ pub type Handoff {
   pub readonly languages: List<Language>,
   pub readonly limit: Limit,
   pub readonly scheme: Scheme,
+  pub readonly locked: List<Role>,
   pub readonly pairs: List<Pair>,
   pub readonly wording: Map<Line, Text>,
 }
@@ -51,6 +52,7 @@ pub fn finish(intake: Intake) -> Handoff? {
   claim if result is some(handoff) {
     handoff.name == intake.app_name()
       and handoff.scheme == intake.scheme
+      and handoff.locked == intake.locked
       and handoff.limit == intake.limit
       and every feature: Feature { handoff.features.has(feature) == intake.is_enabled(feature) }
       and every language: Language {
@@ -66,6 +68,7 @@ pub fn finish(intake: Intake) -> Handoff? {
     languages: intake.chosen_languages(),
     limit: intake.limit,
     scheme: intake.scheme,
+    locked: intake.locked,
     pairs: used_pairs(intake),
     wording: used_wording(intake),
   }
@@ -89,6 +92,8 @@ pub fn Handoff.roles(self) -> List<Role> {
     }
   }
 
+  claim every role in result { not @scheme.follows(role) }
+
   prove every pair in @pairs {
     any meeting in meetings {
       meeting.pair_in(@scheme) == pair and @features.has(meeting.feature)
@@ -98,6 +103,18 @@ pub fn Handoff.roles(self) -> List<Role> {
   }
 
   Role.all.filter(role => @pairs.any(pair => pair.has(role)))
+}
+
+pub fn Handoff.outlined_roles(self) -> List<Role> {
+  claim every role: Role { result.has(role) == (@roles().has(role) and @scheme.is_outlined(role)) }
+
+  @roles().filter(role => @scheme.is_outlined(role))
+}
+
+pub fn Handoff.locked_roles(self) -> List<Role> {
+  claim every role: Role { result.has(role) == (@roles().has(role) and @locked.has(role)) }
+
+  @roles().filter(role => @locked.has(role))
 }
 
 // Whatever a customer has so many of, in any language that's offered, the app has words for it.

@@ -14,6 +14,8 @@ data Branding is Json {
   features: List<Text>,
   languages: List<Text>,
   colors: Map<Text, Text>,
+  outlined: List<Text>,
+  locked: List<Text>,
   contrast_limit: Text,
   contrast: List<Contrast>,
   messages: Messages,
@@ -47,6 +49,8 @@ pub fn write(handoff: Handoff) -> Text {
     features: handoff.features.map(feature => Text(feature.name)),
     languages: handoff.languages.map(language => Text(language.code)),
     colors: Map.of(handoff.roles(), role => (Text(role.name), hex(handoff.scheme.color(role)))),
+    outlined: handoff.outlined_roles().map(role => Text(role.name)),
+    locked: handoff.locked_roles().map(role => Text(role.name)),
     contrast_limit: handoff.limit.title,
     contrast: handoff.pairs.map(pair => Contrast {
       color: pair.ink.name,

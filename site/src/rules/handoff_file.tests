@@ -8,7 +8,7 @@ import ./language { Language }
 import ./locks { locks_in_the_way }
 import ./problems { problems_in }
 import ./repairs { repairs_for }
-import ./scheme { Limit, Role, read_color }
+import ./scheme { Fill, Limit, Role, read_color }
 
 fn branding_of(intake: Intake) -> Branding {
   json.decode<Branding>(write(finish(intake) else panic("the intake isn't ready")))
@@ -162,4 +162,30 @@ test "a letter or a digit of any alphabet is a name" {
   name =
     each("ż", "Ї", "ώ", "ữ", "ש", "ع", "ก", "क", "한", "の", "々", "〇", "0", "٤", "Ⅷ", "z\u{307}")
   expect branding_of(Intake { ..Intake.blank(), name }).app_name == name
+}
+
+test "an ink is handed over just when it's its own and is drawn, and so are outlines and locks" (
+  extras: List<Feature>,
+  own_inks: List<Fill>,
+  outlined: List<Fill>,
+  locked: List<Role>,
+) {
+  var form = Intake { ..Intake.blank(), name: "Bar Miś", extras }
+  for fill in own_inks { form.scheme.set_color(fill.ink, scheme.rgb(0x27251f)) }
+  for fill in outlined { form.scheme.set_outlined(fill, true) }
+  for role in locked { form.set_locked(role, true) }
+  shown = Role.all.filter(role => match role {
+    :brand_ink => own_inks.has(:brand)
+    :accent_ink =>
+      own_inks.has(:accent) and (outlined.has(:accent) or extras.any(it => it != :ordering))
+    :stamp | :stamp_card => extras.has(:loyalty)
+    else => true
+  })
+
+  branding = branding_of(form)
+  expect branding.colors.keys() == shown.map(role => Text(role.name))
+  expect Set.of(branding.contrast.flat_map(pair => [pair.color, pair.against])).keys().sorted()
+    == branding.colors.keys().sorted()
+  expect branding.outlined == Fill.all.filter(it => outlined.has(it)).map(it => Text(it.name))
+  expect branding.locked == shown.filter(it => locked.has(it)).map(it => Text(it.name))
 }

@@ -9,7 +9,7 @@
 }
 
 .cover, i, .wording { print-color-adjust: exact }
-.cover { padding: clamp(1.25rem, 4vw, 2.25rem); border-radius: 1.25rem }
+.cover { padding: clamp(1.25rem, 4vw, 2.25rem); border: 2px solid; border-radius: 1.25rem }
 .cover p, dt { margin: 0; font-size: 0.75rem; letter-spacing: 0.08em; text-transform: uppercase; color: inherit }
 h2 { margin: 0.25rem 0 1.5rem; font-size: clamp(1.75rem, 5vw, 2.75rem); color: inherit; outline: none }
 dl { display: flex; flex-wrap: wrap; gap: 0.75rem 2.5rem; margin: 0 }
@@ -27,8 +27,10 @@ h3 { margin: 0; font-size: 1.125rem }
 .swatches { display: grid; gap: 0.5rem; margin: 0; padding: 0; list-style: none }
 li { display: flex; align-items: center; gap: 0.75rem; margin: 0 }
 li div { flex: 1; display: grid; line-height: 1.3 }
+.title { display: flex; flex-wrap: wrap; align-items: center; gap: 0.125rem 0.375rem }
 small { color: var(--muted-foreground) }
-i { width: 4rem; height: 2.75rem; border-radius: 0.625rem; box-shadow: inset 0 0 0 1px rgb(128 128 128 / 0.35); forced-color-adjust: none }
+i { flex: none; width: 4rem; height: 2.75rem; border-radius: 0.625rem; box-shadow: inset 0 0 0 1px rgb(128 128 128 / 0.35); forced-color-adjust: none }
+i.outlined { border: 2px solid; box-shadow: none }
 
 @media screen {
   .sheet { overflow-y: auto }

@@ -5,7 +5,7 @@ import extra/code_view
 import ../draft
 import ../rules/handoff { Handoff }
 import ../rules/handoff_file
-import ../rules/scheme { hex }
+import ../rules/scheme { Role, Scheme, Solid, hex }
 import ../rules/screens { Screen }
 import ../viewing
 import ./drawing { Drawing, whole_screen }
@@ -22,6 +22,7 @@ pub view HandoffSheet(handoff: Handoff) {
       class="cover"
       style.background-color={handoff.scheme.brand}
       style.color={handoff.scheme.on_brand}
+      style.border-color={edge_of(handoff.scheme, :brand)}
     >
       <p>"Branding handoff"</p>
       <h2 id="handoff-title" tabindex="-1">{handoff.name}</h2>
@@ -89,12 +90,28 @@ view Gallery(handoff: Handoff) {
   </div>
 }
 
+// The color at the edge of a shape, which is the ink's if the shape is outlined.
+fn edge_of(scheme: Scheme, role: Role) -> Solid {
+  scheme.color(if role.as_fill() is some(fill) and scheme.is_outlined(role) { fill.ink } else { role })
+}
+
 view Swatches(handoff: Handoff) {
   <ul class="swatches">
     for role in handoff.roles() {
       <li>
-        <i style.background-color={handoff.scheme.color(role)}></i>
-        <div><b>{role.title}</b><small>{handoff.scheme.usage(role)}</small></div>
+        <i
+          class.outlined={handoff.scheme.is_outlined(role)}
+          style.background-color={handoff.scheme.color(role)}
+          style.border-color={edge_of(handoff.scheme, role)}
+        ></i>
+        <div>
+          <span class="title">
+            <b>{role.title}</b>
+            if handoff.scheme.is_outlined(role) { <span class="badge">"Outlined"</span> }
+            if handoff.locked.has(role) { <span class="badge"><Icon name={icons.lock}/>"Locked"</span> }
+          </span>
+          <small>{handoff.scheme.usage(role)}</small>
+        </div>
         <code>{hex(handoff.scheme.color(role))}</code>
       </li>
     }
