@@ -1,5 +1,5 @@
 import test_tabs { BrowserTab, css, open_tab, role }
-import ./reading { labels_on }
+import ./reading { labels_on, open_yellow }
 
 with test_tabs
 
@@ -63,4 +63,13 @@ test "pressing a part of a screen opens its field" {
   expect tab.is_focused("Stamps collected, many")
   tab.click(css("#screen-stamps text", text: "0,00 zł"))
   expect tab.is_focused("Accent color")
+}
+
+test "as Chromium draws them, on small screens and large, pins hide no words" {
+  tab = if each(true, false) { open_yellow(choices: ["Table booking"]) } else { open_tab("/") }
+  for width in [1440, 1920] {
+    tab.resize(width, 1200)
+    words = tab.bounding_boxes(css(".phone text:not(.photo)"))
+    for pin in tab.bounding_boxes(css(".pin")) { expect not words.any(box => box.overlaps(pin)) }
+  }
 }

@@ -14,6 +14,8 @@ pub fn at(x: Int, y: Int, width: Int, height: Int) -> Area { Area { x, y, width,
 pub fn Area.right(self) -> Int { @x + @width }
 pub fn Area.bottom(self) -> Int { @y + @height }
 
+pub fn Area.middle(self) -> (Int, Int) { (@x + @width / 2, @y + @height / 2) }
+
 pub fn Area.grown(self, margin: Int) -> Area {
   at(@x - margin, @y - margin, @width + 2 * margin, @height + 2 * margin)
 }

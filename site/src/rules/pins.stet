@@ -1,6 +1,6 @@
-// Places each problem's number on a screen, beside what it spoils and not over it.
+// Places each problem's number on a screen, beside what it spoils and off any words.
 import ./intake { Intake }
-import ./layout { Piece, screen_height, screen_width }
+import ./layout { Area, Piece, at, screen_height, screen_width }
 import ./places { clearest, is_in_view, spoiled_spots }
 import ./preview { Preview }
 import ./problems { Problem }
@@ -9,20 +9,75 @@ import ./screens { Screen }
 // `number` counts from 1, as the list of problems does. `x` and `y` are the pin's center.
 pub data Pin { key number: Int, problem: Problem, x: Int, y: Int }
 
+// The least distance between two pins.
 const pin_size = 26
-const reach = pin_size / 2 + 3
+
+// How far a pin and its white edge reach from its center, when a screen is drawn at its smallest.
+const reach = 18
 
 pub fn pins_on(screen: Screen, intake: Intake, found: [Problem], preview: Preview) -> List<Pin> {
   var pins = List<Pin>()
+  words = if found.is_empty() { [] } else { words_on(screen, intake, preview) }
   for index, problem in found {
     if not is_in_view(problem, preview) { continue }
     spots = spoiled_spots(intake, problem).filter(spot => spot.screen == screen)
     piece = (clearest(spots) else continue).piece()
-    (x, y) = free_place(pins, beside(piece, intake, preview), piece.area.y + piece.area.height / 2)
+    (x, y) = place_for(extent(piece, intake, preview), words, pins)
     pins.push(Pin { number: index + 1, problem, x, y })
   }
 
   pins
+}
+
+// Level with what it marks if that's clear, and else the place round it that hides the least of any
+// words.
+fn place_for(marked: Area, words: [Area], pins: [Pin]) -> (Int, Int) {
+  level = (beside(marked), marked.middle().1)
+  if is_free(level, pins) and hidden_by(level, words) == 0 { return level }
+
+  // A pin can lie over the edge of a large shape without hiding it.
+  distances = if min(marked.width, marked.height) > 2 * reach {
+    [reach / 2, reach, 0]
+  } else {
+    [reach, reach + 6, reach + 12]
+  }
+
+  near = words.filter(area => area.overlaps(marked.grown(3 * reach)))
+  (x, y) = marked.middle()
+  var best = List<(Int, Int)>()
+  for distance in distances {
+    free = edge_of(marked.grown(distance)).filter(place => is_free(place, pins))
+    place =
+      free.min_by(it => (hidden_by(it, near), (it.0 - x).abs() + (it.1 - y).abs())) else continue
+    if hidden_by(place, near) == 0 { return place }
+    best.push(place)
+  }
+
+  best.min_by(place => hidden_by(place, near)) else free_place(pins, level.0, level.1)
+}
+
+fn edge_of(area: Area) -> List<(Int, Int)> {
+  var places = List<(Int, Int)>()
+  for x in area.x..=area.right() { places.extend([(x, area.y), (x, area.bottom())]) }
+  for y in area.y..=area.bottom() { places.extend([(area.right(), y), (area.x, y)]) }
+  places
+}
+
+fn is_free(place: (Int, Int), pins: [Pin]) -> Bool {
+  (x, y) = place
+  0 <= x <= screen_width
+    and 0 <= y <= screen_height
+    and pins.all(pin => max((pin.x - x).abs(), (pin.y - y).abs()) >= pin_size)
+}
+
+// How many square pixels of these words a pin would hide.
+fn hidden_by(place: (Int, Int), words: [Area]) -> Int {
+  (x, y) = place
+  words.sum(area => {
+    across = min(x + reach, area.right()) - max(x - reach, area.x)
+    down = min(y + reach, area.bottom()) - max(y - reach, area.y)
+    max(across, 0) * max(down, 0)
+  })
 }
 
 // The nearest place above or below that's on the screen and clear of the pins. If that column is
@@ -40,26 +95,34 @@ fn free_place(pins: [Pin], x: Int, y: Int) -> (Int, Int) {
   panic("half of a screen has room for all of its pins")
 }
 
-// This is to the right of the piece, or to its left if that would be off the screen.
-fn beside(piece: Piece, intake: Intake, preview: Preview) -> Int {
-  (left, right) = extent(piece, intake, preview)
-  if right + reach <= screen_width {
-    right + reach
-  } else if left >= reach {
-    left - reach
+// This is to the right of the area, or to its left if that would be off the screen.
+fn beside(area: Area) -> Int {
+  if area.right() + reach <= screen_width {
+    area.right() + reach
+  } else if area.x >= reach {
+    area.x - reach
   } else {
-    right - reach
+    area.right() - reach
   }
 }
 
-// Where a piece begins and ends. A label's words may take only a part of its area.
-fn extent(piece: Piece, intake: Intake, preview: Preview) -> (Int, Int) {
+// What a piece covers. A label's words may take only a part of its area.
+fn extent(piece: Piece, intake: Intake, preview: Preview) -> Area {
   area = piece.area
-  :label(label) = piece.shape else return (area.x, area.right())
+  :label(label) = piece.shape else return area
   spare = area.width - label.font.width(preview.lettering(label, area.width, intake))
-  match label.align {
-    :start => (area.x, area.right() - spare)
-    :middle => (area.x + spare / 2, area.right() - spare / 2)
-    :end => (area.x + spare, area.right())
+  before = match label.align {
+    :start => 0
+    :middle => spare / 2
+    :end => spare
   }
+
+  half_height = (label.font.size * 3).ceil_div(5)
+  at(area.x + before, area.middle().1 - half_height, area.width - spare, 2 * half_height)
+}
+
+fn words_on(screen: Screen, intake: Intake, preview: Preview) -> List<Area> {
+  screen.pieces()
+    .filter(piece => piece.shape is :label(_) and intake.draws(piece))
+    .map(piece => extent(piece, intake, preview))
 }

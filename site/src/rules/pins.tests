@@ -3,7 +3,7 @@ import ./catalog { Feature, Line, Message }
 import ./language { Language }
 import ./layout { screen_height }
 import ./problems { problems_in }
-import ./scheme { Role, rgb }
+import ./scheme { Fill, Role, rgb }
 
 fn expect_apart_and_on_screen(pins: [Pin]) {
   for index, pin in pins {
@@ -11,6 +11,24 @@ fn expect_apart_and_on_screen(pins: [Pin]) {
     expect pins[..index].all(
       other => max((pin.x - other.x).abs(), (pin.y - other.y).abs()) >= pin_size
     )
+  }
+}
+
+// If a pin hides words, then so would one at any other free place that touches what it marks.
+fn expect_off_words_where_possible(pins: [Pin], screen: Screen, intake: Intake, preview: Preview) {
+  words = words_on(screen, intake, preview)
+  for index, pin in pins {
+    if not words.any(area => area.overlaps(at(pin.x, pin.y, 0, 0).grown(reach))) { continue }
+    spots = spoiled_spots(intake, pin.problem).filter(spot => spot.screen == screen)
+    spot = clearest(spots) else panic("a pin marks something")
+    around = extent(spot.piece(), intake, preview).grown(reach)
+    for x in around.x..=around.right() {
+      for y in around.y..=around.bottom() {
+        if around.x < x < around.right() and around.y < y < around.bottom() { continue }
+        expect not is_free((x, y), pins[..index])
+          or words.any(area => area.overlaps(at(x, y, 0, 0).grown(reach)))
+      }
+    }
   }
 }
 
@@ -50,6 +68,7 @@ test "whatever is wrong, each problem in view has a pin, on the screen and clear
     if rng.below(4) > 0 { intake.scheme.set_color(role, rgb(0x777777)) }
   }
 
+  for fill in Fill.all { intake.scheme.set_outlined(fill, rng.below(2) == 0) }
   for message in Message.all {
     intake.type_in(preview.line_of(message), "i".repeat(rng.below(80)) + "}".repeat(rng.below(2)))
   }
@@ -63,5 +82,6 @@ test "whatever is wrong, each problem in view has a pin, on the screen and clear
     })
 
     expect_apart_and_on_screen(pins)
+    expect_off_words_where_possible(pins, screen, intake, preview)
   }
 }

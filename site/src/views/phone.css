@@ -27,6 +27,7 @@ figcaption small { font-size: 0.75rem; color: var(--flag-text) }
   position: absolute;
   min-width: 1.25rem;
   height: 1.25rem;
+  padding: 0 0.2rem;
   translate: -50% -50%;
   border: 0;
   box-shadow: 0 0 0 1.5px white, 0 2px 5px rgb(0 0 0 / 0.45);
