@@ -101,7 +101,7 @@ test "the handoff has a column for each language, and a screen for each feature"
     `{count} страва`,
     `{count} Gericht`,
   ]
-  expect tab.count(css(".gallery > svg")) == 4
+  expect tab.count(css(".language:not(.print-only) .gallery > svg")) == 4
   expect tab.count(css(".gallery [aria-label='Coupons screen']")) == 0
 }
 
@@ -153,4 +153,35 @@ test "an ink that nothing draws has no problems and isn't handed over, even if i
     expect faint_pairs(tab).join(", ") == expected
     tab.click(choice)
   }
+}
+
+test "however many screens there are, they stand together in even rows, in a window and on paper" {
+  set_time_limit(120s)
+  extras = ["Delivery", "Loyalty stamps", "Coupons", "Table booking"][..each(0..=4)]
+  tab = open_form("App", choices: extras)
+  tab.click("Finish")
+  for (width, is_printing) in [(1440, false), (800, false), (390, false), (720, true)] {
+    tab.resize(width, 900)
+    tab.set_printing(is_printing)
+    boxes = tab.bounding_boxes(css(".gallery > svg"))
+    across = boxes.count(box => box.y == boxes[0].y)
+    expect boxes.size == 2 + extras.size and boxes.size % across == 0
+    for row in boxes.chunks(across) {
+      expect row.all(box => box.y == row[0].y and box.width > 120.0)
+      for index in 1..across { expect row[index].x - row[index - 1].x - row[0].width < 13.0 }
+    }
+
+    expect boxes.all(box => box.x >= 0.0 and box.x + box.width <= F64(width))
+  }
+}
+
+test "the sheet shows its screens in one language, and prints them in each that's chosen" {
+  tab = open_form("App", choices: ["Offer German", "Offer English"])
+  tab.click("Finish")
+  tab.click(css("[aria-label='Language of the screens'] button", text: "English"))
+  titles = css(".gallery [aria-label='Basket screen'] text[font-size='16']")
+  expect tab.texts(titles) == ["Basket"] and tab.texts(css(".language h4")) == []
+  tab.set_printing(true)
+  expect tab.texts(css(".language h4")) == ["Polish", "English", "German"]
+  expect tab.texts(titles) == ["Koszyk", "Basket", "Warenkorb"]
 }

@@ -21,8 +21,17 @@ header { display: flex; flex-wrap: wrap; justify-content: space-between; align-i
 h3 { margin: 0; font-size: 1.125rem }
 .halves { display: grid; grid-template-columns: repeat(auto-fit, minmax(min(19rem, 100%), 1fr)); gap: 1.75rem 2.5rem }
 
-.gallery { display: grid; grid-template-columns: repeat(auto-fit, minmax(9rem, 1fr)); gap: 0.75rem }
-.gallery > :global(svg) { max-width: 15rem; border: 3px solid #1c1b22; border-radius: 1.1rem; break-inside: avoid }
+.language { break-inside: avoid }
+h4 { margin: 0 0 0.5rem; font-size: 0.9375rem }
+
+/* The number of columns always divides the number of screens, so every row is full. */
+.gallery { display: grid; grid-template-columns: repeat(var(--across), minmax(0, 15rem)); gap: 0.75rem }
+.gallery[data-screens="2"] { --across: 2 }
+.gallery[data-screens="3"] { --across: 3 }
+.gallery[data-screens="4"] { --across: 4 }
+.gallery[data-screens="5"] { --across: 5 }
+.gallery[data-screens="6"] { --across: 3 }
+.gallery > :global(svg) { border: 3px solid #1c1b22; border-radius: 1.1rem; break-inside: avoid }
 
 .swatches { display: grid; gap: 0.5rem; margin: 0; padding: 0; list-style: none }
 li { display: flex; align-items: center; gap: 0.75rem; margin: 0 }
@@ -34,11 +43,23 @@ i.outlined { border: 2px solid; box-shadow: none }
 
 @media screen {
   .sheet { overflow-y: auto }
+  .print-only { display: none }
+}
+
+@media screen and (width >= 60rem) {
+  .gallery[data-screens="6"] { --across: 6 }
+}
+
+@media screen and (width < 36rem) {
+  .gallery { justify-content: center }
+  .gallery:is([data-screens="3"], [data-screens="5"]) { --across: 1 }
+  .gallery:is([data-screens="4"], [data-screens="6"]) { --across: 2 }
 }
 
 @media print {
   .sheet { display: block; padding: 0 }
   .sheet > * { margin-bottom: 1.5rem }
   .screen-only { display: none }
+  .gallery { grid-template-columns: repeat(var(--across), minmax(0, 10.5rem)) }
   .halves { break-inside: avoid }
 }

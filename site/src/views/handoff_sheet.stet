@@ -5,6 +5,8 @@ import extra/code_view
 import ../draft
 import ../rules/handoff { Handoff }
 import ../rules/handoff_file
+import ../rules/language { Language }
+import ../rules/preview { Preview }
 import ../rules/scheme { Role, Scheme, Solid, hex }
 import ../rules/screens { Screen }
 import ../viewing
@@ -56,7 +58,7 @@ pub view HandoffSheet(handoff: Handoff) {
         <h3>"Screens"</h3>
         <div class="screen-only"><LanguagePicker label="Language of the screens"/></div>
       </header>
-      <Gallery handoff={handoff}/>
+      for language in handoff.languages { <Gallery handoff={handoff} language={language}/> }
     </section>
     <div class="halves">
       <section><h3>"Colors"</h3><Swatches handoff={handoff}/></section>
@@ -75,18 +77,24 @@ pub view HandoffSheet(handoff: Handoff) {
   </main>
 }
 
-view Gallery(handoff: Handoff) {
-  <div class="gallery">
-    for screen in Screen.all.filter(screen => handoff.features.has(screen.feature)) {
-      <Drawing
-        screen={screen}
-        intake={draft.intake}
-        preview={viewing.preview}
-        window={whole_screen}
-        role="img"
-        aria-label="{screen.title} screen"
-      />
-    }
+// The page shows one language at a time, and paper has them all.
+view Gallery(handoff: Handoff, language: Language) {
+  screens = Screen.all.filter(screen => handoff.features.has(screen.feature))
+
+  <div class="language" class.print-only={language != viewing.language}>
+    <h4 class="print-only">{language.title}</h4>
+    <div class="gallery" data-screens={screens.size}>
+      for screen in screens {
+        <Drawing
+          screen={screen}
+          intake={draft.intake}
+          preview={Preview { ..viewing.preview, language }}
+          window={whole_screen}
+          role="img"
+          aria-label="{screen.title} screen"
+        />
+      }
+    </div>
   </div>
 }
 
