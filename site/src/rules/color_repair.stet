@@ -4,7 +4,7 @@ import colors
 import ./intake { Intake }
 import ./problems { used_pairs }
 import ./scheme { Fill, Limit, Pair, Role, Scheme, Solid, contrast_between, plain_scheme, rgb }
-import ./screens { meetings }
+import ./screens { Meeting, meetings }
 
 const black = rgb(0x000000)
 const white = rgb(0xffffff)
@@ -39,42 +39,207 @@ pub spec fn mends_pair(intake: Intake, pair: Pair, suggested: Scheme) -> Bool {
   }
 }
 
+pub spec fn is_repair(intake: Intake, pair: Pair, suggested: Scheme) -> Bool {
+  opaque
+  changes_pass(intake, suggested) and mends_pair(intake, pair, suggested)
+}
+
+// A pair passes, or else it isn't the one to mend and has been left alone.
+fn is_settled(intake: Intake, changed: Scheme, to_mend: Pair, pair: Pair) -> Bool {
+  changed.passes(pair, intake.limit)
+    or (pair != to_mend
+      and changed.color(pair.ink) == intake.scheme.color(pair.ink)
+      and changed.color(pair.ground) == intake.scheme.color(pair.ground))
+}
+
+spec fn is_recoloring(intake: Intake, pair: Pair, changed: Scheme) -> Bool {
+  changed.is_drawn_like(intake.scheme) and every other in used_pairs(intake) {
+    is_settled(intake, changed, intake.scheme.named(pair), other)
+  }
+}
+
+proof fn recoloring_repairs(intake: Intake, pair: Pair, changed: Scheme) {
+  require is_recoloring(intake, pair, changed)
+  claim is_repair(intake, pair, changed)
+
+  prove every role: Role { changed.source(role) == intake.scheme.source(role) }
+  prove every meeting: Meeting {
+    meeting.happens_in(changed) == meeting.happens_in(intake.scheme)
+  }
+
+  prove every meeting: Meeting { meeting.pair_in(changed) == meeting.pair_in(intake.scheme) }
+  prove changes_pass(intake, changed)
+  prove every other in pairs_after(intake, changed) { used_pairs(intake).has(other) }
+  prove mends_pair(intake, pair, changed)
+}
+
+// Some shade of this color passes wherever the color is used.
+pub spec fn has_passing_shade(intake: Intake, role: Role) -> Bool {
+  any shade in shades_of(intake.scheme.color(role)) {
+    every pair in used_pairs(intake) {
+      if pair.has(role) {
+        intake.scheme.with_color(role, shade).passes(pair, intake.limit)
+      }
+    }
+  }
+}
+
+pub spec fn changes_only(intake: Intake, role: Role, suggested: Scheme) -> Bool {
+  every other: Role {
+    other == role or suggested.own_color(other) == intake.scheme.own_color(other)
+  }
+}
+
 // Ways to mend a pair, whatever is locked. One that keeps the client's color comes first.
 pub fn suggest(intake: Intake, pair: Pair) -> List<Scheme> {
   claim not result.is_empty()
-  claim every suggested in result {
-    changes_pass(intake, suggested) and mends_pair(intake, pair, suggested)
+  claim every suggested in result { is_repair(intake, pair, suggested) }
+  claim every role: Role {
+    if intake.scheme.named(pair).has(role) and has_passing_shade(intake, role) {
+      any suggested in result { changes_only(intake, role, suggested) }
+    }
+  }
+
+  claim if faint_fill(pair) is some(fill)
+      and (has_passing_ink(intake, fill) or has_shade_for_ink(intake, fill)) {
+    keeps_fill(intake, fill, result[0])
   }
 
   var found = recolorings(intake, pair)
-  if with_outline(intake, pair) is some(outlined) { found.insert(0, outlined) }
+  prove every changed in found { is_repair(intake, pair, changed) } by {
+    recoloring_repairs(intake, pair, changed)
+  }
+
+  if faint_fill(pair) is some(fill) and with_outline(intake, pair, fill) is some(outlined) {
+    found.insert(0, outlined)
+  }
+
   found
 }
 
 // The fill that's too faint on what lies around it, if that's the trouble with this pair.
-fn faint_fill(pair: Pair) -> Fill? {
+pub fn faint_fill(pair: Pair) -> Fill? {
   if pair.ground is :background | :card { pair.ink.as_fill() } else { none }
 }
 
-// Keeps a faint fill and the words on it, and leaves it to the ink to stand out.
-fn with_outline(intake: Intake, pair: Pair) -> Scheme? {
-  fill = try faint_fill(pair)
-  var outlined = intake.scheme
-  outlined.set_outlined(fill, true)
-  from_fill = outlined.with_color(fill.ink, outlined.color(fill.role))
-  pairs = pairs_after(intake, from_fill).filter(other => other.has(fill.ink))
-  if not outlined.follows(fill.ink) and pairs.all(other => outlined.passes(other, intake.limit)) {
-    return outlined
+// The scheme with a fill outlined in this ink, and nothing else changed.
+pub fn outlined_in(scheme: Scheme, fill: Fill, ink: Solid) -> Scheme {
+  claim every role: Role {
+    result.own_color(role) == (if role == fill.ink { some(ink) } else { scheme.own_color(role) })
+      and result.is_outlined(role) == (role == fill.role or scheme.is_outlined(role))
   }
 
-  with_shade(from_fill, fill.ink, pairs, intake.limit)
+  var outlined = scheme.with_color(fill.ink, ink)
+  outlined.set_outlined(fill, true)
+  outlined
+}
+
+// With the fill outlined, this ink would pass wherever it's then drawn.
+pub spec fn passes_as_ink(intake: Intake, fill: Fill, ink: Solid) -> Bool {
+  outlined = outlined_in(intake.scheme, fill, ink)
+  every pair in pairs_after(intake, outlined) {
+    if pair.has(fill.ink) { outlined.passes(pair, intake.limit) }
+  }
+}
+
+pub spec fn has_passing_ink(intake: Intake, fill: Fill) -> Bool {
+  intake.scheme.own_color(fill.ink) is some(own) and passes_as_ink(intake, fill, own)
+}
+
+pub spec fn has_shade_for_ink(intake: Intake, fill: Fill) -> Bool {
+  any shade in shades_of(intake.scheme.color(fill.role)) { passes_as_ink(intake, fill, shade) }
+}
+
+// The fill is outlined, and only its ink may have changed. An ink that passes hasn't.
+pub spec fn keeps_fill(intake: Intake, fill: Fill, suggested: Scheme) -> Bool {
+  suggested.is_outlined(fill.role)
+    and changes_only(intake, fill.ink, suggested)
+    and if has_passing_ink(intake, fill) {
+      suggested.own_color(fill.ink) == intake.scheme.own_color(fill.ink)
+    }
+}
+
+// Keeps a faint fill and the words on it, and leaves it to the ink to stand out.
+fn with_outline(intake: Intake, pair: Pair, fill: Fill) -> Scheme? {
+  require pair.ink == fill.role
+  claim (result is not none) == (has_passing_ink(intake, fill) or has_shade_for_ink(intake, fill))
+  claim if result is some(outlined) {
+    is_repair(intake, pair, outlined) and keeps_fill(intake, fill, outlined)
+  }
+
+  scheme = intake.scheme
+  like = outlined_in(scheme, fill, black)
+  pairs = pairs_after(intake, like).filter(other => other.has(fill.ink))
+  prove every ink: Solid {
+    passes_as_ink(intake, fill, ink)
+      == passes_all(outlined_in(scheme, fill, ink), pairs, intake.limit)
+  } by {
+    same_pairs(intake, like, outlined_in(scheme, fill, ink))
+  }
+
+  ink = if scheme.own_color(fill.ink) is some(own)
+      and passes_all(outlined_in(scheme, fill, own), pairs, intake.limit) {
+    own
+  } else {
+    try shades_of(scheme.color(fill.role))
+      .first_where(shade => passes_all(outlined_in(scheme, fill, shade), pairs, intake.limit))
+  }
+
+  proof outline_repairs(intake, pair, fill, ink)
+  outlined_in(scheme, fill, ink)
+}
+
+fn passes_all(scheme: Scheme, pairs: [Pair], limit: Limit) -> Bool {
+  pairs.all(pair => scheme.passes(pair, limit))
+}
+
+proof fn same_pairs(intake: Intake, a: Scheme, b: Scheme) {
+  require a.is_drawn_like(b)
+  claim every pair: Pair {
+    pairs_after(intake, a).has(pair) == pairs_after(intake, b).has(pair)
+  }
+
+  prove every meeting: Meeting { meeting.pair_in(a) == meeting.pair_in(b) }
+}
+
+proof fn outline_repairs(intake: Intake, pair: Pair, fill: Fill, ink: Solid) {
+  require pair.ink == fill.role and passes_as_ink(intake, fill, ink)
+
+  spec outlined = outlined_in(intake.scheme, fill, ink)
+  claim is_repair(intake, pair, outlined)
+
+  prove every role: Role {
+    role == fill.ink
+      or (outlined.source(role) == intake.scheme.source(role)
+        and outlined.color(role) == intake.scheme.color(role))
+  }
+
+  prove every meeting: Meeting {
+    if meeting.happens_in(outlined) and not meeting.pair.has(fill.ink) {
+      meeting.happens_in(intake.scheme) and outlined.named(meeting.pair) != pair
+    }
+  }
+
+  prove every meeting in meetings {
+    if intake.is_enabled(meeting.feature)
+        and meeting.happens_in(outlined)
+        and meeting.pair.has(fill.ink) {
+      outlined.passes(outlined.named(meeting.pair), intake.limit)
+    }
+  }
+
+  prove changes_pass(intake, outlined)
+  prove mends_pair(intake, pair, outlined)
 }
 
 // Ways to mend a pair by changing colors alone, with the smallest change first.
 fn recolorings(intake: Intake, pair: Pair) -> List<Scheme> {
   claim not result.is_empty()
-  claim every suggested in result {
-    changes_pass(intake, suggested) and mends_pair(intake, pair, suggested)
+  claim every suggested in result { is_recoloring(intake, pair, suggested) }
+  claim every role: Role {
+    if intake.scheme.named(pair).has(role) and has_passing_shade(intake, role) {
+      any suggested in result { changes_only(intake, role, suggested) }
+    }
   }
 
   pairs = used_pairs(intake)
@@ -100,10 +265,15 @@ fn with_shade(scheme: Scheme, role: Role, pairs: [Pair], limit: Limit) -> Scheme
   claim if result is some(changed) {
     every pair in pairs {
       if pair.has(role) { changed.passes(pair, limit) }
-    }
-      and every other: Role {
-        other == role or changed.own_color(other) == scheme.own_color(other)
+    } and any shade in shades_of(scheme.color(role)) { changed == scheme.with_color(role, shade) }
+  }
+
+  claim if result is none {
+    every shade in shades_of(scheme.color(role)) {
+      any pair in pairs {
+        pair.has(role) and not scheme.with_color(role, shade).passes(pair, limit)
       }
+    }
   }
 
   own_pairs = pairs.filter(pair => pair.has(role))
@@ -126,6 +296,8 @@ table words_on(fill: Role) -> Role? {
 // A client is known by a fill and not by the words on it. So the fill moves only as far as its
 // surroundings need, and the words then go as far as they must.
 fn with_fill_and_words(intake: Intake, pair: Pair) -> Scheme? {
+  claim if result is some(changed) { is_recoloring(intake, pair, changed) }
+
   (scheme, pairs, limit) = (intake.scheme, used_pairs(intake), intake.limit)
   Pair { ink, ground } = scheme.named(pair)
   fill = if words_on(ink) is none { ground } else { ink }
@@ -176,6 +348,9 @@ const last_resort: Foolproof = Foolproof.of(plain_scheme) else panic("the plain 
 // The agency's colors in place of the client's. The outlines stay, and an ink that had a color of
 // its own still has one.
 fn in_plain_colors(scheme: Scheme) -> Scheme {
+  claim result.is_drawn_like(scheme)
+  claim every role: Role { result.color(role) == last_resort.color(role) }
+
   Scheme {
     ..last_resort,
     brand_ink: scheme.brand_ink.map(_ => last_resort.color(:brand_ink)),
@@ -187,15 +362,19 @@ fn in_plain_colors(scheme: Scheme) -> Scheme {
 
 // Where nothing smaller will do, this moves several colors, so that every pair passes.
 fn rebalance(intake: Intake) -> Scheme {
+  claim result.is_drawn_like(intake.scheme)
   claim every pair in used_pairs(intake) { result.passes(pair, intake.limit) }
 
   pairs = used_pairs(intake)
   var best = in_plain_colors(intake.scheme), least = F64.max_value()
   for proposed in proposals(intake.scheme, pairs, intake.limit) {
+    invariant best.is_drawn_like(intake.scheme)
     invariant pairs.all(pair => best.passes(pair, intake.limit))
 
     moved = distance(intake.scheme, proposed)
-    if moved < least and pairs.all(pair => proposed.passes(pair, intake.limit)) {
+    if moved < least
+        and proposed.is_drawn_like(intake.scheme)
+        and pairs.all(pair => proposed.passes(pair, intake.limit)) {
       (best, least) = (proposed, moved)
     }
   }
@@ -254,23 +433,30 @@ fn eased(take proposed: Scheme, original: Scheme, pairs: [Pair], limit: Limit) -
 // More ways to mend a pair, for when locks rule out the usual ones. Unlike a rebalancing, these
 // leave other problems alone, so a lock that has nothing to do with this one isn't in their way.
 pub fn alternatives(intake: Intake, pair: Pair) -> List<Scheme> {
-  claim every suggested in result {
-    changes_pass(intake, suggested) and mends_pair(intake, pair, suggested)
-  }
+  claim every suggested in result { is_repair(intake, pair, suggested) }
 
   named = intake.scheme.named(pair)
   pairs = used_pairs(intake)
   var found = List<Scheme>()
   for proposed in proposals(intake.scheme, pairs, intake.limit) {
+    invariant every changed in found { is_repair(intake, pair, changed) }
+
     for first in [named.ink, named.ground] {
+      invariant every changed in found { is_repair(intake, pair, changed) }
+
       if with_part_of(intake, proposed, first, named, pairs) is some(changed) {
+        proof recoloring_repairs(intake, pair, changed)
         found.push(changed)
       }
     }
   }
 
   found.sort_by(changed => distance(intake.scheme, changed))
-  if with_fill_and_words(intake, pair) is some(changed) { found.insert(0, changed) }
+  if with_fill_and_words(intake, pair) is some(changed) {
+    proof recoloring_repairs(intake, pair, changed)
+    found.insert(0, changed)
+  }
+
   found
 }
 
@@ -282,21 +468,20 @@ fn with_part_of(
   pair: Pair,
   pairs: [Pair],
 ) -> Scheme? {
-  var changed = intake.scheme.with_color(first, proposed.color(first))
+  claim if result is some(changed) {
+    changed.is_drawn_like(intake.scheme)
+      and pairs.all(other => is_settled(intake, changed, pair, other))
+  }
+
+  var changed = intake.scheme, next = first
   for _ in Role.all {
-    moved = changed_roles(intake.scheme, changed)
-    failing = pairs.first_where(other => {
-      (other == pair or moved.has(other.ink) or moved.has(other.ground))
-        and not changed.passes(other, intake.limit)
-    }) else return changed
+    invariant changed.is_drawn_like(intake.scheme)
 
-    next = if changed.color(failing.ink) == proposed.color(failing.ink) {
-      failing.ground
-    } else {
-      failing.ink
-    }
-
-    changed.set_color(next, proposed.color(next))
+    changed.set_color(changed.source(next), proposed.color(next))
+    failing =
+      pairs.first_where(other => not is_settled(intake, changed, pair, other)) else return changed
+    is_ink_taken = changed.color(failing.ink) == proposed.color(failing.ink)
+    next = if is_ink_taken { failing.ground } else { failing.ink }
   }
 
   none

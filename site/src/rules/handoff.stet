@@ -106,13 +106,17 @@ pub fn Handoff.roles(self) -> List<Role> {
 }
 
 pub fn Handoff.outlined_roles(self) -> List<Role> {
-  claim every role: Role { result.has(role) == (@roles().has(role) and @scheme.is_outlined(role)) }
+  claim every role: Role {
+    result.has(role) == (@roles().has(role) and @scheme.is_outlined(role))
+  }
 
   @roles().filter(role => @scheme.is_outlined(role))
 }
 
 pub fn Handoff.locked_roles(self) -> List<Role> {
-  claim every role: Role { result.has(role) == (@roles().has(role) and @locked.has(role)) }
+  claim every role: Role {
+    result.has(role) == (@roles().has(role) and @locked.has(role))
+  }
 
   @roles().filter(role => @locked.has(role))
 }

@@ -5,7 +5,7 @@ import ./language { Language }
 import ./layout { Words }
 import ./names { has_letter_or_digit }
 import ./scheme { Pair, Scheme }
-import ./screens { meetings, slots }
+import ./screens { Meeting, meetings, slots }
 import ./standard
 import ./template { Fault, doubles_currency, fault_in, has_fault, is_exact }
 
@@ -141,6 +141,12 @@ pub fn problem_at(intake: Intake, line: Line) -> Problem? {
 // Each pair of colors that meet in an enabled feature, once.
 pub fn used_pairs(intake: Intake) -> List<Pair> {
   claim every pair: Pair { result.has(pair) == is_drawn(intake, pair) }
+  claim every pair in result { intake.scheme.named(pair) == pair }
+  claim every meeting in meetings {
+    if intake.is_enabled(meeting.feature) and meeting.happens_in(intake.scheme) {
+      result.has(intake.scheme.named(meeting.pair))
+    }
+  }
 
   var pairs = List<Pair>()
   for meeting in meetings {
@@ -185,13 +191,26 @@ fn used_lines_of(intake: Intake, message: Message) -> List<Line> {
   lines
 }
 
+fn failing_pairs(intake: Intake) -> List<Pair> {
+  claim result.is_empty() == has_contrast(intake)
+  claim every pair: Pair { result.has(pair) == has_problem(intake, :low_contrast(pair)) }
+
+  failing = used_pairs(intake).filter(pair => not intake.passes(pair))
+  prove if failing.first() is some(pair) { is_drawn(intake, pair) and not intake.passes(pair) }
+  prove every meeting: Meeting {
+    intake.passes(intake.scheme.named(meeting.pair)) == intake.passes(meeting.pair)
+  }
+
+  failing
+}
+
 fn color_problems(intake: Intake) -> List<Problem> {
   claim result.is_empty() == has_contrast(intake)
   claim every problem: Problem {
     result.has(problem) == (problem is :low_contrast(_) and has_problem(intake, problem))
   }
 
-  used_pairs(intake).filter(pair => not intake.passes(pair)).map(pair => Problem.low_contrast(pair))
+  failing_pairs(intake).map(pair => Problem.low_contrast(pair))
 }
 
 fn wording_problems(intake: Intake) -> List<Problem> {

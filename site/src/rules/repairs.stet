@@ -3,14 +3,14 @@ import unicode
 import ./catalog { Line, Message }
 import ./color_repair { changes_pass, mends_pair }
 import ./intake { Intake }
-import ./locks { allowed_suggestions, keeps_locked_colors }
+import ./locks { allowed_suggestions, keeps_locked_colors, must_have_repair }
 import ./names { first_letter_or_digit, has_letter_or_digit, has_lettered_ends, is_letter_or_digit }
 import ./polish_nouns
 import ./problems {
   Problem, fits, has_problem, is_sound, is_standard_sound, is_used, name_problem, wording_problem,
 }
 import ./rewording { keeps_counted }
-import ./scheme { Scheme }
+import ./scheme { Pair, Scheme }
 import ./template {
   doubles_currency, fault_in, has_currency_after_total, is_exact, looks_blank, tidy,
 }
@@ -43,7 +43,10 @@ spec fn spares_counted(line: Line, written: Str, offered: Str) -> Bool {
 // A missing name has no repair but to type one, and locks may leave a pair of colors with none.
 pub fn repairs_for(intake: Intake, problem: Problem) -> List<Repair> {
   claim if problem is :faulty(_, _) | :too_wide(_) { not result.is_empty() }
-  claim if problem is :low_contrast(_) and intake.locked.is_empty() { not result.is_empty() }
+  claim if problem is :low_contrast(pair) and must_have_repair(intake, pair) {
+    not result.is_empty()
+  }
+
   claim if problem is :long_name and has_problem(intake, problem) and is_each_letter_a_good_name() {
     not result.is_empty()
   }
@@ -106,10 +109,39 @@ pub proof fn every_repair_mends(intake: Intake, problem: Problem, repair: Repair
 
   prove repair.is_for(intake, problem)
 
-  after = repair.applied_to(intake)
   match repair {
-    :rename(_) => prove mends(intake, after, problem)
-    :recolor(_) => prove mends(intake, after, problem)
+    :recolor(scheme) => recoloring_mends(intake, problem, scheme)
+    else => new_text_mends(intake, problem, repair)
+  }
+}
+
+proof fn recoloring_mends(intake: Intake, problem: Problem, scheme: Scheme) {
+  require problem is :low_contrast(pair) and mends_pair(intake, pair, scheme)
+
+  spec after = Intake { ..intake, scheme }
+  claim mends(intake, after, problem)
+
+  prove every pair: Pair {
+    if has_problem(after, :low_contrast(pair)) {
+      problem != :low_contrast(pair) and has_problem(intake, :low_contrast(pair))
+    }
+  }
+
+  prove every line: Line { after.wording(line) == intake.wording(line) }
+}
+
+proof fn new_text_mends(intake: Intake, problem: Problem, repair: Repair) {
+  require is_standard_sound() and repair is not :recolor(_)
+  require has_problem(intake, problem) and repair.is_for(intake, problem)
+
+  spec after = repair.applied_to(intake)
+  claim mends(intake, after, problem)
+
+  prove every pair: Pair {
+    has_problem(after, :low_contrast(pair)) == has_problem(intake, :low_contrast(pair))
+  }
+
+  match repair {
     :reword(line, wording) => {
       // The line takes its new wording, and each other line keeps its own.
       prove not looks_blank(wording) and after.wording(line) == wording
@@ -122,6 +154,7 @@ pub proof fn every_repair_mends(intake: Intake, problem: Problem, repair: Repair
       prove mends(intake, after, problem)
     }
     :use_standard(_) => prove mends(intake, after, problem)
+    else => prove mends(intake, after, problem)
   }
 }
 

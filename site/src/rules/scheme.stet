@@ -151,6 +151,14 @@ pub fn Scheme.set_outlined(edit self, fill: Fill, is_outlined: Bool) {
   }
 }
 
+// The same inks follow and the same fills are outlined, so the same pairs of colors meet.
+pub fn Scheme.is_drawn_like(self, other: Scheme) -> Bool {
+  Fill.all.all(fill => {
+    @follows(fill.ink) == other.follows(fill.ink)
+      and @is_outlined(fill.role) == other.is_outlined(fill.role)
+  })
+}
+
 // A fill does less once its ink has a color of its own.
 pub fn Scheme.usage(self, role: Role) -> Str {
   if role.as_fill() is some(fill) and not @follows(fill.ink) { fill.shapes } else { role.usage }
@@ -163,6 +171,9 @@ pub fn Pair.has(self, role: Role) -> Bool { @ink == role or @ground == role }
 
 // The pair as the client knows it, with each ink that follows named for its fill.
 pub fn Scheme.named(self, pair: Pair) -> Pair {
+  claim not @follows(result.ink) and not @follows(result.ground)
+  claim @color(result.ink) == @color(pair.ink) and @color(result.ground) == @color(pair.ground)
+
   Pair { ink: @source(pair.ink), ground: @source(pair.ground) }
 }
 

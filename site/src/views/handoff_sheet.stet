@@ -100,7 +100,9 @@ view Gallery(handoff: Handoff, language: Language) {
 
 // The color at the edge of a shape, which is the ink's if the shape is outlined.
 fn edge_of(scheme: Scheme, role: Role) -> Solid {
-  scheme.color(if role.as_fill() is some(fill) and scheme.is_outlined(role) { fill.ink } else { role })
+  scheme.color(
+    if role.as_fill() is some(fill) and scheme.is_outlined(role) { fill.ink } else { role }
+  )
 }
 
 view Swatches(handoff: Handoff) {
@@ -116,7 +118,9 @@ view Swatches(handoff: Handoff) {
           <span class="title">
             <b>{role.title}</b>
             if handoff.scheme.is_outlined(role) { <span class="badge">"Outlined"</span> }
-            if handoff.locked.has(role) { <span class="badge"><Icon name={icons.lock}/>"Locked"</span> }
+            if handoff.locked.has(role) {
+              <span class="badge"><Icon name={icons.lock}/>"Locked"</span>
+            }
           </span>
           <small>{handoff.scheme.usage(role)}</small>
         </div>
