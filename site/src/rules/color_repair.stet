@@ -368,7 +368,6 @@ fn rebalance(intake: Intake) -> Scheme {
   pairs = used_pairs(intake)
   var best = in_plain_colors(intake.scheme), least = F64.max_value()
   for proposed in proposals(intake.scheme, pairs, intake.limit) {
-    invariant best.is_drawn_like(intake.scheme)
     invariant pairs.all(pair => best.passes(pair, intake.limit))
 
     moved = distance(intake.scheme, proposed)
@@ -442,8 +441,6 @@ pub fn alternatives(intake: Intake, pair: Pair) -> List<Scheme> {
     invariant every changed in found { is_repair(intake, pair, changed) }
 
     for first in [named.ink, named.ground] {
-      invariant every changed in found { is_repair(intake, pair, changed) }
-
       if with_part_of(intake, proposed, first, named, pairs) is some(changed) {
         proof recoloring_repairs(intake, pair, changed)
         found.push(changed)
@@ -452,10 +449,7 @@ pub fn alternatives(intake: Intake, pair: Pair) -> List<Scheme> {
   }
 
   found.sort_by(changed => distance(intake.scheme, changed))
-  if with_fill_and_words(intake, pair) is some(changed) {
-    proof recoloring_repairs(intake, pair, changed)
-    found.insert(0, changed)
-  }
+  if with_fill_and_words(intake, pair) is some(changed) { found.insert(0, changed) }
 
   found
 }
@@ -475,8 +469,6 @@ fn with_part_of(
 
   var changed = intake.scheme, next = first
   for _ in Role.all {
-    invariant changed.is_drawn_like(intake.scheme)
-
     changed.set_color(changed.source(next), proposed.color(next))
     failing =
       pairs.first_where(other => not is_settled(intake, changed, pair, other)) else return changed

@@ -80,6 +80,7 @@ pub proof fn unlocking_brings_a_repair(intake: Intake, pair: Pair, locked: List<
   spec unlocked = Intake { ..intake, locked }
   claim not allowed_suggestions(unlocked, pair).is_empty()
 
+  // The search finds the same repairs as before, and one of them now keeps every lock.
   prove all_found(unlocked, pair) == all_found(intake, pair)
   prove any found in all_found(intake, pair) { keeps_locked_colors(unlocked, found) }
 }

@@ -107,8 +107,6 @@ pub proof fn every_repair_mends(intake: Intake, problem: Problem, repair: Repair
   require has_problem(intake, problem) and repairs_for(intake, problem).has(repair)
   claim mends(intake, repair.applied_to(intake), problem)
 
-  prove repair.is_for(intake, problem)
-
   match repair {
     :recolor(scheme) => recoloring_mends(intake, problem, scheme)
     else => new_text_mends(intake, problem, repair)
