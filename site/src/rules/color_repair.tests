@@ -1,6 +1,7 @@
 import ./catalog { Feature }
 import ./clients { palette_of, scattered }
 import ./examples
+import ./outline_repair { kept_fill }
 
 const price = Pair { ink: :brand, ground: :card }
 

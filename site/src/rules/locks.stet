@@ -1,10 +1,8 @@
 // Holds color repairs to the client's locks. The search knows nothing of them, and they only rule
-// out some of what it finds. So unlocking a color can never take a repair away.
-import ./color_repair {
-  alternatives, changed_roles, faint_fill, has_passing_ink, has_passing_shade, has_shade_for_ink,
-  is_repair, keeps_fill, suggest,
-}
+// out some of what it finds. So it can be said which locks are in the way.
+import ./color_repair { alternatives, changed_roles, has_passing_shade, is_repair, suggest }
 import ./intake { Intake }
+import ./outline_repair { faint_fill, has_passing_ink, has_shade_for_ink, keeps_fill }
 import ./scheme { Fill, Pair, Role, Scheme }
 
 pub spec fn keeps_locked_colors(intake: Intake, suggested: Scheme) -> Bool {
