@@ -24,7 +24,8 @@ It opens on an example client with six problems. **Draft** has a blank form and 
    keeps off words wherever there's room beside what it marks. The problem's card has a close-up,
    and repairs that take one press. Any change can be undone.
 4. **Finish** gives a handoff to print, and `branding.json` for the agency. The handoff's screens
-   stand in even rows, and are printed in every chosen language.
+   stand in even rows, so three or five stand one to a row on a phone. They're printed in every
+   chosen language.
 
 The draft is kept in the browser, but Undo is forgotten on a reload, or when another tab changes the
 draft. So **Draft** can bring back the last ten drafts that were replaced by a blank form, an example
@@ -40,7 +41,8 @@ to the storage key "intake.unread". If the earlier drafts can't be read, **Draft
 **Inks.** Brand and Accent are fills, and each has an ink. Brand ink draws the prices, the open tab
 and the icons on cards. Accent ink draws Accent's words and icons, the route and the progress bar. An
 ink follows its fill until it's given a color, and the two are then one color, under the fill's name.
-With its own color, it's checked, pinned and repaired like any other.
+With its own color, it's checked, pinned and repaired like any other. Pressing what it draws opens its
+field, though a message still opens its wording, whatever its color.
 
 **Outlines.** A fill's Outline switch draws a 2 px line of its ink round each of its shapes, and under
 a header. The line lies outside the shape, so words keep their room. The ink then meets Background
@@ -99,21 +101,33 @@ a time (problems.stet). That none is listed twice, and where its pins go, are on
 **A repair mends its problem, and brings no other.** That's proved for every repair that's offered,
 and so is that it's for the very name, pair or line that has the problem (repairs.stet). The proof
 supposes that the standard wording is complete and fits, which is tested for every line of it. It's
-proved that a problem with a color or with wording always has a repair. So has a name that doesn't fit,
-if it has a letter or digit. That proof supposes that any one letter or digit would do as a name,
-which is tested for all of Unicode.
+proved that a problem with wording always has a repair. So has a name that doesn't fit, if it has a
+letter or digit. That proof supposes that any one letter or digit would do as a name, which is tested
+for all of Unicode.
 
-**A suggested color passes the chosen limit everywhere it's used.** It's proved that a pair of colors
-which fails always gets a suggestion, that each suggestion mends that pair, and that each color it
-changes passes wherever it meets another in an enabled feature. No pair that passed in those features
-is spoiled, though one in a disabled feature may be (color_repair.stet, repairs.stet).
+**A suggested color or outline passes the chosen limit everywhere it's then used.** It's proved that
+each suggestion mends its pair, and that each color it changes, and each outline it switches on,
+passes wherever it then meets another in an enabled feature. No pair that passed in those features is
+spoiled, though one in a disabled feature may be (color_repair.stet, repairs.stet).
 
-**A suggestion stays close to the client's color.** It changes one color if that's enough. If it
-isn't, Brand takes its nearest shade that passes against Background and Cards as they stand, and
-only Button text changes to suit it. The same goes for Accent with Badge text, and for Stamp card
+**No repair changes a locked color, or a lock.** That's proved (repairs.stet). It's also proved that
+a pair which fails has a repair if nothing is locked, if an outline would keep its fill without
+changing a locked ink, or if either of its colors is unlocked and has a shade that passes everywhere.
+Otherwise the page tries some forty combinations, and may miss one. It's proved that the colors that
+it then names are locked, and that unlocking them brings a repair (locks.stet). That it names no lock
+that has nothing to do with the problem is only tested.
+
+**The repair that keeps a fill comes first** whenever it applies. That's proved, and so is that it
+outlines the fill, changes no color but the ink, and keeps an ink of the client's that passes
+(outline_repair.stet, locks.stet). That the new ink is the fill's nearest shade is only tested. Here
+and above, a color's shades are some 250 steps of its hue from black to white.
+
+**The other suggestions stay close to the client's color.** They change one color if that's enough.
+If it isn't, Brand takes its nearest shade that passes against Background and Cards as they stand,
+and only Button text changes to suit it. The same goes for Accent with Badge text, and for Stamp card
 with Stamps, though Stamp card meets only Background. If there's no such shade, or the problem is
-another color's, the suggestion moves several. All of this is only tested, at each limit and in both
-themes.
+another color's, the suggestion moves several. So may one that has to get round a lock. All of this
+is only tested, at each limit and in both themes.
 
 **Problems in disabled features never block finishing.** It's proved that a handoff is made exactly
 when there's a name that fits, and the enabled features' colors and wording pass. Any form can be
@@ -143,15 +157,17 @@ shorter name never begins or ends with a word that has no letter or digit, which
 It's also proved that suggested wording has exactly its placeholders, and fits as the page measures
 it (repairs.stet). For branding.json, it's proved that each line is filed under its own language,
 message and form, and that the colors and pairs to hand over are just those that the enabled features
-use (handoff_file.stet, handoff.stet). Writing those out as JSON is only tested.
+use, with no ink that follows. The lists of outlined and locked colors have just those of them that
+are so (handoff_file.stet, handoff.stet). Their order, and writing them out as JSON, are only tested.
 
 ## How the rest is tested
 
 - **The ratio** is compared with WCAG 2's formula, for every level of red, green, blue and gray
   against every gray, for generated colors, and for some within a hair of a limit.
 - **Which colors meet** is compared with Chromium's pixels by site/test/drawn_colors.py, with no extra
-  feature, each one and all of them. Two colors have to touch at just the places that the page
-  checks, and no other color may be drawn. It uses the standard Polish wording, and hides the photos.
+  feature, each one and all of them, and with and without inks and outlines. Two colors have to touch
+  at just the places that the page checks, and no other color may be drawn. It hides the photos, and
+  uses the standard Polish wording, except that tall letters fill an outlined badge and two buttons.
 - **Widths** are compared with some worked out by hand, and with what Chromium draws for every letter
   of the app's languages, Romanian, Vietnamese and Greek. Each line is also brought to its limit, and
   has to be a problem exactly when some count cuts it short. An accent that's stored apart from its
