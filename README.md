@@ -21,8 +21,8 @@ It opens on an example client with six problems. **Draft** has a blank form and 
 1. Fill in **App**, **Colors** and **Wording**. Pressing a part of a screen opens its field.
 2. Try other languages and counts with the controls above the screens.
 3. Each problem has a numbered pin on the screens that it spoils, which leads to its field. A pin
-   keeps off words wherever there's room beside what it marks. The problem's card has a close-up,
-   and repairs that take one press. Any change can be undone.
+   keeps off words and icons wherever there's room beside what it marks, and words matter more. The
+   problem's card has a close-up, and repairs that take one press. Any change can be undone.
 4. **Finish** gives a handoff to print, and `branding.json` for the agency. The handoff's screens
    stand in even rows, so three or five stand one to a row on a phone. They're printed in every
    chosen language.
@@ -52,6 +52,15 @@ and Cards there, and the fill doesn't. An ink needn't stand out from its own fil
 Cards. It keeps the fill and the words on it, and switches the outline on. The ink takes the fill's
 nearest shade that passes wherever the ink is then drawn, unless the client's own ink passes there.
 It's left out only if there's no such shade, or it would change a locked ink.
+
+**Plain black or white** comes first when Button text is too faint on Brand, Badge text on Accent, or
+Stamps on Stamp card. It makes those words #000000 or #FFFFFF, whichever has the higher ratio against
+their fill, and black on a tie. The fill, its ink and its outline stay as they are. It's left out if
+the words are locked, or if neither passes, which happens only at 7:1, on a mid-tone such as #EE6C4D.
+
+**The order of a color problem's repairs** is the one that keeps the color, or else plain black or
+white, and then the other suggestions, with the smaller change first. One of those that's the very
+same change as plain black or white is shown just once, in first place.
 
 **Locks.** Any color can be locked, except an ink that follows, so setting an ink to follow again
 also unlocks it. A locked color can be edited and is checked, but no repair changes it or a lock. A
