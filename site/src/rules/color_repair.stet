@@ -91,7 +91,8 @@ pub spec fn changes_only(intake: Intake, role: Role, suggested: Scheme) -> Bool 
   }
 }
 
-// Ways to mend a pair, whatever is locked. One that keeps the client's color comes first.
+// Ways to mend a pair, whatever is locked. One that keeps the client's fill comes first: an outline
+// if the fill is too faint, and plain black or white if the words on it are.
 pub fn suggest(intake: Intake, pair: Pair) -> List<Scheme> {
   claim not result.is_empty()
   claim every suggested in result { is_repair(intake, pair, suggested) }
@@ -113,6 +114,11 @@ pub fn suggest(intake: Intake, pair: Pair) -> List<Scheme> {
 
   if faint_fill(pair) is some(fill) and with_outline(intake, pair, fill) is some(outlined) {
     found.insert(0, outlined)
+  }
+
+  if with_plain_words(intake, pair) is some(plain) {
+    found.retain(other => other != plain)
+    found.insert(0, plain)
   }
 
   found
@@ -177,6 +183,17 @@ table words_on(fill: Role) -> Role? {
   :accent     => :on_accent
   :stamp_card => :stamp
   else        => none
+}
+
+// The words on a fill in black or white, whichever stands out more. At the strict limit, a fill may
+// be too dark for one and too light for the other.
+fn with_plain_words(intake: Intake, pair: Pair) -> Scheme? {
+  if words_on(pair.ground) != pair.ink { return none }
+  fill = intake.scheme.color(pair.ground)
+  is_black = contrast_between(black, fill) >= contrast_between(white, fill)
+  plain = intake.scheme.with_color(pair.ink, if is_black { black } else { white })
+  own_pairs = used_pairs(intake).filter(other => other.has(pair.ink))
+  if own_pairs.all(other => plain.passes(other, intake.limit)) { plain } else { none }
 }
 
 // A client is known by a fill and not by the words on it. So the fill moves only as far as its

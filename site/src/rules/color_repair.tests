@@ -31,7 +31,8 @@ test "either color of a pair may be the one to change, and the smaller change co
   var intake = Intake { ..Intake.blank(), extras: [:loyalty] }
   intake.scheme.stamp = rgb(0x8a7a50)
   suggestions = suggest(intake, Pair { ink: :stamp, ground: :stamp_card })
-  expect suggestions.map(suggested => changed_roles(intake.scheme, suggested))
+  expect suggestions[0] == intake.scheme.with_color(:stamp, white)
+  expect suggestions[1..].map(suggested => changed_roles(intake.scheme, suggested))
     == [[:stamp], [:stamp_card]]
 }
 
@@ -163,7 +164,17 @@ fn ink_that_keeps(intake: Intake, fill: Fill) -> Solid? {
   })
 }
 
-test "a faint fill is first offered an outline and an ink, and then the other suggestions" (
+// The ticket's words again: these words lie on nothing but their fill.
+fn plain_color_for(intake: Intake, pair: Pair) -> Solid? {
+  if not Filled.all.any(fill => pair == Pair { ink: fill.words, ground: fill.role }) { return none }
+  ground = intake.scheme.color(pair.ground)
+  with_black = contrast_between(rgb(0x000000), ground)
+  with_white = contrast_between(rgb(0xffffff), ground)
+  if max(with_black, with_white) < intake.limit.ratio { return none }
+  if with_white > with_black { rgb(0xffffff) } else { rgb(0x000000) }
+}
+
+test "a faint fill is first offered an outline, faint words on one black or white, and then the rest" (
   seed: u64,
 ) {
   intake = palette_of(seed)
@@ -176,9 +187,31 @@ test "a faint fill is first offered an outline and an ink, and then the other su
       expected.insert(0, kept)
     }
 
-    expect suggest(intake, pair) == expected
     expect expected.count(it => kept_fill(intake.scheme, it) is not none)
       == expected.size - recolorings(intake, pair).size
+    if plain_color_for(intake, pair) is some(color) {
+      plain = intake.scheme.with_color(pair.ink, color)
+      expected = [plain] + expected.filter(other => other != plain)
+    }
+
+    expect suggest(intake, pair) == expected
+  }
+}
+
+test "on a gray fill, black or white is left out only at 7:1, from #5A5A5A to #949494" {
+  (fill, limit) = (each(Filled.all), each(Limit.all))
+  var intake = Intake { ..Intake.blank(), extras: Feature.all, limit }
+  for level in 0..=0xff {
+    intake.scheme.set_color(fill.role, rgb(u32(level * 0x010101)))
+    offered = with_plain_words(intake, Pair { ink: fill.words, ground: fill.role })
+    expect offered.map(plain => plain.color(fill.words))
+      == if limit == :strict and 0x5a <= level <= 0x94 {
+        none
+      } else if level <= 0x75 {
+        some(white)
+      } else {
+        some(black)
+      }
   }
 }
 

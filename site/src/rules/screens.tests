@@ -87,6 +87,14 @@ test "the stamp card's colors are used by loyalty alone" {
   expect pairs_in(:loyalty).has("stamp/stamp_card")
 }
 
+// So black or white passes everywhere if it passes on the fill.
+test "the words on a fill meet nothing but that fill" {
+  (ink, ground) = each((Role.on_brand, Role.brand), (:on_accent, :accent), (:stamp, :stamp_card))
+  for meeting in meetings {
+    if meeting.pair.has(ink) { expect meeting.pair == Pair { ink, ground } }
+  }
+}
+
 test "a deep color only meets a pale one, and the agency's colors pass the strict limit" {
   for meeting in meetings {
     expect meeting.pair.ink.is_deep != meeting.pair.ground.is_deep

@@ -60,7 +60,7 @@ test "a feature's problems come and go with it" {
 test "a repair's button says what it does" {
   tab = open_tab("/")
   expect tab.texts(css("#problem-2 .recoloring"))
-    == ["Make Brand #B65139", "Make Button text #2D2D2D"]
+    == ["Make Button text #000000", "Make Brand #B65139", "Make Button text #2D2D2D"]
   expect tab.texts(css("#problem-6 .what span"))
     == [`Use “Będziemy o {time}”`, `Use the standard “Będziemy o {time}”`]
   tab.click(css("#problem-2 .repair:last-child"))

@@ -1,5 +1,7 @@
-import test_tabs { BrowserTab, css, role }
-import ../reading { faint_pairs, labels_on, open_dark_theme, open_form, open_yellow, verdict }
+import test_tabs { BrowserTab, css, open_tab, role }
+import ../reading {
+  faint_pairs, handed_over, labels_on, open_dark_theme, open_form, open_yellow, verdict,
+}
 
 with test_tabs
 
@@ -239,4 +241,101 @@ test "in a dark theme, a locked fill is outlined in a lighter ink" {
   expect tab.is_disabled("Lock Brand ink")
   take_first_repair(tab)
   expect verdict(tab) == "No problems" and not tab.is_disabled("Lock Brand ink")
+}
+
+test "white words on yellow are first offered black, which one Undo takes back" {
+  tab = open_form("Colors")
+  tab.type("Brand color", "#FFC72C")
+  before = faint_pairs(tab)
+  expect before
+    == ["Brand on Background 1.40:1", "Button text on Brand 1.56:1", "Brand on Cards 1.56:1"]
+  expect repairs_of(tab, 2)
+    == ["Make Button text #000000", "Make Brand #896A13", "Make Button text #585858"]
+  expect notes_under(tab, 2, 1) == ["Passes 4.5:1 everywhere it’s used."]
+  swatch = "#problem-2 .repair:first-child i"
+  expect tab.count(css("{swatch}:first-of-type[style*='(255, 255, 255']")) == 1
+  expect tab.count(css("{swatch}:last-of-type[style*='(0, 0, 0']")) == 1
+  tab.click(css("#problem-2 .repair:first-child"))
+  expect tab.value("Button text color") == "#000000" and tab.value("Brand color") == "#FFC72C"
+  expect tab.texts(css("#role-on_brand .ratio")) == ["Brand 13.45:1"]
+  expect faint_pairs(tab) == ["Brand on Background 1.40:1", "Brand on Cards 1.56:1"]
+  tab.click("Undo")
+  expect tab.value("Button text color") == "#FFFFFF" and faint_pairs(tab) == before
+}
+
+test "on the example, the first repairs keep the brand's color" {
+  tab = open_tab("/")
+  take_first_repair(tab)
+  expect faint_pairs(tab)[0] == "Button text on Brand 3.04:1"
+  take_first_repair(tab)
+  tab.click(role(:tab, "Colors"))
+  expect tab.value("Brand color") == "#EE6C4D" and tab.is_checked("Outline Brand")
+  expect tab.value("Brand ink color") == "#B65139" and tab.value("Button text color") == "#000000"
+  expect tab.texts(css(".problem h3 span:last-child"))
+    == ["The “many” form is missing", "A label doesn’t fit", `{godzina} isn’t a placeholder`]
+}
+
+test "faint badge text is first offered white, which is then handed over" {
+  tab = open_form("Colors")
+  tab.type("Badge text color", "#5A1030")
+  expect faint_pairs(tab) == ["Badge text on Accent 1.63:1"]
+  expect repairs_of(tab, 1) == ["Make Badge text #FFFFFF", "Make Badge text #D2B9C0"]
+  take_first_repair(tab)
+  file = handed_over(tab)
+  expect file.at("colors").at("on_accent").text() == "#FFFFFF"
+  pairs = file.at("contrast").decode<List<Map<Text, Text>>>().map(pair => pair.values().join(" "))
+  expect pairs.has("on_accent accent 8.28:1")
+}
+
+test "faint stamps are first offered white" {
+  tab = open_form("Colors", choices: ["Loyalty stamps"])
+  tab.type("Stamps color", "#3A5A9A")
+  expect faint_pairs(tab) == ["Stamps on Stamp card 2.16:1"]
+  expect repairs_of(tab, 1) == ["Make Stamps #FFFFFF", "Make Stamps #7890BD"]
+}
+
+test "where black and white both pass, the one with the higher ratio comes first" {
+  (brand, plain, nearest) =
+    each(("#757575", "#FFFFFF", "#FDFDFD"), ("#767676", "#000000", "#FFFFFF"))
+  tab = open_form("Colors")
+  tab.type("Background color", "#FFFFFF")
+  tab.type("Button text color", "#999999")
+  tab.type("Brand color", brand)
+  expect repairs_of(tab, 1)
+    == ["Make Button text {plain}", "Make Brand #323232", "Make Button text {nearest}"]
+}
+
+test "if the nearest shade that passes is plain white, it's shown just once, in first place" {
+  tab = open_form("Colors")
+  tab.click(css(".limits button", text: "7:1 WCAG AAA"))
+  tab.type("Background color", "#FFFFFF")
+  tab.type("Brand color", "#595959")
+  tab.type("Button text color", "#CCCCCC")
+  expect faint_pairs(tab) == ["Button text on Brand 4.36:1"]
+  expect repairs_of(tab, 1) == ["Make Button text #FFFFFF", "Make Brand #3A3A3A"]
+}
+
+test "words that aren't on a fill are offered only the nearest shades" {
+  tab = open_form("Colors")
+  tab.type("Quiet text color", "#767676")
+  expect faint_pairs(tab) == ["Quiet text on Background 4.08:1"]
+  expect repairs_of(tab, 1) == ["Make Quiet text #6F6F6F", "Make Background #FFFFFF"]
+}
+
+test "black is offered on a locked fill, but not for locked words" {
+  tab = open_form("Colors")
+  tab.type("Brand color", "#FFC72C")
+  tab.click("Lock Brand")
+  expect repairs_of(tab, 2) == ["Make Button text #000000", "Make Button text #585858"]
+  tab.click("Undo")
+  tab.click("Lock Button text")
+  expect repairs_of(tab, 2) == ["Make Brand #896A13"]
+}
+
+test "neither black nor white is offered if neither passes" {
+  tab = open_form("Colors")
+  tab.click(css(".limits button", text: "7:1 WCAG AAA"))
+  tab.type("Brand color", "#EE6C4D")
+  expect faint_pairs(tab)[1] == "Button text on Brand 3.04:1"
+  expect repairs_of(tab, 2) == ["Make Brand #863A28"]
 }
