@@ -65,11 +65,15 @@ test "pressing a part of a screen opens its field" {
   expect tab.is_focused("Accent color")
 }
 
-test "as Chromium draws them, on small screens and large, pins hide no words" {
+test "as Chromium draws them, on small screens and large, pins hide no words and no icons" {
   tab = if each(true, false) { open_yellow(choices: ["Table booking"]) } else { open_tab("/") }
   for width in [1440, 1920] {
     tab.resize(width, 1200)
     words = tab.bounding_boxes(css(".phone text:not(.photo)"))
-    for pin in tab.bounding_boxes(css(".pin")) { expect not words.any(box => box.overlaps(pin)) }
+    icons = tab.bounding_boxes(css(".phone g > svg"))
+    for pin in tab.bounding_boxes(css(".pin")) {
+      expect not words.any(box => box.overlaps(pin))
+      expect not icons.any(box => box.overlaps(pin))
+    }
   }
 }

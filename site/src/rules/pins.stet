@@ -1,4 +1,4 @@
-// Places each problem's number on a screen, beside what it spoils and off any words.
+// Places each problem's number on a screen, beside what it spoils and off any words and icons.
 import ./intake { Intake }
 import ./layout { Area, Piece, at, screen_height, screen_width }
 import ./places { clearest, is_in_view, spoiled_spots }
@@ -7,7 +7,7 @@ import ./problems { Problem }
 import ./screens { Screen }
 
 // `number` counts from 1, as the list of problems does. `x` and `y` are the pin's center.
-pub data Pin { key number: Int, problem: Problem, x: Int, y: Int }
+pub data Pin { key number: Int, problem: Problem, marked: Area, x: Int, y: Int }
 
 // The least distance between two pins.
 const pin_size = 26
@@ -15,25 +15,69 @@ const pin_size = 26
 // How far a pin and its white edge reach from its center, when a screen is drawn at its smallest.
 const reach = 18
 
+// What a pin shouldn't hide.
+data Content { words: List<Area>, icons: List<Area> }
+
+fn Content.within(self, area: Area) -> Content {
+  Content {
+    words: @words.filter(it => it.overlaps(area)),
+    icons: @icons.filter(it => it.overlaps(area)),
+  }
+}
+
+// Words come first, so hiding a bit of a word is worse than hiding a whole icon.
+fn Content.hidden_at(self, place: (Int, Int)) -> (Int, Int) {
+  (hidden_by(place, @words), hidden_by(place, @icons))
+}
+
+// Every pin gets its place before any makes way for an icon. Otherwise one that left an icon could
+// take the only place where a later one would be off the words.
 pub fn pins_on(screen: Screen, intake: Intake, found: [Problem], preview: Preview) -> List<Pin> {
+  if found.is_empty() { return [] }
+  words = words_on(screen, intake, preview)
+  pins = placed_off(words, screen, intake, found, preview)
+  moved_off(Content { words, icons: icons_on(screen, intake) }, pins)
+}
+
+fn placed_off(
+  words: [Area],
+  screen: Screen,
+  intake: Intake,
+  found: [Problem],
+  preview: Preview,
+) -> List<Pin> {
   var pins = List<Pin>()
-  words = if found.is_empty() { [] } else { words_on(screen, intake, preview) }
+  content = Content { words, icons: [] }
   for index, problem in found {
     if not is_in_view(problem, preview) { continue }
     spots = spoiled_spots(intake, problem).filter(spot => spot.screen == screen)
-    piece = (clearest(spots) else continue).piece()
-    (x, y) = place_for(extent(piece, intake, preview), words, pins)
-    pins.push(Pin { number: index + 1, problem, x, y })
+    marked = extent((clearest(spots) else continue).piece(), intake, preview)
+    (x, y) = place_for(marked, content, pins)
+    pins.push(Pin { number: index + 1, problem, marked, x, y })
   }
 
   pins
 }
 
-// Level with what it marks if that's clear, and else the place round it that hides the least of any
-// words.
-fn place_for(marked: Area, words: [Area], pins: [Pin]) -> (Int, Int) {
+// A move may leave room for another pin. Each one hides less, so they come to an end.
+fn moved_off(content: Content, take pins: List<Pin>) -> List<Pin> {
+  for index, pin in pins {
+    hidden = content.hidden_at((pin.x, pin.y))
+    if hidden == (0, 0) { continue }
+    (x, y) = place_for(pin.marked, content, pins.filter(other => other.number != pin.number))
+    if content.hidden_at((x, y)) < hidden {
+      pins[index] = Pin { ..pin, x, y }
+      return moved_off(content, pins)
+    }
+  }
+
+  pins
+}
+
+// Level with what it marks if that's clear, and else the place round it that hides the least.
+fn place_for(marked: Area, content: Content, pins: [Pin]) -> (Int, Int) {
   level = (beside(marked), marked.middle().1)
-  if is_free(level, pins) and hidden_by(level, words) == 0 { return level }
+  if is_free(level, pins) and content.hidden_at(level) == (0, 0) { return level }
 
   // A pin can lie over the edge of a large shape without hiding it.
   distances = if min(marked.width, marked.height) > 2 * reach {
@@ -42,18 +86,18 @@ fn place_for(marked: Area, words: [Area], pins: [Pin]) -> (Int, Int) {
     [reach, reach + 6, reach + 12]
   }
 
-  near = words.filter(area => area.overlaps(marked.grown(3 * reach)))
+  near = content.within(marked.grown(3 * reach))
   (x, y) = marked.middle()
   var best = List<(Int, Int)>()
   for distance in distances {
     free = edge_of(marked.grown(distance)).filter(place => is_free(place, pins))
     place =
-      free.min_by(it => (hidden_by(it, near), (it.0 - x).abs() + (it.1 - y).abs())) else continue
-    if hidden_by(place, near) == 0 { return place }
+      free.min_by(it => (near.hidden_at(it), (it.0 - x).abs() + (it.1 - y).abs())) else continue
+    if near.hidden_at(place) == (0, 0) { return place }
     best.push(place)
   }
 
-  best.min_by(place => hidden_by(place, near)) else free_place(pins, level.0, level.1)
+  best.min_by(place => near.hidden_at(place)) else free_place(pins, level.0, level.1)
 }
 
 fn edge_of(area: Area) -> List<(Int, Int)> {
@@ -70,10 +114,10 @@ fn is_free(place: (Int, Int), pins: [Pin]) -> Bool {
     and pins.all(pin => max((pin.x - x).abs(), (pin.y - y).abs()) >= pin_size)
 }
 
-// How many square pixels of these words a pin would hide.
-fn hidden_by(place: (Int, Int), words: [Area]) -> Int {
+// How many square pixels of these areas a pin would hide.
+fn hidden_by(place: (Int, Int), areas: [Area]) -> Int {
   (x, y) = place
-  words.sum(area => {
+  areas.sum(area => {
     across = min(x + reach, area.right()) - max(x - reach, area.x)
     down = min(y + reach, area.bottom()) - max(y - reach, area.y)
     max(across, 0) * max(down, 0)
@@ -125,4 +169,10 @@ fn words_on(screen: Screen, intake: Intake, preview: Preview) -> List<Area> {
   screen.pieces()
     .filter(piece => piece.shape is :label(_) and intake.draws(piece))
     .map(piece => extent(piece, intake, preview))
+}
+
+fn icons_on(screen: Screen, intake: Intake) -> List<Area> {
+  screen.pieces()
+    .filter(piece => piece.shape is :icon(_) and intake.draws(piece))
+    .map(piece => piece.area)
 }

@@ -14,21 +14,45 @@ fn expect_apart_and_on_screen(pins: [Pin]) {
   }
 }
 
-// If a pin hides words, then so would one at any other free place that touches what it marks.
-fn expect_off_words_where_possible(pins: [Pin], screen: Screen, intake: Intake, preview: Preview) {
-  words = words_on(screen, intake, preview)
+fn hides_any(x: Int, y: Int, areas: [Area]) -> Bool {
+  areas.any(area => area.overlaps(at(x, y, 0, 0).grown(reach)))
+}
+
+// If the pin hides any of these areas, then so would one at any other free place that touches what
+// it marks.
+fn expect_off_where_possible(areas: [Area], pin: Pin, others: [Pin]) {
+  if not hides_any(pin.x, pin.y, areas) { return }
+  around = pin.marked.grown(reach)
+  for x in around.x..=around.right() {
+    for y in around.y..=around.bottom() {
+      if around.x < x < around.right() and around.y < y < around.bottom() { continue }
+      expect not is_free((x, y), others) or hides_any(x, y, areas)
+    }
+  }
+}
+
+fn expect_off_words_and_then_icons(
+  screen: Screen,
+  intake: Intake,
+  found: [Problem],
+  preview: Preview,
+) {
+  (words, icons) = (words_on(screen, intake, preview), icons_on(screen, intake))
+  placed = placed_off(words, screen, intake, found, preview)
+  pins = pins_on(screen, intake, found, preview)
   for index, pin in pins {
-    if not words.any(area => area.overlaps(at(pin.x, pin.y, 0, 0).grown(reach))) { continue }
     spots = spoiled_spots(intake, pin.problem).filter(spot => spot.screen == screen)
     spot = clearest(spots) else panic("a pin marks something")
-    around = extent(spot.piece(), intake, preview).grown(reach)
-    for x in around.x..=around.right() {
-      for y in around.y..=around.bottom() {
-        if around.x < x < around.right() and around.y < y < around.bottom() { continue }
-        expect not is_free((x, y), pins[..index])
-          or words.any(area => area.overlaps(at(x, y, 0, 0).grown(reach)))
-      }
-    }
+    expect pin.marked == extent(spot.piece(), intake, preview)
+
+    // No pin hides more of any words than it would if there were no icons.
+    first = placed[index]
+    expect_off_where_possible(words, first, placed[..index])
+    expect hidden_by((pin.x, pin.y), words) <= hidden_by((first.x, first.y), words)
+
+    others = pins[..index] + pins[index + 1..]
+    expect_off_where_possible(words, pin, others)
+    expect_off_where_possible(words + icons, pin, others)
   }
 }
 
@@ -58,6 +82,29 @@ test "pins that crowd the tab bar stay on the screen" {
   for pin in pins { expect pin.y <= screen_height }
 }
 
+// The only room off the words is on the icon, which is the lesser harm.
+test "a pin stays on an icon if it would hide words anywhere else" {
+  (marked, icon) = (at(100, 200, 40, 12), at(150, 198, 16, 16))
+  words: List<Area> = [
+    at(0, 0, 140, 440), at(176, 0, 64, 440), at(0, 0, 240, 188), at(0, 224, 240, 216),
+  ]
+  pin = Pin { number: 1, problem: :no_name, marked, x: 158, y: 206 }
+  expect moved_off(Content { words, icons: [icon] }, [pin]) == [pin]
+  [moved] = moved_off(Content { words: words[..3], icons: [icon] }, [pin]) else panic("there's one")
+  expect not hides_any(moved.x, moved.y, words[..3] + [icon])
+}
+
+test "a pin that leaves the basket doesn't push a later one onto words" {
+  var intake = Intake { ..Intake.blank(), name: "Bar {"n".repeat(14)}" }
+  (intake.scheme.brand, intake.scheme.text) = (rgb(0x999999), rgb(0x999999))
+  preview = Preview { language: :polish, count: :whole(5) }
+  intake.type_in(preview.line_of(:greeting), "n".repeat(10))
+  shown = words_on(:menu, intake, preview) + icons_on(:menu, intake)
+  for pin in pins_on(:menu, intake, problems_in(intake), preview) {
+    expect not hides_any(pin.x, pin.y, shown)
+  }
+}
+
 test "whatever is wrong, each problem in view has a pin, on the screen and clear of the others" (
   seed: u64,
   preview: Preview,
@@ -82,6 +129,6 @@ test "whatever is wrong, each problem in view has a pin, on the screen and clear
     })
 
     expect_apart_and_on_screen(pins)
-    expect_off_words_where_possible(pins, screen, intake, preview)
+    expect_off_words_and_then_icons(screen, intake, found, preview)
   }
 }
