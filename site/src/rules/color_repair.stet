@@ -91,6 +91,28 @@ pub spec fn changes_only(intake: Intake, role: Role, suggested: Scheme) -> Bool 
   }
 }
 
+// The pair is words on their fill, and black or white would pass wherever those words are used.
+pub spec fn can_be_plain(intake: Intake, pair: Pair) -> Bool {
+  (pair.ink, pair.ground) is (:on_brand, :brand) | (:on_accent, :accent) | (:stamp, :stamp_card)
+    and every other in used_pairs(intake) {
+      if other.has(pair.ink) {
+        intake.scheme.with_color(pair.ink, plainest_on(intake.scheme.color(pair.ground)))
+          .passes(other, intake.limit)
+      }
+    }
+}
+
+spec fn plainest_on(fill: Solid) -> Solid {
+  if contrast_between(white, fill) > contrast_between(black, fill) { white } else { black }
+}
+
+// The words are black or white, and every other color, ink and outline is as it was.
+pub spec fn makes_plain(intake: Intake, pair: Pair, suggested: Scheme) -> Bool {
+  suggested.own_color(pair.ink) == plainest_on(intake.scheme.color(pair.ground))
+    and changes_only(intake, pair.ink, suggested)
+    and suggested.is_drawn_like(intake.scheme)
+}
+
 // Ways to mend a pair, whatever is locked. One that keeps the client's fill comes first: an outline
 // if the fill is too faint, and plain black or white if the words on it are.
 pub fn suggest(intake: Intake, pair: Pair) -> List<Scheme> {
@@ -107,6 +129,10 @@ pub fn suggest(intake: Intake, pair: Pair) -> List<Scheme> {
     keeps_fill(intake, fill, result[0])
   }
 
+  claim if can_be_plain(intake, pair) {
+    makes_plain(intake, pair, result[0]) and not result[1..].has(result[0])
+  }
+
   var found = recolorings(intake, pair)
   prove every changed in found { is_repair(intake, pair, changed) } by {
     recoloring_repairs(intake, pair, changed)
@@ -117,6 +143,7 @@ pub fn suggest(intake: Intake, pair: Pair) -> List<Scheme> {
   }
 
   if with_plain_words(intake, pair) is some(plain) {
+    proof recoloring_repairs(intake, pair, plain)
     found.retain(other => other != plain)
     found.insert(0, plain)
   }
@@ -188,10 +215,15 @@ table words_on(fill: Role) -> Role? {
 // The words on a fill in black or white, whichever stands out more. At the strict limit, a fill may
 // be too dark for one and too light for the other.
 fn with_plain_words(intake: Intake, pair: Pair) -> Scheme? {
+  claim (result is not none) == can_be_plain(intake, pair)
+  claim if result is some(plain) {
+    is_recoloring(intake, pair, plain) and makes_plain(intake, pair, plain)
+  }
+
   if words_on(pair.ground) != pair.ink { return none }
   fill = intake.scheme.color(pair.ground)
-  is_black = contrast_between(black, fill) >= contrast_between(white, fill)
-  plain = intake.scheme.with_color(pair.ink, if is_black { black } else { white })
+  color = if contrast_between(white, fill) > contrast_between(black, fill) { white } else { black }
+  plain = intake.scheme.with_color(pair.ink, color)
   own_pairs = used_pairs(intake).filter(other => other.has(pair.ink))
   if own_pairs.all(other => plain.passes(other, intake.limit)) { plain } else { none }
 }

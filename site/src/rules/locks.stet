@@ -1,6 +1,8 @@
 // Holds color repairs to the client's locks. The search knows nothing of them, and they only rule
 // out some of what it finds. So it can be said which locks are in the way.
-import ./color_repair { alternatives, changed_roles, has_passing_shade, is_repair, suggest }
+import ./color_repair {
+  alternatives, can_be_plain, changed_roles, has_passing_shade, is_repair, makes_plain, suggest,
+}
 import ./intake { Intake }
 import ./outline_repair { faint_fill, has_passing_ink, has_shade_for_ink, keeps_fill }
 import ./scheme { Fill, Pair, Role, Scheme }
@@ -44,6 +46,10 @@ pub fn allowed_suggestions(intake: Intake, pair: Pair) -> List<Scheme> {
   claim if must_have_repair(intake, pair) { not result.is_empty() }
   claim if faint_fill(pair) is some(fill) and can_be_kept(intake, fill) {
     result.first() is some(first) and keeps_fill(intake, fill, first)
+  }
+
+  claim if can_be_plain(intake, pair) and not intake.is_locked(pair.ink) {
+    result.first() is some(first) and makes_plain(intake, pair, first)
   }
 
   claim result.is_empty()
