@@ -131,6 +131,12 @@ outlines the fill, changes no color but the ink, and keeps an ink of the client'
 (outline_repair.stet, locks.stet). That the new ink is the fill's nearest shade is only tested. Here
 and above, a color's shades are some 250 steps of its hue from black to white.
 
+**Plain black or white comes first** for the words on a fill, if they're unlocked and it passes
+wherever they're used. That's proved, and so is that it's the one with the higher ratio, and changes
+no other color, ink or outline (color_repair.stet, locks.stet). That those words meet nothing but
+their fill, and that the other suggestions follow in their order with none shown twice, are only
+tested.
+
 **The other suggestions stay close to the client's color.** They change one color if that's enough.
 If it isn't, Brand takes its nearest shade that passes against Background and Cards as they stand,
 and only Button text changes to suit it. The same goes for Accent with Badge text, and for Stamp card
