@@ -73,91 +73,106 @@ are so, in that order. Drafts keep inks, outlines and locks, and older drafts op
 
 ## The rules, and what's proved
 
-The proofs are in site/src/rules, which has no vars or views. They're about calls that return. They
-stop at five things that are only tested: the ratio of two colors, which colors meet, how wide a
-label is, which characters are letters or can't be seen, and that a line's wording is what the client
-typed, or else the standard. "How the rest is tested" has those.
+The proofs are in site/src/rules, and are about calls that return. Every rule below relies on some
+of these, which are only tested:
 
-**A name needs a visible letter or digit,** in any alphabet. One without, such as "---", "🥟🥟" or the
-apostrophe "ʼ", is a missing name however long it is. It's proved that the name in a handoff, and
-every suggested name, fits and has one (handoff.stet, repairs.stet). Which characters count, and
-finding one in a name, are only tested. Wording needs no letter, so "+" will do for a button.
+- the ratio of two colors, and which colors meet on the screens
+- a color's shades, which are some 250 steps of its hue from black to white
+- how wide a label is, and which characters are letters or can't be seen
+- that a placeholder which is spelled right is recognized
+- that a line's wording is what the client typed, or else the standard
+- that the standard wording is complete and fits, which is tested for every line
+- all that the page shows, including its pins and the order of the repairs on a card
 
-**Every message of an enabled feature is complete.** It's proved that a handoff has every plural form
-of every such message in each chosen language, and no other wording. Each has its required
-placeholders once, and no other braces (handoff.stet, template.stet). It's proved that the forms
-asked for are just those that some count takes under CLDR's rules, that the screens pick the form
-that CLDR gives, and that a handoff has wording for a count of any size (language.stet). CLDR's rules
-are written out there by hand, and tests list the counts up to 99 separately. That wording of
-nothing but invisible characters, such as a Braille blank or a lone accent, counts as blank, and that
-a pasted line break or control character becomes a space, are only tested.
-
-**"zł" or "PLN" never comes straight after {total},** which has its own currency. Either, as a whole
-word, is a problem there in every language, in any letter case and with or without spaces between.
-The first repair takes out just that word, unless what's left is too wide and has to be shortened
-too. A repair that puts {total} in place of a written amount also takes a "zł" or "PLN" that follows
-it. Other names for money, such as "złotych" or "€", aren't checked, and nor is a currency before
-{total}. It's proved that no handoff and no rewording has {total}, then any ordinary or no-break
-spaces, and then either word, where that ends the wording or comes before an ASCII space or mark
-(template.stet, handoff.stet, repairs.stet). Rarer spaces, a mark such as "…" after the word, that
-"złotych" is left alone, and what the repair says, are only tested.
-
-**The list of problems is exact.** It's proved that each problem in it is real, says something true
-of its name, pair or line, and is in an enabled feature and a chosen language. It's also proved that
-no bad name, failing pair, or faulty or too wide line is left out, though a line shows one problem at
-a time (problems.stet). That none is listed twice, and where its pins go, are only tested.
-
-**A repair mends its problem, and brings no other.** That's proved for every repair that's offered,
-and so is that it's for the very name, pair or line that has the problem (repairs.stet). The proof
-supposes that the standard wording is complete and fits, which is tested for every line of it. It's
-proved that a problem with wording always has a repair. So has a name that doesn't fit, if it has a
-letter or digit. That proof supposes that any one letter or digit would do as a name, which is tested
-for all of Unicode.
-
-**A suggested color or outline passes the chosen limit everywhere it's then used.** It's proved that
-each suggestion mends its pair, and that each color it changes, and each outline it switches on,
-passes wherever it then meets another in an enabled feature. No pair that passed in those features is
-spoiled, though one in a disabled feature may be (color_repair.stet, repairs.stet).
-
-**No repair changes a locked color, or a lock.** That's proved (repairs.stet). It's also proved that
-a pair which fails has a repair if nothing is locked, if an outline would keep its fill without
-changing a locked ink, or if either of its colors is unlocked and has a shade that passes everywhere.
-Otherwise the page tries some forty combinations, and may miss one. It's proved that the colors that
-it then names are locked, and that unlocking them brings a repair (locks.stet). That it names no lock
-that has nothing to do with the problem is only tested.
-
-**The repair that keeps a fill comes first** whenever it applies. That's proved, and so is that it
-outlines the fill, changes no color but the ink, and keeps an ink of the client's that passes
-(outline_repair.stet, locks.stet). That the new ink is the fill's nearest shade is only tested. Here
-and above, a color's shades are some 250 steps of its hue from black to white.
-
-**Plain black or white comes first** for the words on a fill, if they're unlocked and it passes
-wherever they're used. That's proved, and so is that it's the one with the higher ratio, and changes
-no other color, ink or outline (color_repair.stet, locks.stet). That those words meet nothing but
-their fill, and that the other suggestions follow in their order with none shown twice, are only
-tested.
-
-**The other suggestions stay close to the client's color.** They change one color if that's enough.
-If it isn't, Brand takes its nearest shade that passes against Background and Cards as they stand,
-and only Button text changes to suit it. The same goes for Accent with Badge text, and for Stamp card
-with Stamps, though Stamp card meets only Background. If there's no such shade, or the problem is
-another color's, the suggestion moves several. So may one that has to get round a lock. All of this
-is only tested, at each limit and in both themes.
+### Finishing
 
 **Problems in disabled features never block finishing.** It's proved that a handoff is made exactly
-when there's a name that fits, and the enabled features' colors and wording pass. Any form can be
-finished once each feature that shows a problem is switched off, whatever is then done to their
-wording or to colors that only they use (handoff.stet, problems.stet). Ordering can't be switched
-off, so its problems have to be mended, as does a pair of colors that it shares with another feature.
+when there's a name that fits, and the enabled features' colors and wording pass. So switching off
+each feature that shows a problem lets a client finish, whatever is then done to its wording or its
+own colors (handoff.stet, problems.stet). Ordering can't be switched off, so any problem that shows
+there has to be mended.
 
-**A shortening never drops a word that comes after {count},** since the page can't tell which of
-them is the thing that's counted. It drops only earlier words, and keeps the first unless it's one
-such as "Twoje". If that isn't enough, only the standard wording is offered. It's proved that a
-rewording which is offered for a label that's only too wide ends with all that the client wrote after
-{count} (repairs.stet). If its placeholders or its currency have to be mended first, it's proved to
-keep all that follows {count} after that. That the mending keeps the thing that's counted, as in
-"15min", is only tested, and a lone word in braces may be taken for a misspelled placeholder. Wording
-with nothing where the count belongs is never shortened.
+**The list of problems is exact.** It's proved that each problem in it is real, is described truly,
+and is in an enabled feature and a chosen language. It's also proved that no bad name, failing pair
+of colors, or faulty or too wide line is left out, though a line shows one problem at a time
+(problems.stet). That none is listed twice is only tested.
+
+**A name needs a visible letter or digit,** in any alphabet. So "---", "🥟🥟" or the apostrophe "ʼ" is
+a missing name, however long it is. It's proved that the name in a handoff, and every suggested name,
+has one and fits (handoff.stet, repairs.stet). Wording needs no letter, so "+" will do for a button.
+
+**Every message of an enabled feature is complete.** It's proved that a handoff has every plural form
+of those messages in each chosen language, and no other wording. Each form has its required
+placeholders once, and no other braces (handoff.stet, template.stet). It's only tested that wording
+with nothing visible counts as blank, and that a pasted line break or control character becomes a
+space.
+
+**Plural forms follow Unicode's rules (CLDR).** It's proved that a client is asked for just the forms
+that some count takes, that the screens pick the right one, and that a handoff has wording for a
+count of any size (language.stet, preview.stet, handoff.stet). The rules themselves were copied by
+hand, and are tested for the counts up to 99.
+
+**"zł" or "PLN" never comes straight after {total},** which has its own currency. That goes for the
+whole word, in any language or letter case, with or without spaces between. It's proved of every
+handoff and suggested wording, for ordinary and no-break spaces, and for a word that ends the wording
+or comes before a plain space or ASCII mark (template.stet). The rest is only tested:
+
+- Rarer spaces, and marks such as "…" after the word, are caught too.
+- The first repair takes out just that word, unless what's left has to be shortened too. One that
+  puts {total} in place of a written amount also takes a "zł" or "PLN" that follows it.
+- Other names for money, such as "złotych" or "€", are let through, and so is a currency before
+  {total}.
+
+**branding.json has just what the enabled features use.** It's proved that the right colors, pairs,
+outlines and locks are chosen for it, with no ink that follows, and that each line is filed under its
+own language, message and form (handoff.stet, handoff_file.stet). Their order, and writing them into
+the file, are only tested.
+
+### Repairs
+
+**A repair mends its problem, and brings no other.** That's proved for every repair that's offered,
+and so is that it's for the very name, pair or line that has the problem (repairs.stet).
+
+**A suggested color or outline passes the chosen limit everywhere it's then used** in an enabled
+feature. That's proved (color_repair.stet, repairs.stet). It may spoil a pair in a disabled feature.
+
+**No repair changes a locked color, or a lock.** That's proved (repairs.stet).
+
+**A color problem has a repair, unless locks are in the way.** It's proved that there's one if nothing
+is locked, if an outline would do without changing a locked ink, or if one of the two colors is
+unlocked and has a shade that passes everywhere. Otherwise the page may miss a repair that exists,
+and names some colors to unlock. It's proved that those are locked, and that unlocking them all
+brings a repair (locks.stet). It may name more than have to be unlocked.
+
+**The repair that keeps a fill comes first** when Brand or Accent is too faint on Background or Cards,
+and an ink can pass. It's proved that this repair outlines the fill, changes no color but the ink,
+and keeps an ink of the client's that passes (outline_repair.stet, locks.stet). Which cards get it,
+that it's first on them, and that a new ink is the fill's nearest shade, are only tested.
+
+**Plain black or white comes first** for the words on a fill, if they're unlocked and it passes. It's
+proved that the search finds it, picks the one with the higher ratio, and changes no other color, ink
+or outline (color_repair.stet, locks.stet). It's only tested that the card shows it first, with no
+repair twice, and that those words meet nothing but their fill.
+
+**The other suggestions stay close to the client's color.** They change one color if that's enough.
+If it isn't, Brand takes its nearest shade that passes against Background and Cards, and only Button
+text changes to suit it. Accent does the same with Badge text, and Stamp card, which meets only
+Background, with Stamps. Failing that, or to get round a lock, a suggestion moves several colors. All
+of this is only tested, at each limit and in both themes.
+
+**Bad wording, or a name that's too long, always has a repair.** That's proved, and so is that
+suggested wording has exactly its placeholders, and fits (repairs.stet). For names, the proof
+supposes that any one letter or digit would do as a name, which is tested for all of Unicode.
+
+**A shortening never drops a word that comes after {count},** since the page can't tell which of them
+is the thing that's counted. That's proved of the wording once its placeholders and currency are
+right (repairs.stet). The rest is only tested:
+
+- Putting those right keeps the thing that's counted, as in "15min", though a lone word in braces may
+  be taken for a misspelled placeholder.
+- A shortening keeps the first word, unless it's one such as "Twoje". If none fits, only the standard
+  wording is offered.
+- Wording with nothing where the count belongs is never shortened.
 
 **Every rewording but the standard is a guess,** and is marked as one to be checked. Nothing checks
 its grammar or its sense, so "Masz jedną gwiazdkę" is offered as "Masz jedną {count} gwiazdkę", and
@@ -165,15 +180,9 @@ has no problems once it's taken. If it has placeholders, its button also shows h
 with the sample values and a count that takes its form: "Masz jedną 1 gwiazdkę".
 
 **Every shorter name is a guess too,** and is marked as one. The page can't know which words matter,
-so "Pierogarnia Staropolska – Kraków" is offered "Kraków" and "Pierogarnia". Its one rule is that a
-shorter name never begins or ends with a word that has no letter or digit, which is proved
-(repairs.stet). Finding those words, which any kind of space parts, is only tested.
-
-It's also proved that suggested wording has exactly its placeholders, and fits as the page measures
-it (repairs.stet). For branding.json, it's proved that each line is filed under its own language,
-message and form, and that the colors and pairs to hand over are just those that the enabled features
-use, with no ink that follows. The lists of outlined and locked colors have just those of them that
-are so (handoff_file.stet, handoff.stet). Their order, and writing them out as JSON, are only tested.
+so "Pierogarnia Staropolska – Kraków" is offered "Kraków" and "Pierogarnia". It's proved that a
+shorter name never begins or ends with a word that has no letter or digit (repairs.stet). Splitting
+a name into words, at any kind of space, is only tested.
 
 ## How the rest is tested
 
