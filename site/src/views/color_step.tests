@@ -1,5 +1,5 @@
 import test_tabs { BrowserTab, css, open_tab, role }
-import ../reading { faint_pairs, open_form, open_yellow }
+import ../reading { faint_pairs, handed_over, open_form, open_yellow, verdict }
 
 with test_tabs
 
@@ -160,4 +160,49 @@ test "an outline's ink is checked in place of its fill, and pressing it opens th
 
   tab.click("Undo")
   expect faint_pairs(tab) == yellow_problems
+}
+
+// Only a real browser has an undo of its own for fields, and asking for a size moves a test to one.
+fn open_colors_in_chromium() -> BrowserTab {
+  tab = open_form("Colors")
+  tab.reload()
+  tab.click(role(:tab, "Colors"))
+  _ = tab.bounding_box("Brand color")
+  tab
+}
+
+fn pass_through(tab: BrowserTab, field: Str) {
+  tab.focus(field)
+  tab.press("tab")
+}
+
+test "after Ctrl+Z in another field, a color's field still follows Undo" {
+  tab = open_colors_in_chromium()
+  tab.type("Brand color", "#2d6a4f")
+  tab.click("Button text color")
+  tab.press("ctrl+z")
+  tab.click("Undo")
+  expect tab.value("Brand color") == "#1F4A8A"
+  pass_through(tab, "Brand color")
+  expect handed_over(tab).at("colors").at("brand").text() == "#1F4A8A"
+}
+
+test "after Ctrl+Z in another field, a color's field still follows its picker" {
+  tab = open_colors_in_chromium()
+  tab.type("Brand color", "FFC72C")
+  tab.click("Button text color")
+  tab.press("ctrl+z")
+  tab.type("Pick Brand", "#7a1f1f")
+  expect tab.value("Brand color") == "#7A1F1F"
+  pass_through(tab, "Brand color")
+  expect tab.value("Pick Brand") == "#7a1f1f" and verdict(tab) == "No problems"
+}
+
+test "a Ctrl+Z that changes nothing in an ink's field leaves the ink following" {
+  tab = open_colors_in_chromium()
+  tab.type("Brand ink color", "#2d6a4f")
+  tab.click("Follow Brand")
+  tab.press_in("Brand ink color", "ctrl+z")
+  tab.press("tab")
+  expect tab.is_checked("Follow Brand")
 }
