@@ -1,5 +1,8 @@
+import json
+import random
 import test_tabs { BrowserTab, css, open_tab, role }
 import ../reading { faint_pairs, handed_over, open_form, open_yellow, verdict }
+import ../rules/intake { Intake }
 
 with test_tabs
 
@@ -205,4 +208,49 @@ test "a Ctrl+Z that changes nothing in an ink's field leaves the ink following" 
   tab.press_in("Brand ink color", "ctrl+z")
   tab.press("tab")
   expect tab.is_checked("Follow Brand")
+}
+
+fn stored_draft(tab: BrowserTab) -> Intake {
+  json.decode<Intake>(tab.stored(:local, "intake") else panic("nothing is stored"))
+}
+
+// The ways that a color changes, other than through its own field.
+type Move = undo | redo | pick | repair | follow
+
+fn make_move(tab: BrowserTab, move: Move, title: Str) {
+  repair = css("#problem-1 .repair:first-child")
+  match move {
+    :undo => if tab.is_enabled("Undo") { tab.click("Undo") }
+    :redo => if tab.is_enabled("Redo") { tab.click("Redo") }
+    :pick => tab.type("Pick {title}", "#7a1f1f")
+    :repair => if tab.count(repair) == 1 { tab.click(repair) }
+    :follow => tab.click("Follow Brand")
+  }
+}
+
+test "whatever is done, a field that's been left shows its color, and passing by changes nothing" {
+  set_time_limit(120s)
+  var rng = random.new(each(u64(1), 2, 3))
+  roles = [Role.brand, :on_brand, :brand_ink]
+  codes: [Str] = ["#2d6a4f", "FFC72C", "#EE6C4D", "navy", "#fa0", "#1122334", ""]
+  keys: [Str] = ["ctrl+z", "ctrl+z", "ctrl+shift+z", "enter"]
+  tab = open_colors_in_chromium()
+  for _ in 0..6 {
+    title = roles[rng.below(roles.size)].title
+    tab.type("{title} color", codes[rng.below(codes.size)])
+    tab.focus("{roles[rng.below(roles.size)].title} color")
+    for _ in 0..rng.below(4) { tab.press(keys[rng.below(keys.size)]) }
+    tab.focus("Accent color")
+    for _ in 0..2 {
+      make_move(tab, Move.all[rng.below(Move.all.size)], title)
+      scheme = stored_draft(tab).scheme
+      for shown in roles {
+        expect tab.value("{shown.title} color") == hex(scheme.color(shown))
+      }
+    }
+
+    before = stored_draft(tab)
+    for passed in roles { pass_through(tab, "{passed.title} color") }
+    expect stored_draft(tab) == before
+  }
 }
