@@ -22,7 +22,7 @@ It opens on an example client with six problems. **Draft** has a blank form and 
 2. Try other languages and counts with the controls above the screens.
 3. Each problem has a numbered pin on the screens that it spoils, which leads to its field. A pin
    keeps off words and icons wherever there's room beside what it marks, and words matter more. The
-   problem's card has a close-up, and repairs that take one press. Any change can be undone.
+   problem's card has a close-up, and repairs that take one press. Undo goes back 200 steps.
 4. **Finish** gives a handoff to print, and `branding.json` for the agency. The handoff's screens
    stand in even rows, so three or five stand one to a row on a phone. They're printed in every
    chosen language.
@@ -35,6 +35,11 @@ characters, and a file with much more in one is refused.
 If the stored draft can't be read, the page opens on the example, and a notice says so until it's
 dismissed or the draft is changed. What was stored stays as it is until that change, which moves it
 to the storage key "intake.unread". If the earlier drafts can't be read, **Draft** says so.
+
+## Typing a color
+
+Unless the client is typing in it, a color's field shows the color that's checked and handed over.
+Passing through it without typing never changes the draft.
 
 ## Keeping a brand's own colors
 

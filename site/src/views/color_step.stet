@@ -1,4 +1,5 @@
 // The second step: the contrast limit, and each color beside those that it meets.
+import browser
 import icons { Icon }
 import unicode
 import widgets/toasts
@@ -39,6 +40,15 @@ fn set_color(role: Role, color: Solid) {
   draft.change(intake => intake.scheme.set_color(role, color), field: :color(role))
 }
 
+// A field keeps the cursor while the client is in another tab or window.
+fn has_cursor(role: Role) -> Bool {
+  Window.find("#{Field.color(role).id()}", "id").any(((_, is_focused)) => is_focused)
+}
+
+fn is_browser_undo(handle: EventHandle) -> Bool {
+  browser.event_of(handle)?.as<InputEvent>()?.input_type is some("historyUndo" | "historyRedo")
+}
+
 view ColorField(role: Role, pairs: List<Pair>) {
   // What's in the field while it's being typed in.
   var typed: Text? = none
@@ -46,6 +56,8 @@ view ColorField(role: Role, pairs: List<Pair>) {
   // The color from before the typing began, which comes back if the text is refused. It's none for
   // an ink that was following.
   var color_before = draft.intake.scheme.own_color(role)
+
+  live shown = @typed else hex(draft.intake.scheme.color(role))
 
   // A short code waits until the field is left, since "#EE6" is also the start of "#EE6C4D".
   fn keep_typing(text: Str) {
@@ -94,9 +106,15 @@ view ColorField(role: Role, pairs: List<Pair>) {
       aria-label="{role.title} color"
       autocomplete="off"
       spellcheck="false"
-      value={@typed else hex(draft.intake.scheme.color(role))}
+      value={@shown}
       aria-invalid={pairs.any(pair => not draft.intake.passes(pair))}
-      on.input={keep_typing(value)}
+      on.input={
+        // The browser's undo reports to the field that was last typed in, even if nothing in it
+        // changes, or it has been left and so will get no blur.
+        if value == @shown and is_browser_undo(event.handle) { return }
+        keep_typing(value)
+        if not has_cursor(role) { finish_typing() }
+      }
       on.focus={viewing.enter_field(:color(role))}
       on.blur={finish_typing()}
       on.keydown.enter={finish_typing()}
