@@ -222,3 +222,54 @@ test "a draft from before inks, outlines and locks opens with none, and with its
 
   expect tab.count(css(".lock[aria-pressed='false']")) == 12
 }
+
+fn start_clients(labels: [Text]) -> BrowserTab {
+  tab = open_tab("/")
+  for label in labels {
+    replace_draft(tab, :blank)
+    tab.type("App name", "Klient {label}")
+  }
+
+  tab
+}
+
+// The names that Draft offers to bring back, in order.
+fn offered(tab: BrowserTab) -> List<Text> {
+  tab.click("Draft")
+  choices = tab.texts(css(".choices button"))
+  tab.press("escape")
+  choices.filter_map(choice => choice.strip_prefix("Bring back ").map(name => Text(name)))
+}
+
+fn set_brand(tab: BrowserTab, code: Str) {
+  tab.click(role(:tab, "Colors"))
+  tab.type("Brand color", code)
+}
+
+test "switching between two drafts keeps a third, and each of the two as it was last left" {
+  set_time_limit(120s)
+  tab = start_clients(["C", "A", "B"])
+  for turn in 1..=12 {
+    bring_back(tab, if turn % 2 == 1 { "Klient A" } else { "Klient B" })
+    set_brand(tab, "#1F4A{turn.zero_pad(2)}")
+  }
+
+  expect offered(tab) == ["Klient A", "Klient C"]
+  tab.reload()
+  expect tab.value("App name") == "Klient B" and offered(tab) == ["Klient A", "Klient C"]
+  bring_back(tab, "Klient A")
+  tab.click(role(:tab, "Colors"))
+  expect tab.value("Brand color") == "#1F4A11"
+}
+
+test "bringing back the oldest of ten drafts, and undoing that, keeps them all" {
+  set_time_limit(120s)
+  labels = List.filled_by(11, index => (index + 1).zero_pad(2))
+  newest_first = labels.reversed().map(label => "Klient {label}")
+  tab = start_clients(labels)
+  bring_back(tab, "Klient 01")
+  expect offered(tab) == newest_first[..10]
+  tab.click("Undo")
+  tab.reload()
+  expect tab.value("App name") == "Klient 11" and offered(tab) == newest_first[1..]
+}
