@@ -1,8 +1,9 @@
+import random
 import test_tabs { BrowserTab, css, open_tab, role }
-import ./reading { labels_on, open_dark_theme, verdict }
+import ./reading { labels_on, open_dark_theme, stored_draft, verdict }
 import ./rules/catalog { Feature, Message }
 import ./rules/language { Language }
-import ./rules/scheme { Role }
+import ./rules/scheme { Role, rgb }
 
 with test_tabs
 
@@ -272,4 +273,49 @@ test "bringing back the oldest of ten drafts, and undoing that, keeps them all" 
   tab.click("Undo")
   tab.reload()
   expect tab.value("App name") == "Klient 11" and offered(tab) == newest_first[1..]
+}
+
+type Move = switch | switch_with_storage_full | recolor | undo | redo | reload | glance_at_example
+
+test "however drafts are switched, each is open or offered, just once, and as it was last left" {
+  set_time_limit(120s)
+  (count, seed) = each((3, u64(1)), (3, 2), (11, 3), (11, 4))
+  var rng = random.new(seed)
+  names = List.filled_by(count, index => "Klient {index.zero_pad(2)}")
+  drafts = names.map(name => Intake { ..Intake.blank(), name })
+  var last_left = Map.of(drafts, it => (it.name, it)), open = names[0]
+  tab = open_tab("/")
+  tab.store(:local, "intake", json.encode(drafts[0]))
+  tab.store(:local, "earlier_drafts", json.encode(EarlierDrafts { drafts: drafts[1..] }))
+  for turn in 0..30 {
+    move = Move.all[rng.below(Move.all.size)]
+    match move {
+      :switch | :switch_with_storage_full => {
+        tab.set_storage_full(move == :switch_with_storage_full)
+        open = names.filter(name => name != open)[rng.below(count - 1)]
+        bring_back(tab, open)
+        tab.set_storage_full(false)
+      }
+      :undo => if tab.is_enabled("Undo") { tab.click("Undo") }
+      :redo => if tab.is_enabled("Redo") { tab.click("Redo") }
+      :reload => tab.reload()
+      :glance_at_example if count <= 10 => {
+        replace_draft(tab, :example)
+        tab.click("Undo")
+      }
+      :glance_at_example | :recolor => {}
+    }
+
+    // A change also saves what a full storage had refused, and leaves nothing to redo.
+    if move is :recolor | :switch_with_storage_full | :glance_at_example {
+      set_brand(tab, "#{turn.hex(6)}")
+      last_left[open].scheme.brand = rgb(u32(turn))
+    }
+
+    now = stored_draft(tab)
+    if move is :undo | :redo and now.name == open { last_left[open] = now }
+    if move is :undo | :redo { open = now.name }
+    expect now == last_left[open]
+    expect (offered(tab) + [open]).sorted() == names
+  }
 }

@@ -1,6 +1,7 @@
 // Ways for the page tests to open the page and read it.
 import json
 import test_tabs { BrowserTab, css, open_tab, role }
+import ./rules/intake { Intake }
 
 // A blank form with a name, open at one of its steps.
 pub fn open_form(step: Str, choices: [Str] = []) -> BrowserTab {
@@ -51,6 +52,10 @@ pub fn labels_on(tab: BrowserTab, screen: Str) -> List<Text> {
 }
 
 pub fn verdict(tab: BrowserTab) -> Text { tab.texts(css("aside h2"))[0] }
+
+pub fn stored_draft(tab: BrowserTab) -> Intake {
+  json.decode<Intake>(tab.stored(:local, "intake") else panic("nothing is stored"))
+}
 
 // Finishes, and downloads branding.json.
 pub fn handed_over(tab: BrowserTab) -> json.Doc {

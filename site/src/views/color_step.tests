@@ -1,8 +1,6 @@
-import json
 import random
 import test_tabs { BrowserTab, css, open_tab, role }
-import ../reading { faint_pairs, handed_over, open_form, open_yellow, verdict }
-import ../rules/intake { Intake }
+import ../reading { faint_pairs, handed_over, open_form, open_yellow, stored_draft, verdict }
 
 with test_tabs
 
@@ -208,10 +206,6 @@ test "a Ctrl+Z that changes nothing in an ink's field leaves the ink following" 
   tab.press_in("Brand ink color", "ctrl+z")
   tab.press("tab")
   expect tab.is_checked("Follow Brand")
-}
-
-fn stored_draft(tab: BrowserTab) -> Intake {
-  json.decode<Intake>(tab.stored(:local, "intake") else panic("nothing is stored"))
 }
 
 // The ways that a color changes, other than through its own field.
