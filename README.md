@@ -28,9 +28,15 @@ It opens on an example client with six problems. **Draft** has a blank form and 
    chosen language.
 
 The draft is kept in the browser, but Undo is forgotten on a reload, or when another tab changes the
-draft. So **Draft** can bring back the last ten drafts that were replaced by a blank form, an example
-or a file. It also saves the draft as a file, for someone else to open. A field takes 200
-characters, and a file with much more in one is refused.
+draft. So **Draft** can bring back the last ten drafts that were replaced. It also saves the draft
+as a file, for someone else to open. A field takes 200 characters, and a file with much more in one
+is refused.
+
+A draft that's brought back leaves that list, and returns to it once, as it was last left. Only a
+blank form, an example or a file can push out the oldest, and a file that's just like one in the list
+brings that one back. Undo and Redo put the list back along with the draft. If storage is full, the
+page says that it couldn't save and tries again at the next change, so a reload before then can lose
+work.
 
 If the stored draft can't be read, the page opens on the example, and a notice says so until it's
 dismissed or the draft is changed. What was stored stays as it is until that change, which moves it
@@ -188,6 +194,12 @@ with the sample values and a count that takes its form: "Masz jedną 1 gwiazdkę
 so "Pierogarnia Staropolska – Kraków" is offered "Kraków" and "Pierogarnia". It's proved that a
 shorter name never begins or ends with a word that has no letter or digit (repairs.stet). Splitting
 a name into words, at any kind of space, is only tested.
+
+### Drafts
+
+**Bringing back a draft never loses one.** It's proved that the draft leaves the list, that every
+other stays, and that the one it replaces comes first, unless that's a blank form or an untouched
+example (earlier_drafts.stet). Undo, Redo and saving are only tested, in random sessions.
 
 ## How the rest is tested
 

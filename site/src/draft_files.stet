@@ -1,30 +1,17 @@
 // Replacing the whole draft, and passing it to someone else as a file.
 import browser
 import json
-import storage
 import widgets/toasts
 import ./draft
-import ./rules/earlier_drafts { EarlierDrafts }
 import ./rules/intake { Intake }
 import ./viewing
 
 // A real draft has a few kilobytes.
 const max_file_size = 1_000_000
 
-live kept = storage.slot("earlier_drafts", EarlierDrafts {})
-
-// A draft stays in storage when it's brought back, since Undo may take it away again.
-pub live earlier = @kept.value.drafts.filter(other => other != draft.intake)
-pub live is_earlier_unreadable = @kept.is_unreadable
-
 pub fn start_from(start: Intake, notice: Str) {
-  replaced = copy draft.intake
-  if start != replaced {
-    @kept.change(it => it.keep(replaced))
-    toasts.show("{notice} Undo brings back what you had.")
-  }
-
-  draft.change(intake => intake = start)
+  if start != draft.intake { toasts.show("{notice} Undo brings back what you had.") }
+  draft.replace_with(start)
   viewing.open_step(:app)
 }
 

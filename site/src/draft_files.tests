@@ -2,6 +2,7 @@ import random
 import test_tabs { BrowserTab, css, open_tab, role }
 import ./reading { labels_on, open_dark_theme, stored_draft, verdict }
 import ./rules/catalog { Feature, Message }
+import ./rules/earlier_drafts { EarlierDrafts }
 import ./rules/language { Language }
 import ./rules/scheme { Role, rgb }
 
@@ -318,4 +319,12 @@ test "however drafts are switched, each is open or offered, just once, and as it
     expect now == last_left[open]
     expect (offered(tab) + [open]).sorted() == names
   }
+}
+
+test "typing a name that an earlier draft has, on the way to another, doesn't lose that draft" {
+  tab = start_clients(["1", "1"])
+  expect offered(tab) == []
+  tab.type("App name", "Klient 10")
+  tab.reload()
+  expect offered(tab) == ["Klient 1"]
 }

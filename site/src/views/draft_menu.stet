@@ -1,6 +1,7 @@
 import icons { Icon }
 import uploads
 import widgets/menus
+import ../draft
 import ../draft_files
 import ../rules/earlier_drafts { max_kept }
 import ../rules/examples
@@ -57,9 +58,9 @@ pub view DraftMenu() {
 }
 
 view EarlierChoices() {
-  if draft_files.is_earlier_unreadable { <small>"Your earlier drafts couldn’t be read."</small> }
-  if not draft_files.earlier.is_empty() { <small>"Earlier drafts (the last {max_kept})"</small> }
-  for index, earlier in draft_files.earlier key index {
+  if draft.is_earlier_unreadable { <small>"Your earlier drafts couldn’t be read."</small> }
+  if not draft.earlier.is_empty() { <small>"Earlier drafts (the last {max_kept})"</small> }
+  for index, earlier in draft.earlier key index {
     name = if looks_blank(earlier.name) { "a draft with no name" } else { earlier.app_name() }
     <button
       class="ghost"
