@@ -1,5 +1,5 @@
 import random
-import test_tabs { BrowserTab, css, open_tab, role }
+import test_tabs { BrowserTab, css, open_tab, role, wait }
 import ../reading { faint_pairs, handed_over, open_form, open_yellow, stored_draft, verdict }
 
 with test_tabs
@@ -246,5 +246,37 @@ test "whatever is done, a field that's been left shows its color, and passing by
     before = stored_draft(tab)
     for passed in roles { pass_through(tab, "{passed.title} color") }
     expect stored_draft(tab) == before
+  }
+}
+
+// Going to another tab or window blurs the field, though it keeps the cursor.
+fn look_away(tab: BrowserTab, field: Str, meanwhile: fn()) {
+  tab.fire_event(field, "blur")
+  tab.hide()
+  meanwhile()
+  tab.show()
+  tab.fire_event(field, "focus")
+}
+
+test "half of a code waits while the client looks up the rest" {
+  tab = open_form("Colors")
+  tab.type("Brand color", "#EE6")
+  look_away(tab, "Brand color", () => wait(1m))
+  expect tab.value("Brand color") == "#EE6" and tab.value("Pick Brand") == "#1f4a8a"
+  (keys, expected) = each((["C", "4", "D"][..], "#ee6c4d"), (["tab"][..], "#eeee66"))
+  for key in keys { tab.press(key) }
+  expect tab.value("Pick Brand") == expected
+}
+
+test "a Pantone number isn't taken for a color" {
+  number = each("186", "032", "485C")
+  tab = open_form("Colors")
+  tab.type("Brand color", number)
+  tab.press("tab")
+  expect tab.is_visible("“{number}” isn’t a solid color, so Brand is still #1F4A8A.")
+  for (code, expected) in [("#186", "#118866"), ("fff", "#FFFFFF"), ("123456", "#123456")] {
+    tab.type("Brand color", code)
+    tab.press("tab")
+    expect tab.value("Brand color") == expected
   }
 }
