@@ -280,3 +280,19 @@ test "a Pantone number isn't taken for a color" {
     expect tab.value("Brand color") == expected
   }
 }
+
+test "looking away after any key changes neither the field nor the color that it ends with" {
+  set_time_limit(120s)
+  (code, expected) = each(("#ee6c4d", "#EE6C4D"), ("orangered", "#FF4500"), ("1122334", "#1F4A8A"))
+  tab = open_form("Colors")
+  for size in 0..=code.size {
+    tab.type("Brand color", code[..size])
+    before = stored_draft(tab)
+    look_away(tab, "Brand color", () => {})
+    expect tab.value("Brand color") == code[..size] and stored_draft(tab) == before
+  }
+
+  expect not tab.screen().contains("isn’t a solid color")
+  tab.press("tab")
+  expect tab.value("Brand color") == expected
+}
