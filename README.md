@@ -47,6 +47,13 @@ to the storage key "intake.unread". If the earlier drafts can't be read, **Draft
 Unless the client is typing in it, a color's field shows the color that's checked and handed over.
 Passing through it without typing never changes the draft.
 
+A code of six digits is taken at once. A short one such as "#EE6" waits for Enter, or for the cursor
+to leave the field. Going to another tab or window leaves what's typed as it is, to be finished
+later. If another tab changes that color meanwhile, a code that was already taken gives way to it.
+
+Three digits from 0 to 9 with no "#" are refused, since "186" is more likely a Pantone number. "#186"
+and "fff" are colors.
+
 ## Keeping a brand's own colors
 
 **Inks.** Brand and Accent are fills, and each has an ink. Brand ink draws the prices, the open tab

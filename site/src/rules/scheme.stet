@@ -211,6 +211,8 @@ pub fn write_ratio(ratio: F64) -> Text { "{((ratio * 100.0).floor() / 100.0).to_
 // Reads a color as a client might paste it from a brand book, with or without its "#".
 pub fn read_color(text: Str) -> Solid? {
   code = unicode.trim(text)
+  is_pantone_number = code.size == 3 and code.bytes.all(byte => byte.is_digit())
+  if is_pantone_number { return none }
   Solid.of(colors.parse(code) else try colors.parse("#{code}"))
 }
 

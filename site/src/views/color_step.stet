@@ -49,23 +49,39 @@ fn is_browser_undo(handle: EventHandle) -> Bool {
   browser.event_of(handle)?.as<InputEvent>()?.input_type is some("historyUndo" | "historyRedo")
 }
 
+// A short code waits until the field is left, since "#EE6" is also the start of "#EE6C4D".
+fn read_full_code(text: Str) -> Solid? {
+  if unicode.trim(text).replace("#", "").size == 6 { read_color(text) } else { none }
+}
+
 view ColorField(role: Role, pairs: List<Pair>) {
+  // This is none for an ink that follows.
+  live own_color = draft.intake.scheme.own_color(role)
+
   // What's in the field while it's being typed in.
   var typed: Text? = none
 
-  // The color from before the typing began, which comes back if the text is refused. It's none for
-  // an ink that was following.
-  var color_before = draft.intake.scheme.own_color(role)
+  // The color from before the typing began, which comes back if the text is refused, and the color
+  // as the last key left it.
+  var color_before: Solid? = none
+  var color_after: Solid? = none
 
   live shown = @typed else hex(draft.intake.scheme.color(role))
 
-  // A short code waits until the field is left, since "#EE6" is also the start of "#EE6C4D".
+  // Another tab may change the color while the typing waits. That change stands, and replaces a
+  // code that had already been taken.
+  task give_way {
+    run while @typed is not none and @own_color != @color_after
+
+    if @typed is some(text) and read_full_code(text) is not none { @typed = none }
+    (@color_before, @color_after) = (@own_color, @own_color)
+  }
+
   fn keep_typing(text: Str) {
-    if @typed is none { @color_before = draft.intake.scheme.own_color(role) }
+    if @typed is none { @color_before = @own_color }
     @typed = text
-    if unicode.trim(text).replace("#", "").size == 6 and read_color(text) is some(found) {
-      set_color(role, found)
-    }
+    if read_full_code(text) is some(found) { set_color(role, found) }
+    @color_after = @own_color
   }
 
   fn finish_typing() {
@@ -116,7 +132,7 @@ view ColorField(role: Role, pairs: List<Pair>) {
         if not has_cursor(role) { finish_typing() }
       }
       on.focus={viewing.enter_field(:color(role))}
-      on.blur={finish_typing()}
+      on.blur={if not has_cursor(role) { finish_typing() }}
       on.keydown.enter={finish_typing()}
     />
     <LockButton role={role}/>

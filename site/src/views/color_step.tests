@@ -296,3 +296,24 @@ test "looking away after any key changes neither the field nor the color that it
   tab.press("tab")
   expect tab.value("Brand color") == expected
 }
+
+test "a color that another tab sets meanwhile isn't overwritten by what was left in the field" {
+  (typed, shown) = each(("#2d6a4f", "#7A1F1F"), ("#2d6a4", "#2d6a4"), ("#2d6a4f0", "#2d6a4f0"))
+  tab = open_form("Colors")
+  tab.type("Brand color", typed)
+  look_away(tab, "Brand color", () => {
+    other = open_tab("/")
+    other.click(role(:tab, "Colors"))
+    other.type("Pick Brand", "#7a1f1f")
+  })
+
+  expect tab.value("Brand color") == shown
+  tab.press("tab")
+  expect tab.value("Brand color") == "#7A1F1F"
+}
+
+test "an ink that's given its fill's very code stops following" {
+  tab = open_form("Colors")
+  tab.type("Brand ink color", "#1F4A8A")
+  expect not tab.is_checked("Follow Brand")
+}
