@@ -100,3 +100,19 @@ test "one letter or digit, in any alphabet, is enough for a name" {
   expect verdict(tab) == "No problems"
   expect handed_over(tab).at("app_name").text() == name
 }
+
+test "a name with a flag or a joined emoji is drawn whole, and handed over as it was typed" {
+  (name, width) =
+    each(("Pierogarnia Zosi 🇵🇱", 170), ("Pierogarnia Zosi 👩‍🍳", 170), ("Bar Rodzinny 👨‍👩‍👧‍👦", 145))
+  tab = open_form("App")
+  tab.type("App name", name)
+  expect tab.texts(css(".room")) == ["{width} of 184 px"]
+  expect verdict(tab) == "No problems" and labels_on(tab, "menu")[1] == name
+  expect handed_over(tab).at("app_name").text() == name
+}
+
+test "two flags take the room of two" {
+  tab = open_form("App")
+  tab.type("App name", "Pierogarnia Zosi 🇵🇱🇺🇦")
+  expect tab.texts(css(".problem > p")) == ["“Pierogarnia Zosi 🇵🇱🇺🇦” needs 193 px, and has 184."]
+}

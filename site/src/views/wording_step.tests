@@ -97,3 +97,11 @@ test "a plural form that can't be seen is missing" {
   expect tab.texts(css(".problem h3 span:last-child")) == ["The “few” form is missing"]
   expect tab.count(css("#message-dish_count .room")) == 3
 }
+
+test "an emoji with a skin tone takes the room of one" {
+  tab = open_form("Wording")
+  tab.type("Add button", "Dodaj 👍🏼")
+  expect tab.texts(css(".room")) == ["48 of 50 px"]
+  expect verdict(tab) == "No problems" and labels_on(tab, "menu").has("Dodaj 👍🏼")
+  expect handed_over(tab).at("messages").at("pl").at("add_button").at("other").text() == "Dodaj 👍🏼"
+}
