@@ -57,3 +57,80 @@ test "cut text fits" (text: Text, spare: u8) {
   room = 12 + Int(spare)
   expect bold(12).width(bold(12).cut_to(room, text)) <= room
 }
+
+fn characters_with(property: Str) -> List<Char> {
+  ranges = unicode.property_ranges(property) else panic("no such property")
+  var found = List<Char>()
+  for range in ranges.chunks(2) {
+    for code in range[0]..=range[1] { found.push(Char(code)) }
+  }
+
+  found
+}
+
+test "every flag, every emoji with a skin tone and every joined emoji counts as one" {
+  font = each(regular(10), bold(10))
+  halves = characters_with("Regional_Indicator")
+  for first in halves {
+    for second in halves { expect font.width("{first}{second}") == 13 }
+  }
+
+  for person in characters_with("Emoji_Modifier_Base") {
+    for tone in characters_with("Emoji_Modifier") {
+      expect font.width("{person}{tone}") == 13
+      expect font.width("{person}{tone}\u{200d}♀\u{fe0f}") == 13
+    }
+  }
+
+  for picture in characters_with("Extended_Pictographic") {
+    if picture is '©' | '®' | '™' { continue }
+    expect font.width("{picture}\u{200d}{picture}") == 13
+    expect font.width("{picture}\u{fe0f}\u{200d}{picture}\u{fe0f}") == 13
+  }
+}
+
+// Each of these is one thing to the eye.
+table Symbol | text: Str                                 | is_emoji: Bool {
+  letter     | "W"                                       | false
+  accented   | "z\u{307}"                                | false
+  dot        | "."                                       | false
+  sign       | "©"                                       | false
+  plain      | "🥟"                                      | true
+  keycap     | "1\u{fe0f}\u{20e3}"                       | true
+  poland     | "🇵🇱"                                      | true
+  ukraine    | "🇺🇦"                                      | true
+  wales      | "🏴\u{e0067}\u{e0062}\u{e0077}\u{e006c}\u{e0073}\u{e007f}" | true
+  rainbow    | "🏳\u{fe0f}\u{200d}🌈"                     | true
+  thumb      | "👍"                                      | true
+  toned      | "👍🏼"                                      | true
+  pointing   | "☝\u{fe0f}🏿"                             | true
+  cook       | "👩🏽\u{200d}🍳"                            | true
+  family     | "👨\u{200d}👩\u{200d}👧\u{200d}👦"        | true
+  kiss       | "👩🏻\u{200d}❤\u{fe0f}\u{200d}💋\u{200d}👨🏿" | true
+}
+
+fn written(symbols: [Symbol]) -> Text { symbols.map(symbol => Text(symbol.text)).join("") }
+
+test "any emoji is measured and cut just as a plain one is" (symbols: List<Symbol>, room: u8) {
+  plain = symbols.map(symbol => if symbol.is_emoji { Symbol.plain } else { symbol })
+  expect bold(18).width(written(symbols)) == bold(18).width(written(plain))
+  if bold(18).width(written(plain)) <= room { return }
+  kept = unicode.grapheme_count(bold(18).cut_to(room, written(plain))) - 1
+  expect bold(18).cut_to(room, written(symbols)) == "{written(symbols[..kept])}…"
+}
+
+// A lone half of a flag, a tone on what has no skin, and a joiner beside a letter join nothing.
+test "characters that don't make one emoji each take their own room" {
+  font = regular(units_per_em)
+  scraps = "aب1©🥟👍🏼🇵\u{200d}\u{200b}\u{301}".chars.list()
+  for first in scraps {
+    for second in scraps {
+      for third in scraps {
+        text = "{first}{second}{third}"
+        is_joined = first is '🥟' | '👍' and second == '\u{200d}' and third is '🥟' | '👍'
+        if is_joined or text.contains("👍🏼") or text.contains("🇵🇵") { continue }
+        expect font.width(text) == font.units(first) + font.units(second) + font.units(third)
+      }
+    }
+  }
+}
