@@ -119,6 +119,10 @@ of colors, or faulty or too wide line is left out, though a line shows one probl
 a missing name, however long it is. It's proved that the name in a handoff, and every suggested name,
 has one and fits (handoff.stet, repairs.stet). Wording needs no letter, so "+" will do for a button.
 
+**A flag, an emoji with a skin tone, and emoji that are joined into one each count as one emoji,** and
+a label that's cut short never splits one. A device that lacks such an emoji may draw it wider, as
+its parts. This is only tested, with every flag, every skin tone and every emoji joined to itself.
+
 **Every message of an enabled feature is complete.** It's proved that a handoff has every plural form
 of those messages in each chosen language, and no other wording. Each form has its required
 placeholders once, and no other braces (handoff.stet, template.stet). It's only tested that wording

@@ -2,6 +2,7 @@
 // The widths come from a table and not from the browser, so the client and the agency always get
 // the same answer.
 import unicode
+import ./emoji { Ending }
 
 const units_per_em = 2048
 
@@ -44,8 +45,12 @@ fn Font.units(self, character: Char) -> Int {
 
 // In pixels of the sample screens, rounded up.
 pub fn Font.width(self, text: Str) -> Int {
-  var units = 0, last = 0
+  var units = 0, last = 0, ending = Ending.other
   for character in text.chars {
+    (next, is_joined) = ending.followed_by(character)
+    ending = next
+    if is_joined { continue }
+
     // These two have the character before them, such as "®" or "1", drawn as an emoji.
     if character is '\u{fe0f}' | '\u{20e3}' {
       if last > 0 { units += unknown_width - last }

@@ -199,12 +199,18 @@ test "only the words at its ends that have no letter are taken off a shorter nam
 test "a name that's too long has a repair, however it begins" {
   expect shorter_names("\u{a0}".repeat(70) + "Najlepszapierogarniawmiescie")
     == ["Najlepszapierogarnia"]
-  expect shorter_names("🥟\u{200d}".repeat(9) + "🥟Miś") == ["Miś"]
+  expect shorter_names("🥟" + "🏼".repeat(9) + "Miś") == ["Miś"]  // Each tone is drawn by itself.
   expect shorter_names("-".repeat(190) + "Miś") == ["Miś"]
   expect shorter_names("\u{1100}".repeat(12)) == ["\u{1100}"]  // These join into one Korean letter.
 }
 
 expect name_problem("🥟\u{200d}".repeat(9) + "🥟") == :no_name
+expect name_problem("🥟\u{200d}".repeat(9) + "🥟Miś") is none
+
+test "a name that's cut short keeps each emoji whole" {
+  emoji = each("🇵🇱", "👍🏼", "👩‍🍳")
+  expect shorter_names("Bar" + emoji.repeat(9)) == ["Bar" + emoji.repeat(6)]
+}
 
 // This is `is_each_letter_a_good_name`.
 test "every letter and digit would do as a shorter name by itself" {
