@@ -105,3 +105,15 @@ test "an emoji with a skin tone takes the room of one" {
   expect verdict(tab) == "No problems" and labels_on(tab, "menu").has("Dodaj 👍🏼")
   expect handed_over(tab).at("messages").at("pl").at("add_button").at("other").text() == "Dodaj 👍🏼"
 }
+
+test "a pasted direction control is neither drawn nor handed over" {
+  tab = open_form("App")
+  tab.type("App name", "Bar \u{202e}Miś")
+  tab.click(role(:tab, "Wording"))
+  tab.type("Pay button", "Zapłać \u{202e}\{total}")
+  expect verdict(tab) == "No problems"
+  expect labels_on(tab, "basket").has("Zapłać 104,50 zł") and labels_on(tab, "menu")[1] == "Bar Miś"
+  branding = handed_over(tab)
+  expect branding.at("app_name").text() == "Bar Miś"
+  expect branding.at("messages").at("pl").at("pay_button").at("other").text() == `Zapłać {total}`
+}
