@@ -1,3 +1,4 @@
+import sim
 import unicode
 import ./catalog { Feature, Message }
 import ./clients { Entry, intake_of }
@@ -6,9 +7,11 @@ import ./handoff { finish }
 import ./intake { Intake }
 import ./language { Language }
 import ./locks { locks_in_the_way }
+import ./preview { Preview }
 import ./problems { problems_in }
 import ./repairs { repairs_for }
 import ./scheme { Fill, Limit, Role, read_color }
+import ./screens { slots }
 
 fn branding_of(intake: Intake) -> Branding {
   json.decode<Branding>(write(finish(intake) else panic("the intake isn't ready")))
@@ -188,4 +191,44 @@ test "an ink is handed over just when it's its own and is drawn, and so are outl
     == branding.colors.keys().sorted()
   expect branding.outlined == Fill.all.filter(it => outlined.has(it)).map(it => Text(it.name))
   expect branding.locked == shown.filter(it => locked.has(it)).map(it => Text(it.name))
+}
+
+const direction_controls: [Str] = [
+  "\u{61c}", "\u{200e}", "\u{200f}", "\u{202a}", "\u{202b}", "\u{202c}", "\u{202d}", "\u{202e}",
+  "\u{2066}", "\u{2067}", "\u{2068}", "\u{2069}",
+]
+
+fn with_direction_controls(text: Str) -> Text {
+  var pasted = Text(sim.one_of(direction_controls))
+  for c in text.chars {
+    pasted.push_char(c)
+    if Sim.below(3) == 0 { pasted.add(sim.one_of(direction_controls)) }
+  }
+
+  pasted
+}
+
+test "direction controls change nothing that's checked, drawn, suggested or handed over" (
+  entries: List<Entry>,
+) {
+  var plain = intake_of(entries)
+  plain.copy_standard(sim.one_of(Message.all), :polish)
+  pasted = Intake {
+    ..plain,
+    name: with_direction_controls(plain.name),
+    typed: Map.of(plain.typed.keys(), line => (line, with_direction_controls(plain.typed[line]))),
+  }
+
+  expect problems_in(pasted) == problems_in(plain)
+  for problem in problems_in(plain) {
+    expect repairs_for(pasted, problem) == repairs_for(plain, problem)
+  }
+
+  preview = Preview { language: sim.one_of(plain.languages), count: :whole(5) }
+  for slot in slots {
+    :label(label) = slot.spot.piece().shape else panic("a slot is a label")
+    expect preview.lettering(label, slot.room, pasted) == preview.lettering(label, slot.room, plain)
+  }
+
+  expect finish(pasted).map(write) == finish(plain).map(write)
 }
