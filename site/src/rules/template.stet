@@ -84,9 +84,15 @@ fn is_gap(c: Char) -> Bool {
   c is '\u{0}'..=' ' | '\u{7f}'..='\u{9f}' | '\u{2028}' | '\u{2029}'
 }
 
+// These can't be seen, and can turn what follows them backward.
+fn is_direction_control(c: Char) -> Bool {
+  c is '\u{61c}' | '\u{200e}' | '\u{200f}' | '\u{202a}'..='\u{202e}' | '\u{2066}'..='\u{2069}'
+}
+
 // A label is one line, with single spaces between its words. A no-break space is left as it is.
 pub fn tidy(text: Str) -> Text {
-  unicode.split_where(text, is_gap).filter(word => not word.is_empty()).join(" ")
+  undirected = unicode.split_where(text, is_direction_control).join("")
+  unicode.split_where(undirected, is_gap).filter(word => not word.is_empty()).join(" ")
 }
 
 // The wording says something, has each required placeholder once, and has no other braces.
