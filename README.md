@@ -124,8 +124,8 @@ a label that's cut short never splits one. A device that lacks such an emoji may
 its parts. This is only tested, with every flag, every skin tone and every emoji joined to itself.
 
 **Unicode's direction controls are left out** of names and wording, wherever they're checked, drawn,
-suggested or handed over. They are U+061C, U+200E, U+200F, U+202A to U+202E, and U+2066 to U+2069. The
-field and the draft keep what was pasted. This is only tested.
+suggested or handed over. They are U+061C, U+200E, U+200F, U+202A to U+202E, and U+2066 to U+2069. Their
+own fields don't show them either. This is only tested.
 
 **Every message of an enabled feature is complete.** It's proved that a handoff has every plural form
 of those messages in each chosen language, and no other wording. Each form has its required

@@ -89,9 +89,13 @@ fn is_direction_control(c: Char) -> Bool {
   c is '\u{61c}' | '\u{200e}' | '\u{200f}' | '\u{202a}'..='\u{202e}' | '\u{2066}'..='\u{2069}'
 }
 
+pub fn without_direction_controls(text: Str) -> Text {
+  unicode.split_where(text, is_direction_control).join("")
+}
+
 // A label is one line, with single spaces between its words. A no-break space is left as it is.
 pub fn tidy(text: Str) -> Text {
-  undirected = unicode.split_where(text, is_direction_control).join("")
+  undirected = without_direction_controls(text)
   unicode.split_where(undirected, is_gap).filter(word => not word.is_empty()).join(" ")
 }
 

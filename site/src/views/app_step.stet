@@ -7,6 +7,7 @@ import ../rules/intake { max_typed }
 import ../rules/language { Language }
 import ../rules/places { Field }
 import ../rules/problems { name_problem, waiting_in }
+import ../rules/template { without_direction_controls }
 import ../viewing
 import ./problem_note { ProblemNote }
 import ./room_meter { RoomMeter }
@@ -33,7 +34,7 @@ pub view AppStep() {
       maxlength={max_typed}
       aria-invalid={name_problem(draft.intake.app_name()) is not none}
       on.focus={viewing.enter_field(:name)}
-      value={draft.intake.name}
+      value={without_direction_controls(draft.intake.name)}
       on.input={draft.change(intake => intake.name = value, field: :name)}
     />
   </label>

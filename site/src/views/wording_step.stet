@@ -7,7 +7,7 @@ import ../rules/language { Language }
 import ../rules/places { Field }
 import ../rules/problems { widest_text, wording_problem }
 import ../rules/standard
-import ../rules/template { looks_blank }
+import ../rules/template { looks_blank, without_direction_controls }
 import ../viewing
 import ./problem_note { ProblemNote }
 import ./room_meter { RoomMeter }
@@ -90,7 +90,7 @@ view LineField(line: Line, is_custom: Bool) {
       }
       aria-invalid={wording_problem(line, @wording) is not none}
       placeholder={if is_custom { "Missing" } else { standard.wording(line) }}
-      value={draft.intake.typed_in(line)}
+      value={without_direction_controls(draft.intake.typed_in(line))}
       on.input={draft.change(intake => intake.type_in(line, value), field: :wording(line))}
     />
     <div class="note">

@@ -117,3 +117,13 @@ test "a pasted direction control is neither drawn nor handed over" {
   expect branding.at("app_name").text() == "Bar Miś"
   expect branding.at("messages").at("pl").at("pay_button").at("other").text() == `Zapłać {total}`
 }
+
+test "a direction control doesn't turn its own field backward" {
+  (step, field) = each(("App", "App name"), ("Wording", "Greeting"))
+  tab = open_form(step)
+  tab.type(field, "Bar \u{202e}Miś\u{200f}")
+  expect tab.value(field) == "Bar Miś"
+  tab.reload()
+  tab.click(role(:tab, step))
+  expect tab.value(field) == "Bar Miś"
+}
