@@ -33,10 +33,10 @@ as a file, for someone else to open. A field takes 200 characters, and a file wi
 is refused.
 
 A draft that's brought back leaves that list, and returns to it once, as it was last left. Only a
-blank form, an example or a file can push out the oldest, and a file that's just like one in the list
-brings that one back. Undo and Redo put the list back along with the draft. If storage is full, the
-page says that it couldn't save and tries again at the next change, so a reload before then can lose
-work.
+blank form, an example or a file can push out the oldest, and a file that's just like one in the
+list brings that one back. Undo and Redo put the list back along with the draft. If storage is full,
+the page says that it couldn't save, and tries again at each change. A reload before that succeeds
+can lose work.
 
 If the stored draft can't be read, the page opens on the example, and a notice says so until it's
 dismissed or the draft is changed. What was stored stays as it is until that change, which moves it
@@ -51,8 +51,8 @@ A code of six digits is taken at once. A short one such as "#EE6" waits for Ente
 to leave the field. Going to another tab or window leaves what's typed as it is, to be finished
 later. If another tab changes that color meanwhile, a code that was already taken gives way to it.
 
-Three digits from 0 to 9 with no "#" are refused, since "186" is more likely a Pantone number. "#186"
-and "fff" are colors.
+Three digits from 0 to 9 with no "#" are refused, since "186" is more likely a Pantone number.
+"#186" and "fff" are colors.
 
 ## Keeping a brand's own colors
 
@@ -124,8 +124,8 @@ a label that's cut short never splits one. A device that lacks such an emoji may
 its parts. This is only tested, with every flag, every skin tone and every emoji joined to itself.
 
 **Unicode's direction controls are left out** of names and wording, wherever they're checked, drawn,
-suggested or handed over. They are U+061C, U+200E, U+200F, U+202A to U+202E, and U+2066 to U+2069. Their
-own fields don't show them either. This is only tested.
+suggested or handed over. They are U+061C, U+200E, U+200F, U+202A to U+202E, and U+2066 to U+2069.
+A name's or a wording's own field doesn't show them either. This is only tested.
 
 **Every message of an enabled feature is complete.** It's proved that a handoff has every plural form
 of those messages in each chosen language, and no other wording. Each form has its required
@@ -214,7 +214,7 @@ a name into words, at any kind of space, is only tested.
 
 **Bringing back a draft never loses one.** It's proved that the draft leaves the list, that every
 other stays, and that the one it replaces comes first, unless that's a blank form or an untouched
-example (earlier_drafts.stet). Undo, Redo and saving are only tested, in random sessions.
+example (earlier_drafts.stet). Telling those apart is only tested, and so are Undo, Redo and saving.
 
 ## How the rest is tested
 
@@ -231,6 +231,8 @@ example (earlier_drafts.stet). Undo, Redo and saving are only tested, in random 
 - **Which characters count** is tried with every accent, space, mark and symbol that Unicode lists,
   and with letters and digits of ten scripts.
 - **A line's wording** is typed differently into every line, and read back from branding.json.
+- **A color's field** is compared with the stored draft in random sessions in Chromium, with the
+  browser's own undo. A visit to another tab is played by the events that Chromium sends for one.
 - **All that the page shows and does** is only tested, by page tests that read it back.
 
 ## Where the brief was silent
