@@ -1,5 +1,5 @@
-import test_tabs { css, open_tab, role }
-import ./reading { labels_on, open_form }
+import test_tabs { css, open_tab }
+import ./page_helpers { labels_on, open_example, open_form, show_screens_in }
 import ./rules/alphabets { written_characters }
 import ./rules/font
 
@@ -45,7 +45,7 @@ test "the slider reaches any count, in either language" {
   expect tab.texts(css("output")) == ["13 takes “many”"]
   expect labels_on(tab, "stamps").has("Masz 13 pieczątek")
   expect tab.count(css("#screen-stamps .filled")) == 13
-  tab.click(css("[aria-label='Language of the screens'] button", text: "English"))
+  show_screens_in(tab, "English")
   expect tab.texts(css("output")) == ["13 takes “other”"]
   expect labels_on(tab, "stamps").has("You have 13 stamps")
 }
@@ -84,8 +84,7 @@ test "every letter of each alphabet is drawn as wide as it's measured, in a name
 }
 
 test "whatever has a tooltip can take the keyboard's focus" {
-  tab = open_tab("/")
-  tab.click(role(:tab, each("App", "Colors", "Wording")))
+  tab = open_example(each("App", "Colors", "Wording"))
   expect tab.count(css("[data-tip]")) > 0
   expect tab.count(css("[data-tip]:not(button):not(input):not([tabindex='0'])")) == 0
 }

@@ -1,5 +1,5 @@
-import test_tabs { BrowserTab, open_tab, role, wait }
-import ./reading { open_form }
+import test_tabs { BrowserTab, open_tab, wait }
+import ./page_helpers { choose_in_draft_menu, open_form, open_step, stored_text }
 
 with test_tabs
 
@@ -7,13 +7,9 @@ fn has_notice(tab: BrowserTab) -> Bool {
   tab.is_visible("Your saved draft couldn’t be read, so this is an example.")
 }
 
-fn stored_draft(tab: BrowserTab) -> Text {
-  tab.stored(:local, "intake") else panic("nothing is stored")
-}
-
 // Cuts the end off the stored draft, and returns what's left.
 fn reload_damaged(tab: BrowserTab) -> Text {
-  whole = stored_draft(tab)
+  whole = stored_text(tab)
   damaged = whole.first_chars(whole.char_count() - 20)
   tab.store(:local, "intake", damaged)
   tab.reload()
@@ -25,9 +21,9 @@ test "a client is told that their draft couldn't be read, until they dismiss tha
   damaged = reload_damaged(tab)
   expect tab.value("App name") == "Pierogarnia Zosi" and has_notice(tab)
   wait(1m)
-  expect has_notice(tab) and stored_draft(tab) == damaged
+  expect has_notice(tab) and stored_text(tab) == damaged
   tab.click(each("Dismiss", "OK"))
-  expect not has_notice(tab) and stored_draft(tab) == damaged
+  expect not has_notice(tab) and stored_text(tab) == damaged
 }
 
 test "a first visit has no notice, and nor has a draft that can be read" {
@@ -41,9 +37,8 @@ test "whatever is stored, and however it's damaged, the client is told and it is
   set_time_limit(120s)
   key = each("intake", "earlier_drafts")
   tab = open_form("App")
-  tab.click("Draft")
-  tab.click("Nocny Ramen")
-  whole = tab.stored(:local, key) else panic("nothing is stored")
+  choose_in_draft_menu(tab, "Nocny Ramen")
+  whole = stored_text(tab, key: key)
   for text in ["", "null", "[", whole.replace("polish", "czech"), whole.replace("#", "?"), whole] {
     tab.store(:local, key, text)
     tab.reload()
@@ -61,8 +56,8 @@ test "the notice outlasts looking around, and goes with any change to the draft"
   tab = open_form("App")
   damaged = reload_damaged(tab)
   tab.click("Finish")
-  tab.click(role(:tab, "App"))
-  expect has_notice(tab) and stored_draft(tab) == damaged
+  open_step(tab, "App")
+  expect has_notice(tab) and stored_text(tab) == damaged
   match each(Change.all) {
     :typing => {
       tab.type("App name", "Bar")

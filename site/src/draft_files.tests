@@ -1,6 +1,9 @@
 import random
-import test_tabs { BrowserTab, css, open_tab, role }
-import ./reading { labels_on, open_dark_theme, stored_draft, verdict }
+import test_tabs { BrowserTab, css, open_tab }
+import ./page_helpers {
+  choose_in_draft_menu, headlines, labels_on, open_dark_theme, open_step, stored_draft, stored_text,
+  take_first_repair, verdict,
+}
 import ./rules/catalog { Feature, Message }
 import ./rules/earlier_drafts { EarlierDrafts }
 import ./rules/language { Language }
@@ -17,7 +20,7 @@ fn open_file(tab: BrowserTab, name: Str, contents: [u8]) {
 test "a blank form needs only a name" {
   tab = open_tab("/")
   tab.click("Start your own")
-  expect tab.is_focused("App name") and tab.texts(css("aside h2")) == ["1 problem to fix"]
+  expect tab.is_focused("App name") and verdict(tab) == "1 problem to fix"
   tab.type("App name", "Bar Miś")
   tab.click("Finish")
   expect tab.texts(css(".cover h2")) == ["Bar Miś"]
@@ -26,8 +29,7 @@ test "a blank form needs only a name" {
 test "an example replaces the draft, and the keyboard can take that back" {
   tab = open_tab("/")
   tab.type("App name", "Bar Miś")
-  tab.click("Draft")
-  tab.click("Nocny Ramen")
+  choose_in_draft_menu(tab, "Nocny Ramen")
   expect labels_on(tab, "menu")[1] == "Nocny Ramen"
   tab.press("ctrl+z")
   expect labels_on(tab, "menu")[1] == "Bar Miś"
@@ -38,14 +40,12 @@ test "an example replaces the draft, and the keyboard can take that back" {
 test "a saved draft opens in another browser, with the problems that were set aside" {
   client = open_tab("/")
   client.type("App name", "Bar Miś")
-  client.click("Draft")
-  client.click("Save the draft as a file")
+  choose_in_draft_menu(client, "Save the draft as a file")
   agency = open_tab("/", browser: "agency")
   agency.click("Start your own")
   open_file(agency, "draft.json", client.downloads()[0].body)
   expect agency.value("App name") == "Bar Miś"
-  expect agency.texts(css("aside h2")) == ["6 problems to fix"]
-    and agency.count(css(".waiting")) == 1
+  expect verdict(agency) == "6 problems to fix" and agency.count(css(".waiting")) == 1
 }
 
 test "a file that isn't a draft changes nothing" {
@@ -99,17 +99,15 @@ test "a draft that was saved with a doubled currency opens, and has that problem
     + `"typed":[[{"message":"pay_button","language":"polish","form":"other"},"Daj {total} zł"]]}`
   open_file(tab, "draft.json", draft)
   expect tab.value("App name") == "Bar Miś"
-  expect tab.texts(css(".problem h3 span:last-child")) == ["The currency is doubled"]
+  expect headlines(tab) == ["The currency is doubled"]
 }
 
 test "a client who looks at an example, and comes back another day, still has their draft" {
   tab = open_tab("/")
   tab.type("App name", "Bar Miś")
-  tab.click("Draft")
-  tab.click("Nocny Ramen")
+  choose_in_draft_menu(tab, "Nocny Ramen")
   tab.reload()
-  tab.click("Draft")
-  tab.click("Bring back Bar Miś")
+  choose_in_draft_menu(tab, "Bring back Bar Miś")
   expect tab.value("App name") == "Bar Miś"
 }
 
@@ -121,21 +119,20 @@ fn replace_draft(tab: BrowserTab, replacement: Replacement) {
     return open_file(tab, "draft.json", json.encode(Intake { ..Intake.blank(), name: "Cudzy bar" }))
   }
 
-  tab.click("Draft")
-  tab.click(if replacement == :blank { "Start a blank form" } else { "Nocny Ramen" })
+  choose_in_draft_menu(
+    tab,
+    if replacement == :blank { "Start a blank form" } else { "Nocny Ramen" },
+  )
 }
 
-fn bring_back(tab: BrowserTab, name: Str) {
-  tab.click("Draft")
-  tab.click("Bring back {name}")
-}
+fn bring_back(tab: BrowserTab, name: Str) { choose_in_draft_menu(tab, "Bring back {name}") }
 
 test "however a draft is replaced, and whatever comes next, all of it can be brought back" {
   set_time_limit(120s)
   tab = open_tab("/")
   tab.type("App name", "Bar Miś")
   tab.click("Offer German")
-  written = tab.stored(:local, "intake")
+  written = stored_text(tab)
   replace_draft(tab, each(Replacement.all))
   expect tab.value("App name") != "Bar Miś"
   match each(Interruption.all) {
@@ -161,17 +158,16 @@ test "however a draft is replaced, and whatever comes next, all of it can be bro
   }
 
   bring_back(tab, "Bar Miś")
-  expect tab.stored(:local, "intake") == written
+  expect stored_text(tab) == written
 }
 
 test "an ink, an outline and a lock outlast a reload, a file and a replacement" {
   var tab = open_dark_theme()
-  tab.click(css("#problem-1 .repair:first-child"))
+  take_first_repair(tab)
   match each("reload", "file", "replacement") {
     "reload" => tab.reload()
     "file" => {
-      tab.click("Draft")
-      tab.click("Save the draft as a file")
+      choose_in_draft_menu(tab, "Save the draft as a file")
       saved = tab.downloads()[0].body
       tab = open_tab("/", browser: "agency")
       open_file(tab, "draft.json", saved)
@@ -182,7 +178,7 @@ test "an ink, an outline and a lock outlast a reload, a file and a replacement" 
     }
   }
 
-  tab.click(role(:tab, "Colors"))
+  open_step(tab, "Colors")
   expect tab.value("Brand ink color") == "#718DB8" and tab.is_checked("Outline Brand")
   expect tab.attribute("Lock Brand", "aria-pressed") == "true" and verdict(tab) == "No problems"
 }
@@ -217,7 +213,7 @@ test "a draft from before inks, outlines and locks opens with none, and with its
 
   expect tab.value("App name") == "Pierogarnia Zosi" and verdict(tab) == "6 problems to fix"
   expect not tab.screen().contains("be read")
-  tab.click(role(:tab, "Colors"))
+  open_step(tab, "Colors")
   for fill in ["Brand", "Accent"] {
     expect tab.is_checked("Follow {fill}") and not tab.is_checked("Outline {fill}")
   }
@@ -244,7 +240,7 @@ fn offered(tab: BrowserTab) -> List<Text> {
 }
 
 fn set_brand(tab: BrowserTab, code: Str) {
-  tab.click(role(:tab, "Colors"))
+  open_step(tab, "Colors")
   tab.type("Brand color", code)
 }
 
@@ -260,7 +256,7 @@ test "switching between two drafts keeps a third, and each of the two as it was 
   tab.reload()
   expect tab.value("App name") == "Klient B" and offered(tab) == ["Klient A", "Klient C"]
   bring_back(tab, "Klient A")
-  tab.click(role(:tab, "Colors"))
+  open_step(tab, "Colors")
   expect tab.value("Brand color") == "#1F4A11"
 }
 

@@ -1,14 +1,19 @@
 import json
-import test_tabs { BrowserTab, css, open_tab, role }
-import ./reading { faint_pairs, handed_over, open_dark_theme, open_form, open_yellow }
+import test_tabs { BrowserTab, css, open_tab }
+import ./page_helpers {
+  contrast_rows, faint_pairs, handed_over, open_dark_theme, open_form, open_step, open_yellow,
+  show_screens_in, take_first_repair, take_last_repair,
+}
 import ./rules/catalog { Feature, Message }
 import ./rules/intake { Intake }
 
 with test_tabs
 
-fn repair_all(tab: BrowserTab) {
-  tab.click(css("#problem-1 .repair:last-child"))
-  for _ in 0..3 { tab.click(css(".problem:first-child .repair:first-child")) }
+// The example has six problems. A darker Brand mends all three that are about its colors, and each
+// of the three in its wording then comes first in turn.
+fn mend_example(tab: BrowserTab) {
+  take_last_repair(tab, problem: 1)
+  for _ in 0..3 { take_first_repair(tab) }
 }
 
 test "Finish leads to the first problem while there is one" {
@@ -20,7 +25,7 @@ test "Finish leads to the first problem while there is one" {
 
 test "the handoff is finished despite a disabled feature's problem, and the file is what was shown" {
   tab = open_tab("/")
-  repair_all(tab)
+  mend_example(tab)
   expect tab.count(css(".waiting")) == 1
   tab.click("Finish")
 
@@ -62,7 +67,7 @@ test "switching off the one feature that has problems lets the client finish" {
   tab.reload()
   tab.click("Finish")
   expect tab.is_visible("Fix {problems} problems to finish. Start with this one.")
-  tab.click(role(:tab, "App"))
+  open_step(tab, "App")
   tab.click(feature.title)
   expect tab.texts(css(".waiting")) == ["{problems} problems set aside while this is off."]
   tab.click("Finish")
@@ -74,7 +79,7 @@ test "switching off the one feature that has problems lets the client finish" {
 
 test "undoing a repair takes the handoff away, and it doesn't come back by itself" {
   tab = open_tab("/")
-  repair_all(tab)
+  mend_example(tab)
   tab.click("See the handoff")
   expect tab.count(css(".sheet")) == 1
   tab.click("Undo")
@@ -89,7 +94,7 @@ test "undoing a repair takes the handoff away, and it doesn't come back by itsel
 test "the handoff has a column for each language, and a screen for each feature" {
   tab = open_tab("/")
   for choice in ["Offer German", "Offer Ukrainian", "Coupons"] { tab.click(choice) }
-  repair_all(tab)
+  mend_example(tab)
   tab.click("Finish")
   expect tab.texts(css(".wording th"))
     == ["Message", "Form", "Polish", "English", "Ukrainian", "German"]
@@ -107,7 +112,7 @@ test "the handoff has a column for each language, and a screen for each feature"
 
 test "a kept yellow is handed over with its ink and its outline" {
   tab = open_yellow()
-  tab.click(css("#problem-1 .repair:first-child"))
+  take_first_repair(tab)
   file = handed_over(tab)
   for (name, color) in [("brand", "#FFC72C"), ("on_brand", "#27251F"), ("brand_ink", "#896A13")] {
     expect file.at("colors").at(name).text() == color
@@ -116,7 +121,7 @@ test "a kept yellow is handed over with its ink and its outline" {
   expect not tab.downloads()[0].text().contains("accent_ink")
   expect file.at("outlined").decode<List<Text>>() == ["brand"]
   expect file.at("locked").decode<List<Text>>() == []
-  pairs = file.at("contrast").decode<List<Map<Text, Text>>>().map(pair => pair.values().join(" "))
+  pairs = contrast_rows(file)
   expect pairs.size == 10
   expect pairs.filter(pair => pair.contains("brand"))
     == ["brand_ink background 4.57:1", "on_brand brand 9.81:1", "brand_ink card 5.07:1"]
@@ -129,7 +134,7 @@ test "a kept yellow is handed over with its ink and its outline" {
 
 test "a lock is handed over, and shows on the sheet" {
   tab = open_dark_theme()
-  tab.click(css("#problem-1 .repair:first-child"))
+  take_first_repair(tab)
   expect handed_over(tab).at("locked").decode<List<Text>>() == ["brand"]
   expect tab.texts(css(".swatches li:first-child .badge")) == ["Outlined", "Locked"]
   expect tab.count(css(".swatches .badge")) == 2
@@ -148,7 +153,7 @@ test "an ink that nothing draws has no problems and isn't handed over, even if i
     ("App", "Table booking", on_background),
     ("Colors", "Outline Accent", "{on_cards}, {on_background}"),
   ] {
-    tab.click(role(:tab, step))
+    open_step(tab, step)
     tab.click(choice)
     expect faint_pairs(tab).join(", ") == expected
     tab.click(choice)
@@ -178,7 +183,7 @@ test "however many screens there are, they stand together in even rows, in a win
 test "the sheet shows its screens in one language, and prints them in each that's chosen" {
   tab = open_form("App", choices: ["Offer German", "Offer English"])
   tab.click("Finish")
-  tab.click(css("[aria-label='Language of the screens'] button", text: "English"))
+  show_screens_in(tab, "English")
   titles = css(".gallery [aria-label='Basket screen'] text[font-size='16']")
   expect tab.texts(titles) == ["Basket"] and tab.texts(css(".language h4")) == []
   tab.set_printing(true)

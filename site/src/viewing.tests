@@ -1,5 +1,5 @@
-import test_tabs { BrowserTab, css, open_tab, role }
-import ./reading { labels_on, open_yellow }
+import test_tabs { BrowserTab, css, open_tab }
+import ./page_helpers { labels_on, open_example, open_yellow, show_screens_in }
 
 with test_tabs
 
@@ -30,7 +30,7 @@ test "a pin leads to its field, where the problem can be typed away" {
 test "a problem in the list brings back its language and its count" {
   tab = open_tab("/")
   tab.type("Any count", "1")
-  tab.click(css("[aria-label='Language of the screens'] button", text: "English"))
+  show_screens_in(tab, "English")
   tab.click("Edit problem 4")
   expect tab.is_focused("Dishes on the menu, many")
   expect tab.texts(css("output")) == ["5 takes “many”"]
@@ -50,8 +50,7 @@ test "a contrast problem is outlined wherever its colors meet" {
 }
 
 test "the screens follow the form that's being written" {
-  tab = open_tab("/")
-  tab.click(role(:tab, "Wording"))
+  tab = open_example("Wording")
   tab.focus("Stamps collected, few")
   expect labels_on(tab, "stamps").has("Masz 2 pieczątki")
   expect tab.count(css("#screen-stamps .halo")) == 1

@@ -1,5 +1,5 @@
 import test_tabs { BrowserTab, css, open_tab }
-import ../reading { handed_over, labels_on, open_form, verdict }
+import ../page_helpers { details, handed_over, headlines, labels_on, open_form, verdict }
 
 with test_tabs
 
@@ -75,8 +75,7 @@ test "a Vietnamese name that doesn't fit is told how much room it really needs" 
   tab = open_form("App")
   tab.type("App name", "Phở Việt Nam Sài Gòn")
   expect (metered_width(tab) - 190).abs() <= 3
-  expect tab.texts(css(".problem > p"))
-    == ["“Phở Việt Nam Sài Gòn” needs {metered_width(tab)} px, and has 184."]
+  expect details(tab) == ["“Phở Việt Nam Sài Gòn” needs {metered_width(tab)} px, and has 184."]
 }
 
 fn metered_width(tab: BrowserTab) -> Int {
@@ -86,7 +85,7 @@ fn metered_width(tab: BrowserTab) -> Int {
 test "a name with no visible letter or digit is a missing name, however long it is" {
   tab = open_form("App")
   tab.type("App name", each("\u{2800}", "\u{301}", "---", "🥟".repeat(12)))
-  expect tab.texts(css(".problem h3 span:last-child")) == ["The app has no name"]
+  expect headlines(tab) == ["The app has no name"]
   expect tab.has_text(css(".problem > p"), "It needs a visible letter or digit, in any alphabet.")
   expect tab.count(css(".repair")) == 0
   tab.click("Finish")
@@ -114,5 +113,5 @@ test "a name with a flag or a joined emoji is drawn whole, and handed over as it
 test "two flags take the room of two" {
   tab = open_form("App")
   tab.type("App name", "Pierogarnia Zosi 🇵🇱🇺🇦")
-  expect tab.texts(css(".problem > p")) == ["“Pierogarnia Zosi 🇵🇱🇺🇦” needs 193 px, and has 184."]
+  expect details(tab) == ["“Pierogarnia Zosi 🇵🇱🇺🇦” needs 193 px, and has 184."]
 }

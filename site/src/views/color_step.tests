@@ -1,34 +1,31 @@
 import random
-import test_tabs { BrowserTab, css, open_tab, role, wait }
-import ../reading { faint_pairs, handed_over, open_form, open_yellow, stored_draft, verdict }
+import test_tabs { BrowserTab, css, wait }
+import ../page_helpers {
+  choose_strict_limit, faint_pairs, handed_over, open_example, open_form, open_step, open_yellow,
+  repairs_of, stored_draft, take_first_repair, verdict,
+}
 
 with test_tabs
 
-fn open_colors() -> BrowserTab {
-  tab = open_tab("/")
-  tab.click(role(:tab, "Colors"))
-  tab
-}
-
 test "a color shows its contrast with each color that it meets" {
-  tab = open_colors()
+  tab = open_example("Colors")
   tab.type("Quiet text color", "#767676")
   tab.type("Background color", "000000")
   expect tab.texts(css("#role-muted .ratio")) == ["Background 4.62:1", "Cards 4.54:1"]
   expect tab.count(css("#role-muted .failing")) == 0
-  tab.click(css(".limits button", text: "7:1 WCAG AAA"))
+  choose_strict_limit(tab)
   expect tab.count(css("#role-muted .failing")) == 2
 }
 
 test "a color that's picked is painted on the screens" {
-  tab = open_colors()
+  tab = open_example("Colors")
   tab.type("Pick Stamp card", "#123456")
   expect tab.value("Stamp card color") == "#123456"
   expect tab.count(css("#screen-stamps g[style*='18, 52, 86'] rect")) == 1
 }
 
 test "a code that's left unfinished changes nothing, and the client is told" {
-  tab = open_colors()
+  tab = open_example("Colors")
   for text in ["#", "#1", "#12", "#123", "#1234", "#12345"] { tab.type("Brand color", text) }
   tab.focus("Accent color")
   expect tab.value("Brand color") == "#EE6C4D"
@@ -36,7 +33,7 @@ test "a code that's left unfinished changes nothing, and the client is told" {
 }
 
 test "a code with a digit too many changes nothing either" {
-  tab = open_colors()
+  tab = open_example("Colors")
   for text in ["#112233", "#1122334"] { tab.type("Brand color", text) }
   tab.press("enter")
   expect tab.value("Brand color") == "#EE6C4D"
@@ -53,7 +50,7 @@ test "only what's in the field at the end decides the color, whatever was typed 
     ("#12345", "#00FF00"),
     ("", "#00FF00"),
   )
-  tab = open_colors()
+  tab = open_example("Colors")
   tab.type("Brand color", "#00FF00")
   tab.press("enter")
   tab.type("Brand color", "#ABCDEF")
@@ -63,18 +60,18 @@ test "only what's in the field at the end decides the color, whatever was typed 
 }
 
 test "a color's name is taken when Enter is pressed" {
-  tab = open_colors()
+  tab = open_example("Colors")
   tab.type("Brand color", "navy")
   tab.press("enter")
   expect tab.value("Brand color") == "#000080"
 }
 
 test "a color that no enabled feature uses isn't checked" {
-  tab = open_colors()
+  tab = open_example("Colors")
   expect tab.count(css("#role-stamp .ratio")) == 1
-  tab.click(role(:tab, "App"))
+  open_step(tab, "App")
   tab.click("Loyalty stamps")
-  tab.click(role(:tab, "Colors"))
+  open_step(tab, "Colors")
   expect tab.count(css("#role-stamp .ratio")) == 0
   expect tab.texts(css("#role-stamp small")) == ["Not used by your features"]
 }
@@ -122,10 +119,10 @@ test "an ink of its own is painted, pinned and repaired, and what it draws opens
     == ["34,50 zł", "35,00 zł", "Menu"]
   tab.click(price)
   expect tab.is_focused("Brand ink color")
-  tab.click(role(:tab, "App"))
+  open_step(tab, "App")
   tab.click("Problem 1 on Basket")
   expect tab.is_focused("Brand ink color")
-  tab.click(css("#problem-1 .repair:first-child"))
+  take_first_repair(tab)
   expect faint_pairs(tab) == [] and tab.value("Brand color") == "#1F4A8A"
 }
 
@@ -167,7 +164,7 @@ test "an outline's ink is checked in place of its fill, and pressing it opens th
 fn open_colors_in_chromium() -> BrowserTab {
   tab = open_form("Colors")
   tab.reload()
-  tab.click(role(:tab, "Colors"))
+  open_step(tab, "Colors")
   _ = tab.bounding_box("Brand color")
   tab
 }
@@ -212,12 +209,11 @@ test "a Ctrl+Z that changes nothing in an ink's field leaves the ink following" 
 type Move = undo | redo | pick | repair | follow
 
 fn make_move(tab: BrowserTab, move: Move, title: Str) {
-  repair = css("#problem-1 .repair:first-child")
   match move {
     :undo => if tab.is_enabled("Undo") { tab.click("Undo") }
     :redo => if tab.is_enabled("Redo") { tab.click("Redo") }
     :pick => tab.type("Pick {title}", "#7a1f1f")
-    :repair => if tab.count(repair) == 1 { tab.click(repair) }
+    :repair => if not repairs_of(tab, 1).is_empty() { take_first_repair(tab) }
     :follow => tab.click("Follow Brand")
   }
 }
@@ -302,8 +298,7 @@ test "a color that another tab sets meanwhile isn't overwritten by what was left
   tab = open_form("Colors")
   tab.type("Brand color", typed)
   look_away(tab, "Brand color", () => {
-    other = open_tab("/")
-    other.click(role(:tab, "Colors"))
+    other = open_example("Colors")
     other.type("Pick Brand", "#7a1f1f")
   })
 

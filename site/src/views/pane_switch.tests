@@ -1,4 +1,5 @@
-import test_tabs { css, open_tab, role }
+import test_tabs { css, open_tab }
+import ../page_helpers { open_step }
 
 with test_tabs
 
@@ -20,7 +21,7 @@ test "nothing runs off the side, at any width" {
   tab = open_tab("/")
   tab.resize(each(360, 800, 1280), 740)
   for step in ["App", "Colors", "Wording"] {
-    tab.click(role(:tab, step))
+    open_step(tab, step)
     expect not tab.overflows_horizontally(css("html"))
       and not tab.overflows_horizontally(css("#form"))
   }

@@ -1,13 +1,14 @@
-import test_tabs { BrowserTab, css, open_tab, role }
-import ../reading { labels_on }
+import test_tabs { css, open_tab }
+import ../page_helpers {
+  details, headlines, labels_on, open_step, show_screens_in, take_first_repair, take_last_repair,
+  verdict,
+}
 
 with test_tabs
 
-fn headlines(tab: BrowserTab) -> List<Text> { tab.texts(css(".problem h3 span:last-child")) }
-
 test "the example's problems are listed and explained" {
   tab = open_tab("/")
-  expect tab.texts(css("aside h2")) == ["6 problems to fix"]
+  expect verdict(tab) == "6 problems to fix"
   expect headlines(tab) == [
     "Brand is too faint on Background",
     "Button text is too faint on Brand",
@@ -16,7 +17,7 @@ test "the example's problems are listed and explained" {
     "A label doesn’t fit",
     `{godzina} isn’t a placeholder`,
   ]
-  expect tab.texts(css(".problem > p"))[2..] == [
+  expect details(tab)[2..] == [
     "They meet in 9 places at 3.04:1, and need 4.5:1.",
     "Polish needs it for counts such as 5, 12, 21.",
     "“Dodaj do koszyka” needs 93 px, and has 50.",
@@ -26,7 +27,7 @@ test "the example's problems are listed and explained" {
 
 test "one suggested color mends all three of the brand's problems, and can be undone" {
   tab = open_tab("/")
-  tab.click(css(".problem:nth-child(3) .repair:last-child"))
+  take_last_repair(tab, problem: 3)
   expect headlines(tab).size == 3 and headlines(tab)[0] == "The “many” form is missing"
   tab.click("Undo")
   expect headlines(tab).size == 6
@@ -34,15 +35,15 @@ test "one suggested color mends all three of the brand's problems, and can be un
 
 test "the first suggestions leave the screens whole" {
   tab = open_tab("/")
-  for _ in 0..5 { tab.click(css(".problem:first-child .repair:first-child")) }
-  expect tab.texts(css("aside h2")) == ["No problems"]
+  for _ in 0..5 { take_first_repair(tab) }
+  expect verdict(tab) == "No problems"
   expect labels_on(tab, "menu").has("5 pierogów") and labels_on(tab, "menu").has("Dodaj")
   expect labels_on(tab, "delivery").has("Będziemy o 18:45")
 }
 
 test "a close-up shows its problem, whatever the screens are showing" {
   tab = open_tab("/")
-  tab.click(css("[aria-label='Language of the screens'] button", text: "English"))
+  show_screens_in(tab, "English")
   expect tab.texts(css(".problem:nth-child(4) .close-up text")).has("? ? ?")
   expect tab.texts(css(".problem:nth-child(5) .close-up text")).has("Dodaj…")
 }
@@ -63,7 +64,7 @@ test "a repair's button says what it does" {
     == ["Make Button text #000000", "Make Brand #B65139", "Make Button text #2D2D2D"]
   expect tab.texts(css("#problem-6 .what span"))
     == [`Use “Będziemy o {time}”`, `Use the standard “Będziemy o {time}”`]
-  tab.click(css("#problem-2 .repair:last-child"))
-  tab.click(role(:tab, "Colors"))
+  take_last_repair(tab, problem: 2)
+  open_step(tab, "Colors")
   expect tab.value("Button text color") == "#2D2D2D" and tab.value("Brand color") == "#EE6C4D"
 }

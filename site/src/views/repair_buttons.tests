@@ -1,13 +1,11 @@
-import test_tabs { BrowserTab, css, open_tab, role }
-import ../reading {
-  faint_pairs, handed_over, labels_on, open_dark_theme, open_form, open_yellow, verdict,
+import test_tabs { BrowserTab, css, open_tab }
+import ../page_helpers {
+  choose_strict_limit, contrast_rows, details, faint_pairs, handed_over, headlines, labels_on,
+  open_dark_theme, open_form, open_step, open_yellow, repairs_of, take_first_repair, take_repair,
+  verdict, write_wording_in,
 }
 
 with test_tabs
-
-fn repairs_of(tab: BrowserTab, number: Int) -> List<Text> {
-  tab.texts(css("#problem-{number} .what > span"))
-}
 
 // What one repair's button says that it does, without the sample letters.
 fn lines_of(tab: BrowserTab, number: Int, repair: Int) -> List<Text> {
@@ -18,8 +16,6 @@ fn lines_of(tab: BrowserTab, number: Int, repair: Int) -> List<Text> {
 fn notes_under(tab: BrowserTab, number: Int, repair: Int) -> List<Text> {
   tab.texts(css("#problem-{number} .repair:nth-child({repair}) small"))
 }
-
-fn take_first_repair(tab: BrowserTab) { tab.click(css("#problem-1 .repair:first-child")) }
 
 test "a written amount gives way to the placeholder, currency and all" {
   tab = open_form("Wording")
@@ -34,13 +30,12 @@ test "a currency that's typed after the total is a problem like any other" {
   tab = open_form("Wording")
   tab.type("Pay button", `Płacę {total} zł!`)
   expect verdict(tab) == "1 problem to fix"
-  expect tab.texts(css("#problem-1 h3 span:last-child")) == ["The currency is doubled"]
-  expect tab.texts(css("#problem-1 > p"))
-    == [`{total} already has its currency, so this reads “Płacę 104,50 zł zł!”.`]
+  expect headlines(tab) == ["The currency is doubled"]
+  expect details(tab) == [`{total} already has its currency, so this reads “Płacę 104,50 zł zł!”.`]
   expect tab.texts(css(".pin")) == ["1"]
   tab.click("Finish")
   expect tab.count(css(".sheet")) == 0
-  tab.click(role(:tab, "App"))
+  open_step(tab, "App")
   tab.click("Problem 1 on Basket")
   expect tab.is_focused("Pay button")
   expect tab.count(css("#screen-basket .problem-outline")) == 1
@@ -54,7 +49,7 @@ test "a doubled currency on a coupon blocks finishing only while Coupons is on" 
   tab.type("Discount", `Rabat {total}pln`)
   expect verdict(tab) == "1 problem to fix"
   expect repairs_of(tab, 1)[0] == `Use “Rabat {total}”`
-  tab.click(role(:tab, "App"))
+  open_step(tab, "App")
   tab.click("Coupons")
   tab.click("Finish")
   expect tab.texts(css(".cover h2")) == ["Bar Miś"]
@@ -67,18 +62,18 @@ test "a bright fill with dark words goes only as dark as it must, and its words 
   tab.type("{words} color", "#111111")
   [first, second] = lines_of(tab, 1, 2) else panic("two colors should change")
   expect first == "Make {fill} #896A13" and second.starts_with("Make {words} #")
-  tab.click(css("#problem-1 .repair:nth-child(2)"))
+  take_repair(tab, problem: 1, repair: 2)
   expect verdict(tab) == "No problems"
 }
 
 test "a bright brand goes only as dark as it must at the strict limit too" {
   tab = open_form("Colors")
-  tab.click(css(".limits button", text: "7:1 WCAG AAA"))
+  choose_strict_limit(tab)
   tab.type("Brand color", "#00CCBC")
   tab.type("Button text color", "#111111")
   [first, second] = lines_of(tab, 1, 2) else panic("two colors should change")
   expect first == "Make Brand #005C55" and second.starts_with("Make Button text #")
-  tab.click(css("#problem-1 .repair:nth-child(2)"))
+  take_repair(tab, problem: 1, repair: 2)
   expect verdict(tab) == "No problems"
 }
 
@@ -86,7 +81,7 @@ test "a shortening keeps the thing that's counted" {
   tab = open_form("Wording", choices: ["Loyalty stamps"])
   tab.type("Stamps collected, many", `Masz już {count} złotych gwiazdek`)
   expect repairs_of(tab, 3)[0] == `Use “Masz {count} złotych gwiazdek”`
-  tab.click(css("#problem-3 .repair:first-child"))
+  take_repair(tab, problem: 3, repair: 1)
   expect tab.texts(css("#message-stamp_count .room")) == ["185 of 188 px"]
   expect labels_on(tab, "stamps").has("Masz 5 złotych gwiazdek")
 }
@@ -94,7 +89,7 @@ test "a shortening keeps the thing that's counted" {
 test "if only words after the count could go, just the standard wording is offered" {
   tab = open_form("Wording")
   tab.type("Dishes on the menu, many", `{count} pierogów prosto z pieca`)
-  expect tab.texts(css("#problem-3 h3 span:last-child")) == ["A label doesn’t fit"]
+  expect headlines(tab)[2] == "A label doesn’t fit"
   expect repairs_of(tab, 3) == [`Use the standard “{count} dań”`]
 }
 
@@ -122,7 +117,7 @@ test "whatever it mends, a rewording is a guess, and reads with a count of its o
     ("English", "Pay button", "Send 9.99 PLN", 1, "Send 104.50 zł"),
   )
   tab = open_form("Wording", choices: ["Offer English"])
-  tab.click(css("[aria-label='Language of the wording'] button", text: language))
+  write_wording_in(tab, language)
   tab.type(field, typed)
   notes = notes_under(tab, number, 1)
   expect notes.count(note => note.starts_with("A guess")) == 1
@@ -159,7 +154,7 @@ test "a yellow brand is kept by an outline and a darker ink, which one Undo take
 
   (yellow, olive) = ("255, 199, 44", "137, 106, 19")
   expect tab.count(css("#problem-1 .keeping b[style*='{yellow}'][style*='{olive}']")) == 1
-  tab.click(css("#problem-{each(1, 2)} .repair:first-child"))
+  take_repair(tab, problem: each(1, 2), repair: 1)
   expect verdict(tab) == "No problems" and tab.value("Button text color") == "#27251F"
 
   // The menu has a header and two buttons.
@@ -214,7 +209,7 @@ test "a repair changes the color that isn't locked, and with both locked the car
   tab.click("Finish")
   expect tab.count(css(".sheet")) == 0
   for title in ["Background", "Quiet text"] {
-    tab.click(role(:tab, "App"))
+    open_step(tab, "App")
     tab.click(css(".blocked button", text: title))
     expect tab.is_focused("{title} color")
   }
@@ -222,7 +217,7 @@ test "a repair changes the color that isn't locked, and with both locked the car
 
 test "a locked fill that no words can be read on has no repair until it's unlocked" {
   tab = open_form("Colors")
-  tab.click(css(".limits button", text: "7:1 WCAG AAA"))
+  choose_strict_limit(tab)
   tab.click("Lock Brand")
   tab.type("Brand color", "#EE6C4D")
   tab.click("Outline Brand")
@@ -255,7 +250,7 @@ test "white words on yellow are first offered black, which one Undo takes back" 
   swatch = "#problem-2 .repair:first-child i"
   expect tab.count(css("{swatch}:first-of-type[style*='(255, 255, 255']")) == 1
   expect tab.count(css("{swatch}:last-of-type[style*='(0, 0, 0']")) == 1
-  tab.click(css("#problem-2 .repair:first-child"))
+  take_repair(tab, problem: 2, repair: 1)
   expect tab.value("Button text color") == "#000000" and tab.value("Brand color") == "#FFC72C"
   expect tab.texts(css("#role-on_brand .ratio")) == ["Brand 13.45:1"]
   expect faint_pairs(tab) == ["Brand on Background 1.40:1", "Brand on Cards 1.56:1"]
@@ -268,10 +263,10 @@ test "on the example, the first repairs keep the brand's color" {
   take_first_repair(tab)
   expect faint_pairs(tab)[0] == "Button text on Brand 3.04:1"
   take_first_repair(tab)
-  tab.click(role(:tab, "Colors"))
+  open_step(tab, "Colors")
   expect tab.value("Brand color") == "#EE6C4D" and tab.is_checked("Outline Brand")
   expect tab.value("Brand ink color") == "#B65139" and tab.value("Button text color") == "#000000"
-  expect tab.texts(css(".problem h3 span:last-child"))
+  expect headlines(tab)
     == ["The “many” form is missing", "A label doesn’t fit", `{godzina} isn’t a placeholder`]
 }
 
@@ -283,7 +278,7 @@ test "faint badge text is first offered white, which is then handed over" {
   take_first_repair(tab)
   file = handed_over(tab)
   expect file.at("colors").at("on_accent").text() == "#FFFFFF"
-  pairs = file.at("contrast").decode<List<Map<Text, Text>>>().map(pair => pair.values().join(" "))
+  pairs = contrast_rows(file)
   expect pairs.has("on_accent accent 8.28:1")
 }
 
@@ -307,7 +302,7 @@ test "where black and white both pass, the one with the higher ratio comes first
 
 test "if the nearest shade that passes is plain white, it's shown just once, in first place" {
   tab = open_form("Colors")
-  tab.click(css(".limits button", text: "7:1 WCAG AAA"))
+  choose_strict_limit(tab)
   tab.type("Background color", "#FFFFFF")
   tab.type("Brand color", "#595959")
   tab.type("Button text color", "#CCCCCC")
@@ -334,7 +329,7 @@ test "black is offered on a locked fill, but not for locked words" {
 
 test "neither black nor white is offered if neither passes" {
   tab = open_form("Colors")
-  tab.click(css(".limits button", text: "7:1 WCAG AAA"))
+  choose_strict_limit(tab)
   tab.type("Brand color", "#EE6C4D")
   expect faint_pairs(tab)[1] == "Button text on Brand 3.04:1"
   expect repairs_of(tab, 2) == ["Make Brand #863A28"]
