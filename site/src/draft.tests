@@ -1,7 +1,37 @@
 import test_tabs { BrowserTab, open_tab, wait }
-import ./page_helpers { choose_in_draft_menu, open_form, open_step, stored_text }
+import ./page_helpers { choose_in_draft_menu, labels_on, open_form, open_step, stored_text }
 
 with test_tabs
+
+test "typing in a field is one step to undo" {
+  tab = open_tab("/")
+  tab.click("Delivery")
+  tab.type("App name", "B")
+  tab.type("App name", "Bar")
+  tab.click("Undo")
+  expect tab.value("App name") == "Pierogarnia Zosi" and not tab.is_checked("Delivery")
+  tab.click("Undo")
+  expect tab.is_checked("Delivery") and tab.is_disabled("Undo")
+  tab.click("Redo")
+  tab.click("Redo")
+  expect tab.value("App name") == "Bar" and tab.is_disabled("Redo")
+}
+
+test "two tabs share the draft, and one can't undo the other's work" {
+  first = open_tab("/")
+  second = open_tab("/")
+  first.type("App name", "Bar Miś")
+  second.click("Offer German")
+  expect second.value("App name") == "Bar Miś"
+  expect first.is_checked("Offer German") and first.is_disabled("Undo")
+}
+
+test "typing still works when nothing can be saved" {
+  tab = open_tab("/")
+  tab.set_storage_full(true)
+  tab.type("App name", "Bar Miś")
+  expect labels_on(tab, "menu")[1] == "Bar Miś"
+}
 
 fn has_notice(tab: BrowserTab) -> Bool {
   tab.is_visible("Your saved draft couldn’t be read, so this is an example.")

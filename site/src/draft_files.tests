@@ -1,9 +1,6 @@
 import random
 import test_tabs { BrowserTab, css, open_tab }
-import ./page_helpers {
-  choose_in_draft_menu, headlines, labels_on, open_dark_theme, open_step, stored_draft, stored_text,
-  take_first_repair, verdict,
-}
+import ./page_helpers { choose_in_draft_menu, headlines, labels_on, open_dark_theme, open_step, stored_draft, stored_text, take_first_repair, verdict }
 import ./rules/catalog { Feature, Message }
 import ./rules/earlier_drafts { EarlierDrafts }
 import ./rules/language { Language }

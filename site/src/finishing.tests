@@ -1,9 +1,6 @@
 import json
 import test_tabs { BrowserTab, css, open_tab }
-import ./page_helpers {
-  contrast_rows, faint_pairs, handed_over, open_dark_theme, open_form, open_step, open_yellow,
-  show_screens_in, take_first_repair, take_last_repair,
-}
+import ./page_helpers { contrast_rows, faint_pairs, handed_over, open_dark_theme, open_form, open_step, open_yellow, show_screens_in, take_first_repair, take_last_repair }
 import ./rules/catalog { Feature, Message }
 import ./rules/intake { Intake }
 

@@ -27,36 +27,6 @@ test "the screens move on from a language that's removed, and the last one stays
   expect tab.is_disabled("Offer English")
 }
 
-test "typing in a field is one step to undo" {
-  tab = open_tab("/")
-  tab.click("Delivery")
-  tab.type("App name", "B")
-  tab.type("App name", "Bar")
-  tab.click("Undo")
-  expect tab.value("App name") == "Pierogarnia Zosi" and not tab.is_checked("Delivery")
-  tab.click("Undo")
-  expect tab.is_checked("Delivery") and tab.is_disabled("Undo")
-  tab.click("Redo")
-  tab.click("Redo")
-  expect tab.value("App name") == "Bar" and tab.is_disabled("Redo")
-}
-
-test "two tabs share the draft, and one can't undo the other's work" {
-  first = open_tab("/")
-  second = open_tab("/")
-  first.type("App name", "Bar Miś")
-  second.click("Offer German")
-  expect second.value("App name") == "Bar Miś"
-  expect first.is_checked("Offer German") and first.is_disabled("Undo")
-}
-
-test "typing still works when nothing can be saved" {
-  tab = open_tab("/")
-  tab.set_storage_full(true)
-  tab.type("App name", "Bar Miś")
-  expect labels_on(tab, "menu")[1] == "Bar Miś"
-}
-
 test "a Vietnamese, Greek, Ukrainian or Romanian name that fits is handed over as it was typed" {
   (name, drawn) = each(
     ("Hương Vị Việt Nam", 163),

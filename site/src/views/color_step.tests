@@ -1,9 +1,6 @@
 import random
 import test_tabs { BrowserTab, css, wait }
-import ../page_helpers {
-  choose_strict_limit, faint_pairs, handed_over, open_example, open_form, open_step, open_yellow,
-  repairs_of, stored_draft, take_first_repair, verdict,
-}
+import ../page_helpers { choose_strict_limit, faint_pairs, handed_over, open_example, open_form, open_step, open_yellow, repairs_of, stored_draft, take_first_repair, verdict }
 
 with test_tabs
 

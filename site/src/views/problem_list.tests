@@ -1,8 +1,5 @@
 import test_tabs { css, open_tab }
-import ../page_helpers {
-  details, headlines, labels_on, open_step, show_screens_in, take_first_repair, take_last_repair,
-  verdict,
-}
+import ../page_helpers { details, headlines, labels_on, open_step, show_screens_in, take_first_repair, take_last_repair, verdict }
 
 with test_tabs
 
