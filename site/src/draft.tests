@@ -1,5 +1,7 @@
 import test_tabs { BrowserTab, open_tab, wait }
-import ./page_helpers { choose_in_draft_menu, labels_on, open_form, open_step, stored_text }
+import ./page_helpers {
+  choose_in_draft_menu, labels_on, open_form, open_step, reopen_form, stored_text,
+}
 
 with test_tabs
 
@@ -15,6 +17,14 @@ test "typing in a field is one step to undo" {
   tab.click("Redo")
   tab.click("Redo")
   expect tab.value("App name") == "Bar" and tab.is_disabled("Redo")
+}
+
+test "Undo goes back 200 steps" {
+  set_time_limit(120s)
+  tab = reopen_form("App")
+  for _ in 0..201 { tab.click("Delivery") }
+  for _ in 0..200 { tab.click("Undo") }
+  expect tab.is_disabled("Undo") and tab.is_checked("Delivery")
 }
 
 test "two tabs share the draft, and one can't undo the other's work" {

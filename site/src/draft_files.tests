@@ -1,6 +1,9 @@
 import random
 import test_tabs { BrowserTab, css, open_tab }
-import ./page_helpers { choose_in_draft_menu, headlines, labels_on, open_dark_theme, open_step, stored_draft, stored_text, take_first_repair, verdict }
+import ./page_helpers {
+  choose_in_draft_menu, headlines, labels_on, open_dark_theme, open_step, reopen_form, stored_draft,
+  stored_text, take_first_repair, verdict,
+}
 import ./rules/catalog { Feature, Message }
 import ./rules/earlier_drafts { EarlierDrafts }
 import ./rules/language { Language }
@@ -57,6 +60,16 @@ test "a file with a name that no field could hold is refused" {
   open_file(tab, "draft.json", json.encode(Intake { ..Intake.blank(), name: "ab ".repeat(300) }))
   expect tab.is_visible("draft.json isn’t a draft that was saved from this page.")
   expect tab.value("App name") == "Pierogarnia Zosi"
+}
+
+test "a file of 1,000,000 bytes opens, and one that's a byte larger is refused" {
+  (size, name) = each((1_000_000, "Klient D"), (1_000_001, "Bar Miś"))
+  tab = reopen_form("App")
+  saved = json.encode(Intake { ..Intake.blank(), name: "Klient D" })
+  open_file(tab, "draft.json", saved + " ".repeat(size - saved.size))
+  expect tab.value("App name") == name
+  expect tab.is_visible("draft.json isn’t a draft that was saved from this page.")
+    == (name == "Bar Miś")
 }
 
 test "no part of a file can be much larger than the form could make it" {
@@ -218,13 +231,14 @@ test "a draft from before inks, outlines and locks opens with none, and with its
   expect tab.count(css(".lock[aria-pressed='false']")) == 12
 }
 
+fn start_client(tab: BrowserTab, label: Str) {
+  replace_draft(tab, :blank)
+  tab.type("App name", "Klient {label}")
+}
+
 fn start_clients(labels: [Text]) -> BrowserTab {
   tab = open_tab("/")
-  for label in labels {
-    replace_draft(tab, :blank)
-    tab.type("App name", "Klient {label}")
-  }
-
+  for label in labels { start_client(tab, label) }
   tab
 }
 
@@ -267,6 +281,43 @@ test "bringing back the oldest of ten drafts, and undoing that, keeps them all" 
   tab.click("Undo")
   tab.reload()
   expect tab.value("App name") == "Klient 11" and offered(tab) == newest_first[1..]
+}
+
+test "Undo brings back the draft that a blank form pushed out, and Redo pushes it out again" {
+  set_time_limit(120s)
+  labels = List.filled_by(11, index => (index + 1).zero_pad(2))
+  newest_first = labels.reversed().map(label => "Klient {label}")
+  tab = start_clients(labels)
+  replace_draft(tab, :blank)
+  expect offered(tab) == newest_first[..10]
+  tab.click("Undo")
+  expect tab.value("App name") == "Klient 11" and offered(tab) == newest_first[1..]
+  tab.click("Redo")
+  expect offered(tab) == newest_first[..10]
+}
+
+test "a file that's just like an earlier draft brings that one back" {
+  tab = start_clients(["A"])
+  choose_in_draft_menu(tab, "Save the draft as a file")
+  [saved] = tab.downloads() else panic("there should be one file")
+  expect saved.name == "branding-draft.json"
+  for label in ["B", "C"] { start_client(tab, label) }
+  open_file(tab, saved.name, saved.body)
+  expect tab.value("App name") == "Klient A" and offered(tab) == ["Klient C", "Klient B"]
+
+  // It has left the list, and isn't just hidden while it's like the open draft.
+  tab.type("App name", "Klient D")
+  expect offered(tab) == ["Klient C", "Klient B"]
+}
+
+test "a draft with no name can be brought back" {
+  tab = open_tab("/")
+  replace_draft(tab, :blank)
+  tab.click("Delivery")
+  replace_draft(tab, :example)
+  expect offered(tab) == ["a draft with no name"]
+  bring_back(tab, "a draft with no name")
+  expect tab.value("App name") == "" and tab.is_checked("Delivery") and offered(tab) == []
 }
 
 type Move = switch | switch_with_storage_full | recolor | undo | redo | reload | glance_at_example

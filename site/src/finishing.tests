@@ -1,6 +1,9 @@
 import json
 import test_tabs { BrowserTab, css, open_tab }
-import ./page_helpers { contrast_rows, faint_pairs, handed_over, open_dark_theme, open_form, open_step, open_yellow, show_screens_in, take_first_repair, take_last_repair }
+import ./page_helpers {
+  contrast_rows, faint_pairs, handed_over, open_dark_theme, open_form, open_step, open_yellow,
+  reopen_form, show_screens_in, take_first_repair, take_last_repair, write_wording_in,
+}
 import ./rules/catalog { Feature, Message }
 import ./rules/intake { Intake }
 
@@ -105,6 +108,22 @@ test "the handoff has a column for each language, and a screen for each feature"
   ]
   expect tab.count(css(".language:not(.print-only) .gallery > svg")) == 4
   expect tab.count(css(".gallery [aria-label='Coupons screen']")) == 0
+}
+
+test "the handoff highlights only wording that isn't the standard, and has a dash for no form" {
+  tab = reopen_form("App")
+  tab.click("Offer English")
+  open_step(tab, "Wording")
+  for (language, typed) in [("Polish", "Dodaj"), ("English", "Buy")] {
+    write_wording_in(tab, language)
+    tab.type("Add button", typed)
+  }
+
+  tab.click("Finish")
+  expect tab.texts(css(".wording mark")) == ["Buy"]
+  expect tab.texts(css(".wording th")) == ["Message", "Form", "Polish", "English"]
+  expect tab.texts(css(".wording tbody tr:nth-child(4) td"))
+    == ["Dishes on the menu", "few", `{count} dania`, "—"]
 }
 
 test "a kept yellow is handed over with its ink and its outline" {

@@ -20,6 +20,14 @@ pub fn open_form(step: Str, choices: [Str] = []) -> BrowserTab {
   tab
 }
 
+// The same just after a reload, so that there's nothing to undo and no notice on show.
+pub fn reopen_form(step: Str) -> BrowserTab {
+  tab = open_form("App")
+  tab.reload()
+  open_step(tab, step)
+  tab
+}
+
 // The form's colors, with a yellow brand that has dark words on it.
 pub fn open_yellow(choices: [Str] = []) -> BrowserTab {
   tab = open_form("Colors", choices: choices)

@@ -1,6 +1,9 @@
 import random
 import test_tabs { BrowserTab, css, wait }
-import ../page_helpers { choose_strict_limit, faint_pairs, handed_over, open_example, open_form, open_step, open_yellow, repairs_of, stored_draft, take_first_repair, verdict }
+import ../page_helpers {
+  choose_strict_limit, faint_pairs, handed_over, open_example, open_form, open_step, open_yellow,
+  reopen_form, repairs_of, stored_draft, take_first_repair, verdict,
+}
 
 with test_tabs
 
@@ -159,9 +162,7 @@ test "an outline's ink is checked in place of its fill, and pressing it opens th
 
 // Only a real browser has an undo of its own for fields, and asking for a size moves a test to one.
 fn open_colors_in_chromium() -> BrowserTab {
-  tab = open_form("Colors")
-  tab.reload()
-  open_step(tab, "Colors")
+  tab = reopen_form("Colors")
   _ = tab.bounding_box("Brand color")
   tab
 }

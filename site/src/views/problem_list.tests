@@ -1,5 +1,8 @@
 import test_tabs { css, open_tab }
-import ../page_helpers { details, headlines, labels_on, open_step, show_screens_in, take_first_repair, take_last_repair, verdict }
+import ../page_helpers {
+  details, headlines, labels_on, open_step, reopen_form, repairs_of, show_screens_in,
+  take_first_repair, take_last_repair, verdict,
+}
 
 with test_tabs
 
@@ -20,6 +23,21 @@ test "the example's problems are listed and explained" {
     "“Dodaj do koszyka” needs 93 px, and has 50.",
     `This message takes just {time} for a time of day.`,
   ]
+}
+
+test "a placeholder in a message that takes none is explained" {
+  tab = reopen_form("Wording")
+  tab.type("Add button", `Kup {count}`)
+  expect headlines(tab) == [`{count} doesn’t belong here`]
+  expect details(tab) == ["This message has no placeholders, so it can’t have braces."]
+}
+
+test "a repeated placeholder and a lone brace each have their own headline, and a repair" {
+  (typed, headline) =
+    each((`Daj {total} {total}`, `{total} is repeated`), (`Daj {total`, "A brace has no partner"))
+  tab = reopen_form("Wording")
+  tab.type("Pay button", typed)
+  expect headlines(tab) == [headline] and repairs_of(tab, 1)[0] == `Use “Daj {total}”`
 }
 
 test "one suggested color mends all three of the brand's problems, and can be undone" {

@@ -1,5 +1,9 @@
 import test_tabs { BrowserTab, css, open_tab }
-import ../page_helpers { choose_strict_limit, contrast_rows, details, faint_pairs, handed_over, headlines, labels_on, open_dark_theme, open_form, open_step, open_yellow, repairs_of, take_first_repair, take_repair, verdict, write_wording_in }
+import ../page_helpers {
+  choose_strict_limit, contrast_rows, details, faint_pairs, handed_over, headlines, labels_on,
+  open_dark_theme, open_form, open_step, open_yellow, repairs_of, take_first_repair, take_repair,
+  verdict, write_wording_in,
+}
 
 with test_tabs
 

@@ -1,5 +1,8 @@
 import test_tabs { css, wait }
-import ../page_helpers { handed_over, headlines, labels_on, open_example, open_form, open_step, polish_wording, verdict, write_wording_in }
+import ../page_helpers {
+  handed_over, headlines, labels_on, open_example, open_form, open_step, polish_wording, verdict,
+  write_wording_in,
+}
 
 with test_tabs
 
