@@ -53,7 +53,9 @@ pub live current_problem: Problem? = draft.problems.first_where(
   problem => problem == @pressed_problem and places.is_in_view(problem, @preview)
 )
 
-pub live outlined: List<Spot> = if @current_problem is some(problem) {
+// The places that have a ring round them: those of the current problem, or else of the current
+// field.
+pub live ringed: List<Spot> = if @current_problem is some(problem) {
   spoiled_spots(draft.intake, problem)
 } else {
   spots = @current_field.map(spots_filled_by) else []

@@ -21,10 +21,10 @@ test "a pin leads to its field, where the problem can be typed away" {
   tab = open_tab("/")
   tab.click("Problem 6 on Delivery")
   expect tab.is_focused("Arrival time")
-  expect tab.count(css("#screen-delivery .problem-outline")) == 1
+  expect tab.count(css("#screen-delivery .problem-ring")) == 1
   tab.type("Arrival time", `Pierogi o {time}`)
   expect pins_in(tab, "delivery") == ["1", "2", "3"]
-  expect tab.count(css("#screen-delivery .problem-outline")) == 0
+  expect tab.count(css("#screen-delivery .problem-ring")) == 0
 }
 
 test "a problem in the list brings back its language and its count" {
@@ -39,14 +39,14 @@ test "a problem in the list brings back its language and its count" {
   expect tab.value("Dishes on the menu, many") == `{count} pierogów`
 }
 
-test "a contrast problem is outlined wherever its colors meet" {
+test "a contrast problem is ringed wherever its colors meet" {
   tab = open_tab("/")
   tab.click("Edit problem 3")
   expect tab.is_focused("Brand color")
 
   // The menu has two prices, two buttons, and a tab's icon and title.
-  expect tab.count(css("#screen-menu .problem-outline")) == 6
-  expect tab.count(css("#screen-stamps .problem-outline")) == 0
+  expect tab.count(css("#screen-menu .problem-ring")) == 6
+  expect tab.count(css("#screen-stamps .problem-ring")) == 0
 }
 
 test "the screens follow the form that's being written" {

@@ -12,16 +12,16 @@ function bareScreens() {
   return boxes;
 }
 
-// Presses each problem's close-up, and notes what the page then outlines.
+// Presses each problem's close-up, and notes what the page then rings.
 async function checkedPlaces() {
   const places = [];
   for (const problem of document.querySelectorAll(".problem")) {
     problem.querySelector(".close-up").click();
     while (!problem.classList.contains("current")) await new Promise(requestAnimationFrame);
     const pair = problem.querySelector("h3 span:last-child").textContent.split(" is too faint on ");
-    for (const outline of document.querySelectorAll(".phone .problem-outline")) {
-      const area = ["x", "y", "width", "height"].map((name) => Number(outline.getAttribute(name)));
-      places.push({ screen: outline.closest("figure").id, pair, area });
+    for (const ring of document.querySelectorAll(".phone .problem-ring")) {
+      const area = ["x", "y", "width", "height"].map((name) => Number(ring.getAttribute(name)));
+      places.push({ screen: ring.closest("figure").id, pair, area });
     }
   }
   return places;

@@ -2,7 +2,7 @@
 """Compares the colors that touch in Chromium's pixels with the places that the page checks.
 
 The draft has twelve colors that are all too alike, so each place where the page thinks that two of
-them meet is a problem, which it will outline. Nothing here knows the layouts.
+them meet is a problem, which it will ring. Nothing here knows the layouts.
 """
 import functools, http.server, json, os, pathlib, shutil, signal, subprocess, sys
 import tempfile, threading, time

@@ -19,7 +19,7 @@ pub spec fn changes_pass(intake: Intake, suggested: Scheme) -> Bool {
   every meeting in meetings {
     pair = meeting.pair
     is_untouched = meeting.happens_in(intake.scheme)
-      and suggested.color(pair.ink) == intake.scheme.color(pair.ink)
+      and suggested.color(pair.figure) == intake.scheme.color(pair.figure)
       and suggested.color(pair.ground) == intake.scheme.color(pair.ground)
     if intake.is_enabled(meeting.feature) and meeting.happens_in(suggested) {
       is_untouched or suggested.passes(pair, intake.limit)
@@ -49,7 +49,7 @@ pub spec fn is_repair(intake: Intake, pair: Pair, suggested: Scheme) -> Bool {
 fn is_settled(intake: Intake, changed: Scheme, to_mend: Pair, pair: Pair) -> Bool {
   changed.passes(pair, intake.limit)
     or (pair != to_mend
-      and changed.color(pair.ink) == intake.scheme.color(pair.ink)
+      and changed.color(pair.figure) == intake.scheme.color(pair.figure)
       and changed.color(pair.ground) == intake.scheme.color(pair.ground))
 }
 
@@ -93,10 +93,10 @@ pub spec fn changes_only(intake: Intake, role: Role, suggested: Scheme) -> Bool 
 
 // The pair is words on their fill, and black or white would pass wherever those words are used.
 pub spec fn can_be_plain(intake: Intake, pair: Pair) -> Bool {
-  (pair.ink, pair.ground) is (:on_brand, :brand) | (:on_accent, :accent) | (:stamp, :stamp_card)
+  (pair.figure, pair.ground) is (:on_brand, :brand) | (:on_accent, :accent) | (:stamp, :stamp_card)
     and every other in used_pairs(intake) {
-      if other.has(pair.ink) {
-        intake.scheme.with_color(pair.ink, plainest_on(intake.scheme.color(pair.ground)))
+      if other.has(pair.figure) {
+        intake.scheme.with_color(pair.figure, plainest_on(intake.scheme.color(pair.ground)))
           .passes(other, intake.limit)
       }
     }
@@ -108,8 +108,8 @@ spec fn plainest_on(fill: Solid) -> Solid {
 
 // The words are black or white, and every other color, ink and outline is as it was.
 pub spec fn makes_plain(intake: Intake, pair: Pair, suggested: Scheme) -> Bool {
-  suggested.own_color(pair.ink) == plainest_on(intake.scheme.color(pair.ground))
-    and changes_only(intake, pair.ink, suggested)
+  suggested.own_color(pair.figure) == plainest_on(intake.scheme.color(pair.ground))
+    and changes_only(intake, pair.figure, suggested)
     and suggested.is_drawn_like(intake.scheme)
 }
 
@@ -162,9 +162,9 @@ fn recolorings(intake: Intake, pair: Pair) -> List<Scheme> {
   }
 
   pairs = used_pairs(intake)
-  Pair { ink, ground } = intake.scheme.named(pair)
+  Pair { figure, ground } = intake.scheme.named(pair)
   var found = List<Scheme>()
-  if with_shade(intake.scheme, ink, pairs, intake.limit) is some(changed) { found.push(changed) }
+  if with_shade(intake.scheme, figure, pairs, intake.limit) is some(changed) { found.push(changed) }
 
   if with_shade(intake.scheme, ground, pairs, intake.limit) is some(changed) { found.push(changed) }
 
@@ -220,11 +220,11 @@ fn with_plain_words(intake: Intake, pair: Pair) -> Scheme? {
     is_recoloring(intake, pair, plain) and makes_plain(intake, pair, plain)
   }
 
-  if words_on(pair.ground) != pair.ink { return none }
+  if words_on(pair.ground) != pair.figure { return none }
   fill = intake.scheme.color(pair.ground)
   color = if contrast_between(white, fill) > contrast_between(black, fill) { white } else { black }
-  plain = intake.scheme.with_color(pair.ink, color)
-  own_pairs = used_pairs(intake).filter(other => other.has(pair.ink))
+  plain = intake.scheme.with_color(pair.figure, color)
+  own_pairs = used_pairs(intake).filter(other => other.has(pair.figure))
   if own_pairs.all(other => plain.passes(other, intake.limit)) { plain } else { none }
 }
 
@@ -234,8 +234,8 @@ fn with_fill_and_words(intake: Intake, pair: Pair) -> Scheme? {
   claim if result is some(changed) { is_recoloring(intake, pair, changed) }
 
   (scheme, pairs, limit) = (intake.scheme, used_pairs(intake), intake.limit)
-  Pair { ink, ground } = scheme.named(pair)
-  fill = if words_on(ink) is none { ground } else { ink }
+  Pair { figure, ground } = scheme.named(pair)
+  fill = if words_on(figure) is none { ground } else { figure }
   words = try words_on(fill)
   shaded = try with_shade(scheme, fill, pairs.filter(other => not other.has(words)), limit)
   with_shade(shaded, words, pairs, limit)
@@ -375,7 +375,7 @@ pub fn alternatives(intake: Intake, pair: Pair) -> List<Scheme> {
   for proposed in proposals(intake.scheme, pairs, intake.limit) {
     invariant every changed in found { is_repair(intake, pair, changed) }
 
-    for first in [named.ink, named.ground] {
+    for first in [named.figure, named.ground] {
       if with_part_of(intake, proposed, first, named, pairs) is some(changed) {
         proof recoloring_repairs(intake, pair, changed)
         found.push(changed)
@@ -407,8 +407,8 @@ fn with_part_of(
     changed.set_color(changed.source(next), proposed.color(next))
     failing =
       pairs.first_where(other => not is_settled(intake, changed, pair, other)) else return changed
-    is_ink_taken = changed.color(failing.ink) == proposed.color(failing.ink)
-    next = if is_ink_taken { failing.ground } else { failing.ink }
+    is_figure_taken = changed.color(failing.figure) == proposed.color(failing.figure)
+    next = if is_figure_taken { failing.ground } else { failing.figure }
   }
 
   none

@@ -3,7 +3,7 @@ import ./clients { palette_of, scattered }
 import ./examples
 import ./outline_repair { kept_fill }
 
-const price = Pair { ink: :brand, ground: :card }
+const price = Pair { figure: :brand, ground: :card }
 
 fn lowest_ratio(scheme: Scheme, intake: Intake, role: Role) -> F64 {
   var lowest = 21.0
@@ -30,7 +30,7 @@ test "an orange that's too pale stays orange, and goes only as dark as all of it
 test "either color of a pair may be the one to change, and the smaller change comes first" {
   var intake = Intake { ..Intake.blank(), extras: [:loyalty] }
   intake.scheme.stamp = rgb(0x8a7a50)
-  suggestions = suggest(intake, Pair { ink: :stamp, ground: :stamp_card })
+  suggestions = suggest(intake, Pair { figure: :stamp, ground: :stamp_card })
   expect suggestions[0] == intake.scheme.with_color(:stamp, white)
   expect suggestions[1..].map(suggested => changed_roles(intake.scheme, suggested))
     == [[:stamp], [:stamp_card]]
@@ -52,7 +52,7 @@ table Filled | role: Role  | words: Role | grounds: List<Role> {
 }
 
 fn one_color_can_mend(intake: Intake, pair: Pair) -> Bool {
-  [pair.ink, pair.ground].any(role => {
+  [pair.figure, pair.ground].any(role => {
     own_pairs = used_pairs(intake).filter(other => other.has(role))
     shades_of(intake.scheme.color(role)).any(shade => {
       own_pairs.all(own => intake.scheme.with_color(role, shade).passes(own, intake.limit))
@@ -80,7 +80,7 @@ fn check_suggestions(intake: Intake, fill: Filled) -> Int {
 
       // The client loses no more of the color than the limit asks, give or take one shade.
       expect fill.grounds.any(ground => {
-        first.contrast(Pair { ink: fill.role, ground }) < needed * 1.05
+        first.contrast(Pair { figure: fill.role, ground }) < needed * 1.05
       })
 
       checked += 1
@@ -166,7 +166,10 @@ fn ink_that_keeps(intake: Intake, fill: Fill) -> Solid? {
 
 // The ticket's words again: these words lie on nothing but their fill.
 fn plain_color_for(intake: Intake, pair: Pair) -> Solid? {
-  if not Filled.all.any(fill => pair == Pair { ink: fill.words, ground: fill.role }) { return none }
+  if not Filled.all.any(fill => pair == Pair { figure: fill.words, ground: fill.role }) {
+    return none
+  }
+
   ground = intake.scheme.color(pair.ground)
   with_black = contrast_between(rgb(0x000000), ground)
   with_white = contrast_between(rgb(0xffffff), ground)
@@ -180,7 +183,7 @@ test "a faint fill is first offered an outline, faint words on one black or whit
   intake = palette_of(seed)
   for pair in failing_pairs(intake) {
     var expected = recolorings(intake, pair)
-    fill = Fill.all.first_where(it => it.role == pair.ink)
+    fill = Fill.all.first_where(it => it.role == pair.figure)
     if fill is some(faint) and ink_that_keeps(intake, faint) is some(ink) {
       var kept = intake.scheme.with_color(faint.ink, ink)
       kept.set_outlined(faint, true)
@@ -190,7 +193,7 @@ test "a faint fill is first offered an outline, faint words on one black or whit
     expect expected.count(it => kept_fill(intake.scheme, it) is not none)
       == expected.size - recolorings(intake, pair).size
     if plain_color_for(intake, pair) is some(color) {
-      plain = intake.scheme.with_color(pair.ink, color)
+      plain = intake.scheme.with_color(pair.figure, color)
       expected = [plain] + expected.filter(other => other != plain)
     }
 
@@ -203,7 +206,7 @@ test "on a gray fill, black or white is left out only at 7:1, from #5A5A5A to #9
   var intake = Intake { ..Intake.blank(), extras: Feature.all, limit }
   for level in 0..=0xff {
     intake.scheme.set_color(fill.role, rgb(u32(level * 0x010101)))
-    offered = with_plain_words(intake, Pair { ink: fill.words, ground: fill.role })
+    offered = with_plain_words(intake, Pair { figure: fill.words, ground: fill.role })
     expect offered.map(plain => plain.color(fill.words))
       == if limit == :strict and 0x5a <= level <= 0x94 {
         none

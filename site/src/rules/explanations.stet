@@ -13,7 +13,7 @@ pub fn headline(problem: Problem) -> Text {
   match problem {
     :no_name => "The app has no name"
     :long_name => "The name doesn’t fit"
-    :low_contrast(pair) => "{pair.ink.title} is too faint on {pair.ground.title}"
+    :low_contrast(pair) => "{pair.figure.title} is too faint on {pair.ground.title}"
     :too_wide(_) => "A label doesn’t fit"
     :faulty(line, fault) => fault_headline(line, fault)
   }

@@ -88,7 +88,7 @@ pub fn Handoff.roles(self) -> List<Role> {
     result.has(role) == any meeting in meetings {
       @features.has(meeting.feature)
         and meeting.pair_in(@scheme) is some(pair)
-        and (pair.ink == role or pair.ground == role)
+        and (pair.figure == role or pair.ground == role)
     }
   }
 

@@ -53,7 +53,7 @@ pub fn write(handoff: Handoff) -> Text {
     locked: handoff.locked_roles().map(role => Text(role.name)),
     contrast_limit: handoff.limit.title,
     contrast: handoff.pairs.map(pair => Contrast {
-      color: pair.ink.name,
+      color: pair.figure.name,
       against: pair.ground.name,
       ratio: write_ratio(handoff.scheme.contrast(pair)),
     }),

@@ -134,10 +134,10 @@ pub fn panels_behind(pieces: [Piece], index: Size) -> List<Piece> {
 // The colors that a piece meets and has to stand out from.
 pub fn pairs_at(pieces: [Piece], index: Size) -> List<Pair> {
   piece = pieces[index]
-  ink = piece.color else return []
+  figure = piece.color else return []
   var pairs = List<Pair>()
   for below in panels_behind(pieces, index) {
-    pair = Pair { ink, ground: below.color else continue }
+    pair = Pair { figure, ground: below.color else continue }
     if piece.shape is :panel(_) and may_blend(pair) { continue }
     if not pairs.has(pair) { pairs.push(pair) }
   }
@@ -148,7 +148,7 @@ pub fn pairs_at(pieces: [Piece], index: Size) -> List<Pair> {
 // Two panels of one color make a single shape. Cards and the background are meant to be alike, and
 // nothing is read from the edge between them, or from that between a fill and its ink.
 fn may_blend(pair: Pair) -> Bool {
-  pair.ink == pair.ground
+  pair.figure == pair.ground
     or (pair.has(:card) and pair.has(:background))
     or Fill.all.any(fill => pair.has(fill.role) and pair.has(fill.ink))
 }

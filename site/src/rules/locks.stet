@@ -48,7 +48,7 @@ pub fn allowed_suggestions(intake: Intake, pair: Pair) -> List<Scheme> {
     result.first() is some(first) and keeps_fill(intake, fill, first)
   }
 
-  claim if can_be_plain(intake, pair) and not intake.is_locked(pair.ink) {
+  claim if can_be_plain(intake, pair) and not intake.is_locked(pair.figure) {
     result.first() is some(first) and makes_plain(intake, pair, first)
   }
 

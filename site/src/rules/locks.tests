@@ -43,7 +43,7 @@ fn split_theme() -> Intake {
   intake
 }
 
-const heading = Pair { ink: :text, ground: :background }
+const heading = Pair { figure: :text, ground: :background }
 
 test "locked colors that fail elsewhere don't stand in a repair's way" {
   intake = Intake { ..split_theme(), locked: [:stamp_card, :stamp] }

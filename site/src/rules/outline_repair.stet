@@ -6,7 +6,7 @@ import ./screens { Meeting, meetings }
 
 // The fill that's too faint on what lies around it, if that's the trouble with this pair.
 pub fn faint_fill(pair: Pair) -> Fill? {
-  if pair.ground is :background | :card { pair.ink.as_fill() } else { none }
+  if pair.ground is :background | :card { pair.figure.as_fill() } else { none }
 }
 
 // The scheme with a fill outlined in this ink, and nothing else changed.
@@ -48,7 +48,7 @@ pub spec fn keeps_fill(intake: Intake, fill: Fill, suggested: Scheme) -> Bool {
 
 // Keeps a faint fill and the words on it, and leaves it to the ink to stand out.
 pub fn with_outline(intake: Intake, pair: Pair, fill: Fill) -> Scheme? {
-  require pair.ink == fill.role
+  require pair.figure == fill.role
   claim (result is not none) == (has_passing_ink(intake, fill) or has_shade_for_ink(intake, fill))
   claim if result is some(outlined) {
     is_repair(intake, pair, outlined) and keeps_fill(intake, fill, outlined)
@@ -92,7 +92,7 @@ proof fn same_pairs(intake: Intake, a: Scheme, b: Scheme) {
 }
 
 proof fn outline_repairs(intake: Intake, pair: Pair, fill: Fill, ink: Solid) {
-  require pair.ink == fill.role and passes_as_ink(intake, fill, ink)
+  require pair.figure == fill.role and passes_as_ink(intake, fill, ink)
 
   spec outlined = outlined_in(intake.scheme, fill, ink)
   claim is_repair(intake, pair, outlined)

@@ -31,7 +31,7 @@ pub fn Field.title(self) -> Text {
 pub fn field_of(problem: Problem) -> Field {
   match problem {
     :no_name | :long_name => :name
-    :low_contrast(pair) => :color(pair.ink)
+    :low_contrast(pair) => :color(pair.figure)
     :faulty(line, _) | :too_wide(line) => :wording(line)
   }
 }

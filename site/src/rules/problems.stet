@@ -304,7 +304,7 @@ pub proof fn disabled_features_never_block(before: Intake, after: Intake) {
   require every meeting in meetings {
     if after.is_enabled(meeting.feature) and meeting.happens_in(after.scheme) {
       meeting.happens_in(before.scheme)
-        and after.scheme.color(meeting.pair.ink) == before.scheme.color(meeting.pair.ink)
+        and after.scheme.color(meeting.pair.figure) == before.scheme.color(meeting.pair.figure)
         and after.scheme.color(meeting.pair.ground) == before.scheme.color(meeting.pair.ground)
     }
   }

@@ -53,8 +53,8 @@ test "a label is measured with its placeholders filled, and not as it's typed" {
 test "contrast is judged by the chosen limit" {
   var intake = named()
   intake.scheme.muted = rgb(0x767676)  // This has 4.54:1 on white, and less on the background.
-  on_background = Problem.low_contrast(Pair { ink: :muted, ground: :background })
-  on_card = Problem.low_contrast(Pair { ink: :muted, ground: :card })
+  on_background = Problem.low_contrast(Pair { figure: :muted, ground: :background })
+  on_card = Problem.low_contrast(Pair { figure: :muted, ground: :card })
   expect problems_in(Intake { ..intake, limit: :basic }) == []
   expect problems_in(intake) == [on_background]
   expect problems_in(Intake { ..intake, limit: :strict }) == [on_background, on_card]
@@ -71,7 +71,7 @@ test "a disabled feature's problems wait until it's switched on" {
   intake.scheme.stamp = intake.scheme.stamp_card
   intake.type_in(polish(:reward_button), `{oops}`)
   expected: List<Problem> = [
-    :low_contrast(Pair { ink: :stamp, ground: :stamp_card }),
+    :low_contrast(Pair { figure: :stamp, ground: :stamp_card }),
     :faulty(polish(:reward_button), :unknown("oops")),
   ]
 

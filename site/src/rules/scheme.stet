@@ -164,17 +164,18 @@ pub fn Scheme.usage(self, role: Role) -> Str {
   if role.as_fill() is some(fill) and not @follows(fill.ink) { fill.shapes } else { role.usage }
 }
 
-// Two colors that meet: `ink` is drawn on `ground`.
-pub data Pair { ink: Role, ground: Role }
+// Two colors that meet: `figure` is drawn on `ground`. It may be words, an icon or a whole shape.
+pub data Pair { figure: Role, ground: Role }
 
-pub fn Pair.has(self, role: Role) -> Bool { @ink == role or @ground == role }
+pub fn Pair.has(self, role: Role) -> Bool { @figure == role or @ground == role }
 
 // The pair as the client knows it, with each ink that follows named for its fill.
 pub fn Scheme.named(self, pair: Pair) -> Pair {
-  claim not @follows(result.ink) and not @follows(result.ground)
-  claim @color(result.ink) == @color(pair.ink) and @color(result.ground) == @color(pair.ground)
+  claim not @follows(result.figure) and not @follows(result.ground)
+  claim @color(result.figure) == @color(pair.figure)
+    and @color(result.ground) == @color(pair.ground)
 
-  Pair { ink: @source(pair.ink), ground: @source(pair.ground) }
+  Pair { figure: @source(pair.figure), ground: @source(pair.ground) }
 }
 
 pub table Limit | ratio: F64 | title: Str | summary: Str {
@@ -200,7 +201,7 @@ pub fn contrast_between(a: Solid, b: Solid) -> F64 {
 }
 
 pub fn Scheme.contrast(self, pair: Pair) -> F64 {
-  contrast_between(@color(pair.ink), @color(pair.ground))
+  contrast_between(@color(pair.figure), @color(pair.ground))
 }
 
 pub fn Scheme.passes(self, pair: Pair, limit: Limit) -> Bool { @contrast(pair) >= limit.ratio }

@@ -1,8 +1,8 @@
 import random
 
-fn ratio_of(ink: u32, ground: u32) -> Text {
-  scheme = Scheme { ..plain_scheme, text: rgb(ink), card: rgb(ground) }
-  write_ratio(scheme.contrast(Pair { ink: :text, ground: :card }))
+fn ratio_of(figure: u32, ground: u32) -> Text {
+  scheme = Scheme { ..plain_scheme, text: rgb(figure), card: rgb(ground) }
+  write_ratio(scheme.contrast(Pair { figure: :text, ground: :card }))
 }
 
 test "contrast agrees with WCAG's well-known cases" {
@@ -24,11 +24,11 @@ fn wcag_luminance(color: u32) -> F64 {
   total
 }
 
-fn expect_wcag(ink: u32, ground: u32) {
-  (first, second) = (wcag_luminance(ink) + 0.05, wcag_luminance(ground) + 0.05)
+fn expect_wcag(figure: u32, ground: u32) {
+  (first, second) = (wcag_luminance(figure) + 0.05, wcag_luminance(ground) + 0.05)
   expected = max(first, second) / min(first, second)
-  scheme = Scheme { ..plain_scheme, text: rgb(ink), card: rgb(ground) }
-  pair = Pair { ink: :text, ground: :card }
+  scheme = Scheme { ..plain_scheme, text: rgb(figure), card: rgb(ground) }
+  pair = Pair { figure: :text, ground: :card }
   expect (scheme.contrast(pair) - expected).abs() < 1e-9
   expect scheme.passes(pair, :basic) == (expected >= 3.0)
   expect scheme.passes(pair, :standard) == (expected >= 4.5)
@@ -64,14 +64,14 @@ test "a near miss is never rounded up to the limit" {
 }
 
 test "colors within a hair of a limit fall on the right side of it" {
-  (ink, ground, expected) = each(
+  (figure, ground, expected) = each(
     (u32(0x989a30), u32(0xffffff), "2.99:1"),
     (0xbb17fe, 0xffffff, "4.49:1"),
     (0x632ce3, 0xffffff, "6.99:1"),
     (0x786f94, 0x000000, "4.50:1"),
   )
-  expect ratio_of(ink, ground) == expected
-  expect_wcag(ink, ground)
+  expect ratio_of(figure, ground) == expected
+  expect_wcag(figure, ground)
 }
 
 test "a color can be written in several ways" {

@@ -39,8 +39,11 @@ pub data Meeting { spot: Spot, feature: Feature, pair: Pair, is_outline: Bool }
 
 // An outline meets what's around a shape in place of its fill.
 pub fn Meeting.happens_in(self, scheme: Scheme) -> Bool {
-  if @is_outline and @pair.ink.inked_fill() is some(fill) { return scheme.is_outlined(fill.role) }
-  not scheme.is_outlined(@pair.ink)
+  if @is_outline and @pair.figure.inked_fill() is some(fill) {
+    return scheme.is_outlined(fill.role)
+  }
+
+  not scheme.is_outlined(@pair.figure)
 }
 
 // The two colors that meet here, by the names that they have in this scheme.

@@ -8,7 +8,7 @@ fn pairs_in(feature: Feature, scheme: Scheme = plain_scheme) -> List<Text> {
   names = meetings
     .filter(meeting => meeting.feature == feature)
     .filter_map(meeting => meeting.pair_in(scheme))
-    .map(pair => "{pair.ink.name}/{pair.ground.name}")
+    .map(pair => "{pair.figure.name}/{pair.ground.name}")
   Set.of(names).keys().sorted()
 }
 
@@ -51,8 +51,8 @@ test "an outline meets just what its fill would have, and the fill then meets on
   bare = pairs_in(feature, scheme: scheme)
   scheme.set_outlined(fill, true)
   renamed = bare.map(pair => {
-    (ink, ground) = pair.cut('/')
-    "{if ink == fill.role.name { fill.ink.name } else { ink }}/{ground else ""}"
+    (figure, ground) = pair.cut('/')
+    "{if figure == fill.role.name { fill.ink.name } else { figure }}/{ground else ""}"
   })
 
   expect pairs_in(feature, scheme: scheme) == Set.of(renamed).keys().sorted()
@@ -89,15 +89,15 @@ test "the stamp card's colors are used by loyalty alone" {
 
 // So black or white passes everywhere if it passes on the fill.
 test "the words on a fill meet nothing but that fill" {
-  (ink, ground) = each((Role.on_brand, Role.brand), (:on_accent, :accent), (:stamp, :stamp_card))
+  (figure, ground) = each((Role.on_brand, Role.brand), (:on_accent, :accent), (:stamp, :stamp_card))
   for meeting in meetings {
-    if meeting.pair.has(ink) { expect meeting.pair == Pair { ink, ground } }
+    if meeting.pair.has(figure) { expect meeting.pair == Pair { figure, ground } }
   }
 }
 
 test "a deep color only meets a pale one, and the agency's colors pass the strict limit" {
   for meeting in meetings {
-    expect meeting.pair.ink.is_deep != meeting.pair.ground.is_deep
+    expect meeting.pair.figure.is_deep != meeting.pair.ground.is_deep
     expect plain_scheme.passes(meeting.pair, :strict)
   }
 

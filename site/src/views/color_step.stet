@@ -141,7 +141,9 @@ view ColorField(role: Role, pairs: List<Pair>) {
       if role.inked_fill() is some(fill) { <FollowSwitch fill={fill}/> }
     </div>
     <ul>
-      for pair in pairs key (pair.ink.name, pair.ground.name) { <Ratio pair={pair} role={role}/> }
+      for pair in pairs key (pair.figure.name, pair.ground.name) {
+        <Ratio pair={pair} role={role}/>
+      }
     </ul>
   </div>
 }
@@ -209,13 +211,13 @@ view Ratio(pair: Pair, role: Role) {
     <span
       class="sample"
       aria-hidden="true"
-      style.color={scheme.color(pair.ink)}
+      style.color={scheme.color(pair.figure)}
       style.background-color={scheme.color(pair.ground)}
     >
       "Aa"
     </span>
     <span class="ratio">
-      "{if pair.ink == role { pair.ground.title } else { pair.ink.title }} {write_ratio(scheme.contrast(pair))}"
+      "{if pair.figure == role { pair.ground.title } else { pair.figure.title }} {write_ratio(scheme.contrast(pair))}"
     </span>
     if draft.number_of(:low_contrast(pair)) is some(number) {
       <button

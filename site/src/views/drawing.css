@@ -17,6 +17,6 @@
 rect, text, .filled { fill: currentColor }
 .bold { font-weight: 700 }
 
-.outline { fill: none; stroke: #4a3fc7; stroke-width: 1.5; pointer-events: none }
-.outline.problem-outline { stroke: var(--flag) }
-.outline.halo { stroke: white; stroke-width: 3.5 }
+.ring { fill: none; stroke: #4a3fc7; stroke-width: 1.5; pointer-events: none }
+.ring.problem-ring { stroke: var(--flag) }
+.ring.halo { stroke: white; stroke-width: 3.5 }

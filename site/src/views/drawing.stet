@@ -123,13 +123,13 @@ table drawing_of(glyph: Glyph) -> icons.Drawing {
   :stamp(_) => icons.star
 }
 
-// Rings a piece. The white line under the colored one lets it show on any color.
-pub view Outline(area: Area, is_problem: Bool) {
+// Points out a piece. The white line under the colored one lets it show on any color.
+pub view Ring(area: Area, is_problem: Bool) {
   for is_halo in [true, false] {
     <rect
-      class="outline"
+      class="ring"
       class.halo={is_halo}
-      class.problem-outline={is_problem and not is_halo}
+      class.problem-ring={is_problem and not is_halo}
       x={area.x - 2}
       y={area.y - 1}
       width={area.width + 4}

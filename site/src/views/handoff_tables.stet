@@ -12,7 +12,7 @@ pub ContrastRow is fields.Fields
 
 pub view ContrastTable(handoff: Handoff) {
   live rows = handoff.pairs.map(pair => ContrastRow {
-    color: pair.ink.title,
+    color: pair.figure.title,
     against: pair.ground.title,
     ratio: handoff.scheme.contrast(pair),
   })

@@ -6,7 +6,7 @@ import ../rules/pins { pins_on }
 import ../rules/places { field_behind, spoiled_spots }
 import ../rules/screens { Screen }
 import ../viewing
-import ./drawing { Drawing, Outline, whole_screen }
+import ./drawing { Drawing, Ring, whole_screen }
 
 pub view Phone(screen: Screen) {
   // This includes those in other languages and forms, which have no pin just now.
@@ -29,8 +29,8 @@ pub view Phone(screen: Screen) {
           }
         }
       >
-        for spot in viewing.outlined.filter(spot => spot.screen == screen) key spot.index {
-          <Outline area={spot.piece().area} is_problem={viewing.current_problem is not none}/>
+        for spot in viewing.ringed.filter(spot => spot.screen == screen) key spot.index {
+          <Ring area={spot.piece().area} is_problem={viewing.current_problem is not none}/>
         }
       </Drawing>
       for pin in pins_on(screen, draft.intake, draft.problems, viewing.preview) {

@@ -8,7 +8,7 @@ import ../rules/places { clearest, field_of, revealing, spoiled_spots }
 import ../rules/problems { Problem }
 import ../rules/screens { Spot }
 import ../viewing
-import ./drawing { Drawing, Outline }
+import ./drawing { Drawing, Ring }
 import ./repair_buttons { RepairButtons }
 
 const close_up_height = 46
@@ -74,7 +74,7 @@ view CloseUp(problem: Problem, spot: Spot) {
       window={at(0, top, screen_width, close_up_height)}
       aria-hidden="true"
     >
-      <Outline area={area} is_problem={true}/>
+      <Ring area={area} is_problem={true}/>
     </Drawing>
   </button>
 }

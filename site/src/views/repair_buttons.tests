@@ -38,7 +38,7 @@ test "a currency that's typed after the total is a problem like any other" {
   open_step(tab, "App")
   tab.click("Problem 1 on Basket")
   expect tab.is_focused("Pay button")
-  expect tab.count(css("#screen-basket .problem-outline")) == 1
+  expect tab.count(css("#screen-basket .problem-ring")) == 1
   expect repairs_of(tab, 1)[0] == `Use “Płacę {total}!”`
   tab.type("Pay button", `{total} złóż zamówienie`)
   expect verdict(tab) == "No problems"
