@@ -198,18 +198,10 @@ fn with_shade(scheme: Scheme, role: Role, pairs: [Pair], limit: Limit) -> Scheme
   own_pairs = pairs.filter(pair => pair.has(role))
   for shade in shades_of(scheme.color(role)) {
     changed = scheme.with_color(role, shade)
-    if own_pairs.all(pair => changed.passes(pair, limit)) { return changed }
+    if changed.passes_all(own_pairs, limit) { return changed }
   }
 
   none
-}
-
-// The color that's there only to be read on this one.
-table words_on(fill: Role) -> Role? {
-  :brand      => :on_brand
-  :accent     => :on_accent
-  :stamp_card => :stamp
-  else        => none
 }
 
 // The words on a fill in black or white, whichever stands out more. At the strict limit, a fill may
@@ -220,12 +212,12 @@ fn with_plain_words(intake: Intake, pair: Pair) -> Scheme? {
     is_recoloring(intake, pair, plain) and makes_plain(intake, pair, plain)
   }
 
-  if words_on(pair.ground) != pair.figure { return none }
+  if pair.ground.words() != pair.figure { return none }
   fill = intake.scheme.color(pair.ground)
   color = if contrast_between(white, fill) > contrast_between(black, fill) { white } else { black }
   plain = intake.scheme.with_color(pair.figure, color)
   own_pairs = used_pairs(intake).filter(other => other.has(pair.figure))
-  if own_pairs.all(other => plain.passes(other, intake.limit)) { plain } else { none }
+  if plain.passes_all(own_pairs, intake.limit) { plain } else { none }
 }
 
 // A client is known by a fill and not by the words on it. So the fill moves only as far as its
@@ -235,8 +227,8 @@ fn with_fill_and_words(intake: Intake, pair: Pair) -> Scheme? {
 
   (scheme, pairs, limit) = (intake.scheme, used_pairs(intake), intake.limit)
   Pair { figure, ground } = scheme.named(pair)
-  fill = if words_on(figure) is none { ground } else { figure }
-  words = try words_on(fill)
+  fill = if figure.words() is none { ground } else { figure }
+  words = try fill.words()
   shaded = try with_shade(scheme, fill, pairs.filter(other => not other.has(words)), limit)
   with_shade(shaded, words, pairs, limit)
 }
@@ -303,12 +295,12 @@ fn rebalance(intake: Intake) -> Scheme {
   pairs = used_pairs(intake)
   var best = in_plain_colors(intake.scheme), least = F64.max_value()
   for proposed in proposals(intake.scheme, pairs, intake.limit) {
-    invariant pairs.all(pair => best.passes(pair, intake.limit))
+    invariant best.passes_all(pairs, intake.limit)
 
     moved = distance(intake.scheme, proposed)
     if moved < least
         and proposed.is_drawn_like(intake.scheme)
-        and pairs.all(pair => proposed.passes(pair, intake.limit)) {
+        and proposed.passes_all(pairs, intake.limit) {
       (best, least) = (proposed, moved)
     }
   }
@@ -352,13 +344,13 @@ fn eased(take proposed: Scheme, original: Scheme, pairs: [Pair], limit: Limit) -
     if not original.is_outlined(fill.role) or original.follows(fill.ink) { continue }
     restored = proposed
       .with_color(fill.role, original.color(fill.role))
-      .with_color(fill.words, original.color(fill.words))
-    if pairs.all(pair => restored.passes(pair, limit)) { proposed = restored }
+      .with_color(fill.words(), original.color(fill.words()))
+    if restored.passes_all(pairs, limit) { proposed = restored }
   }
 
   for role in original.own_roles() {
     restored = proposed.with_color(role, original.color(role))
-    if pairs.all(pair => restored.passes(pair, limit)) { proposed = restored }
+    if restored.passes_all(pairs, limit) { proposed = restored }
   }
 
   proposed

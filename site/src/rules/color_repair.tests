@@ -151,8 +151,9 @@ fn failing_pairs(intake: Intake) -> List<Pair> {
   used_pairs(intake).filter(pair => not intake.passes(pair))
 }
 
-// The ticket's words, without the table of meetings: the badge lies on Background and on Cards, and
-// so do Brand's header and buttons. So an outline's ink always meets just those two.
+// A plain model of the outline's ink, which doesn't use the table of meetings. The badge lies on
+// Background and on Cards, and so do Brand's header and buttons, so the ink always meets just those
+// two.
 fn ink_that_keeps(intake: Intake, fill: Fill) -> Solid? {
   scheme = intake.scheme
   var inks = shades_of(scheme.color(fill.role))
@@ -164,7 +165,7 @@ fn ink_that_keeps(intake: Intake, fill: Fill) -> Solid? {
   })
 }
 
-// The ticket's words again: these words lie on nothing but their fill.
+// A plain model of black or white, which knows that these words lie on nothing but their fill.
 fn plain_color_for(intake: Intake, pair: Pair) -> Solid? {
   if not Filled.all.any(fill => pair == Pair { figure: fill.words, ground: fill.role }) {
     return none

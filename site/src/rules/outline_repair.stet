@@ -61,25 +61,21 @@ pub fn with_outline(intake: Intake, pair: Pair, fill: Fill) -> Scheme? {
   pairs = pairs_after(intake, like).filter(other => other.has(fill.ink))
   prove every ink: Solid {
     passes_as_ink(intake, fill, ink)
-      == passes_all(outlined_in(scheme, fill, ink), pairs, intake.limit)
+      == outlined_in(scheme, fill, ink).passes_all(pairs, intake.limit)
   } by {
     same_pairs(intake, like, outlined_in(scheme, fill, ink))
   }
 
   ink = if scheme.own_color(fill.ink) is some(own)
-      and passes_all(outlined_in(scheme, fill, own), pairs, intake.limit) {
+      and outlined_in(scheme, fill, own).passes_all(pairs, intake.limit) {
     own
   } else {
     try shades_of(scheme.color(fill.role))
-      .first_where(shade => passes_all(outlined_in(scheme, fill, shade), pairs, intake.limit))
+      .first_where(shade => outlined_in(scheme, fill, shade).passes_all(pairs, intake.limit))
   }
 
   proof outline_repairs(intake, pair, fill, ink)
   outlined_in(scheme, fill, ink)
-}
-
-fn passes_all(scheme: Scheme, pairs: [Pair], limit: Limit) -> Bool {
-  pairs.all(pair => scheme.passes(pair, limit))
 }
 
 proof fn same_pairs(intake: Intake, a: Scheme, b: Scheme) {

@@ -22,11 +22,21 @@ pub table Role | title: Str    | usage: Str                       | is_deep: Boo
 
 pub Role is Json
 
-// The two colors that a client is known by. Each fills shapes, and leaves thin things to its ink.
-pub table Fill | role: Role | words: Role | ink: Role   | shapes: Str {
-  brand        | :brand     | :on_brand   | :brand_ink  | "Headers and buttons"
-  accent       | :accent    | :on_accent  | :accent_ink | "Badges and coupons"
+// The color that's there only to be read on this one.
+pub table Role.words(self) -> Role? {
+  :brand      => :on_brand
+  :accent     => :on_accent
+  :stamp_card => :stamp
+  else        => none
 }
+
+// The two colors that a client is known by. Each fills shapes, and leaves thin things to its ink.
+pub table Fill | role: Role | ink: Role   | shapes: Str {
+  brand        | :brand     | :brand_ink  | "Headers and buttons"
+  accent       | :accent    | :accent_ink | "Badges and coupons"
+}
+
+pub fn Fill.words(self) -> Role { @role.words() else panic("every fill has words on it") }
 
 pub table Role.as_fill(self) -> Fill? {
   :brand  => :brand
@@ -205,6 +215,10 @@ pub fn Scheme.contrast(self, pair: Pair) -> F64 {
 }
 
 pub fn Scheme.passes(self, pair: Pair, limit: Limit) -> Bool { @contrast(pair) >= limit.ratio }
+
+pub fn Scheme.passes_all(self, pairs: [Pair], limit: Limit) -> Bool {
+  pairs.all(pair => @passes(pair, limit))
+}
 
 // This rounds down, so that a pair which fails 4.5:1 is never said to have it.
 pub fn write_ratio(ratio: F64) -> Text { "{((ratio * 100.0).floor() / 100.0).to_fixed(2)}:1" }

@@ -93,7 +93,7 @@ view Keeping(fill: Fill, scheme: Scheme) {
     }
     <span class="ground" aria-hidden="true" style.background-color={scheme.background}>
       <b
-        style.color={scheme.color(fill.words)}
+        style.color={scheme.color(fill.words())}
         style.background-color={scheme.color(fill.role)}
         style.border-color={scheme.color(fill.ink)}
       >
