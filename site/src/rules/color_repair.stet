@@ -1,78 +1,16 @@
 // Suggests colors. A search proposes shades of the client's own, and a check against every place
 // where they'd be used decides.
-import colors
+import ./color_repair/outline {
+  faint_fill, has_passing_ink, has_shade_for_ink, keeps_fill, with_outline,
+}
+import ./color_repair/shades { black, distance, shades_of, white }
+import ./color_repair/soundness {
+  changes_only, is_recoloring, is_repair, is_settled, recoloring_repairs,
+}
 import ./intake { Intake }
-import ./outline_repair { faint_fill, has_passing_ink, has_shade_for_ink, keeps_fill, with_outline }
 import ./problems { used_pairs }
 import ./scheme { Fill, Limit, Pair, Role, Scheme, Solid, contrast_between, plain_scheme, rgb }
-import ./screens { Meeting, meetings }
-
-const black = rgb(0x000000)
-const white = rgb(0xffffff)
-
-// How many shades lie between black and white.
-const shade_count = 250
-
-// Wherever two colors meet in an enabled feature, either they pass, or they met there before and
-// neither has been changed.
-pub spec fn changes_pass(intake: Intake, suggested: Scheme) -> Bool {
-  every meeting in meetings {
-    pair = meeting.pair
-    is_untouched = meeting.happens_in(intake.scheme)
-      and suggested.color(pair.figure) == intake.scheme.color(pair.figure)
-      and suggested.color(pair.ground) == intake.scheme.color(pair.ground)
-    if intake.is_enabled(meeting.feature) and meeting.happens_in(suggested) {
-      is_untouched or suggested.passes(pair, intake.limit)
-    }
-  }
-}
-
-// The colors that meet once a suggestion is taken.
-pub fn pairs_after(intake: Intake, suggested: Scheme) -> List<Pair> {
-  used_pairs(Intake { ..intake, scheme: suggested })
-}
-
-// The pair is mended, and nothing is too faint that wasn't so before.
-pub spec fn mends_pair(intake: Intake, pair: Pair, suggested: Scheme) -> Bool {
-  every other in pairs_after(intake, suggested) {
-    suggested.passes(other, intake.limit)
-      or (other != pair and used_pairs(intake).has(other) and not intake.passes(other))
-  }
-}
-
-pub spec fn is_repair(intake: Intake, pair: Pair, suggested: Scheme) -> Bool {
-  opaque
-  changes_pass(intake, suggested) and mends_pair(intake, pair, suggested)
-}
-
-// A pair passes, or else it isn't the one to mend and has been left alone.
-fn is_settled(intake: Intake, changed: Scheme, to_mend: Pair, pair: Pair) -> Bool {
-  changed.passes(pair, intake.limit)
-    or (pair != to_mend
-      and changed.color(pair.figure) == intake.scheme.color(pair.figure)
-      and changed.color(pair.ground) == intake.scheme.color(pair.ground))
-}
-
-spec fn is_recoloring(intake: Intake, pair: Pair, changed: Scheme) -> Bool {
-  changed.is_drawn_like(intake.scheme) and every other in used_pairs(intake) {
-    is_settled(intake, changed, intake.scheme.named(pair), other)
-  }
-}
-
-proof fn recoloring_repairs(intake: Intake, pair: Pair, changed: Scheme) {
-  require is_recoloring(intake, pair, changed)
-  claim is_repair(intake, pair, changed)
-
-  prove every role: Role { changed.source(role) == intake.scheme.source(role) }
-  prove every meeting: Meeting {
-    meeting.happens_in(changed) == meeting.happens_in(intake.scheme)
-  }
-
-  prove every meeting: Meeting { meeting.pair_in(changed) == meeting.pair_in(intake.scheme) }
-  prove changes_pass(intake, changed)
-  prove every other in pairs_after(intake, changed) { used_pairs(intake).has(other) }
-  prove mends_pair(intake, pair, changed)
-}
+import ./screens { meetings }
 
 // Some shade of this color passes wherever the color is used.
 pub spec fn has_passing_shade(intake: Intake, role: Role) -> Bool {
@@ -82,12 +20,6 @@ pub spec fn has_passing_shade(intake: Intake, role: Role) -> Bool {
         intake.scheme.with_color(role, shade).passes(pair, intake.limit)
       }
     }
-  }
-}
-
-pub spec fn changes_only(intake: Intake, role: Role, suggested: Scheme) -> Bool {
-  every other: Role {
-    other == role or suggested.own_color(other) == intake.scheme.own_color(other)
   }
 }
 
@@ -233,40 +165,6 @@ fn with_fill_and_words(intake: Intake, pair: Pair) -> Scheme? {
   with_shade(shaded, words, pairs, limit)
 }
 
-// The color itself, and then ever darker and lighter ones of its hue, out to black and white.
-pub fn shades_of(color: Solid) -> List<Solid> {
-  (lightness, a, b) = color.to_oklab()
-  var shades: List<Solid> = [color]
-  for step in 1..shade_count {
-    change = F64(step) / F64(shade_count)
-    if change < lightness {
-      shades.push(faded(lightness - change, a, b, 1.0 - change / lightness))
-    }
-
-    room = 1.0 - lightness
-    if change < room {
-      shades.push(faded(lightness + change, a, b, 1.0 - change / room))
-    }
-  }
-
-  shades + [black, white]
-}
-
-fn faded(lightness: F64, a: F64, b: F64, strength: F64) -> Solid {
-  colors.oklab(lightness, a * strength, b * strength)
-}
-
-// Squaring makes a few small changes cost less than one that loses a color altogether.
-fn distance(from: Scheme, to: Scheme) -> F64 {
-  var total = 0.0
-  for role in from.own_roles() {
-    change = from.color(role).to_oklab().0 - to.color(role).to_oklab().0
-    total += change * change
-  }
-
-  total
-}
-
 type Foolproof = Scheme where meetings.all(meeting => it.passes(meeting.pair, :strict))
 
 // The build fails unless the agency's own colors pass everywhere.
@@ -404,8 +302,4 @@ fn with_part_of(
   }
 
   none
-}
-
-pub fn changed_roles(from: Scheme, to: Scheme) -> List<Role> {
-  Role.all.filter(role => from.own_color(role) != to.own_color(role))
 }

@@ -1,7 +1,8 @@
 import ./catalog { Feature }
 import ./clients { palette_of, scattered }
+import ./color_repair/outline { kept_fill }
 import ./examples
-import ./outline_repair { kept_fill }
+import ./scheme { changed_roles, rgb }
 
 const price = Pair { figure: :brand, ground: :card }
 

@@ -1,11 +1,10 @@
 // Holds color repairs to the client's locks. The search knows nothing of them, and they only rule
 // out some of what it finds. So it can be said which locks are in the way.
-import ./color_repair {
-  alternatives, can_be_plain, changed_roles, has_passing_shade, is_repair, makes_plain, suggest,
-}
+import ./color_repair { alternatives, can_be_plain, has_passing_shade, makes_plain, suggest }
+import ./color_repair/outline { faint_fill, has_passing_ink, has_shade_for_ink, keeps_fill }
+import ./color_repair/soundness { is_repair }
 import ./intake { Intake }
-import ./outline_repair { faint_fill, has_passing_ink, has_shade_for_ink, keeps_fill }
-import ./scheme { Fill, Pair, Role, Scheme }
+import ./scheme { Fill, Pair, Role, Scheme, changed_roles }
 
 pub spec fn keeps_locked_colors(intake: Intake, suggested: Scheme) -> Bool {
   every role in intake.locked { suggested.own_color(role) == intake.scheme.own_color(role) }

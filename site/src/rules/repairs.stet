@@ -1,7 +1,7 @@
 // What the page offers to do about each problem.
 import unicode
 import ./catalog { Line, Message }
-import ./color_repair { changes_pass, mends_pair }
+import ./color_repair/soundness { changes_pass, mends_pair }
 import ./intake { Intake }
 import ./locks { allowed_suggestions, keeps_locked_colors, must_have_repair }
 import ./names { first_letter_or_digit, has_letter_or_digit, has_lettered_ends, is_letter_or_digit }

@@ -169,6 +169,10 @@ pub fn Scheme.is_drawn_like(self, other: Scheme) -> Bool {
   })
 }
 
+pub fn changed_roles(from: Scheme, to: Scheme) -> List<Role> {
+  Role.all.filter(role => from.own_color(role) != to.own_color(role))
+}
+
 // A fill does less once its ink has a color of its own.
 pub fn Scheme.usage(self, role: Role) -> Str {
   if role.as_fill() is some(fill) and not @follows(fill.ink) { fill.shapes } else { role.usage }

@@ -1,13 +1,12 @@
 // The suggested repairs for a problem. Each is made by one press.
 import icons { Icon }
 import ../draft
-import ../rules/color_repair { changed_roles }
+import ../rules/color_repair/outline { kept_fill }
 import ../rules/explanations { reading }
 import ../rules/locks { locks_in_the_way }
-import ../rules/outline_repair { kept_fill }
 import ../rules/problems { Problem }
 import ../rules/repairs { Repair, repairs_for }
-import ../rules/scheme { Fill, Pair, Scheme, hex }
+import ../rules/scheme { Fill, Pair, Scheme, changed_roles, hex }
 import ../rules/standard
 import ../viewing
 

@@ -1,8 +1,9 @@
 // The repair that keeps a client's Brand or Accent, by outlining it in an ink that stands out.
-import ./color_repair { changes_only, changes_pass, is_repair, mends_pair, pairs_after, shades_of }
-import ./intake { Intake }
-import ./scheme { Fill, Limit, Pair, Role, Scheme, Solid }
-import ./screens { Meeting, meetings }
+import ../intake { Intake }
+import ../scheme { Fill, Limit, Pair, Role, Scheme, Solid }
+import ../screens { Meeting, meetings }
+import ./shades { shades_of }
+import ./soundness { changes_only, changes_pass, is_repair, mends_pair, pairs_after }
 
 // The fill that's too faint on what lies around it, if that's the trouble with this pair.
 pub fn faint_fill(pair: Pair) -> Fill? {
