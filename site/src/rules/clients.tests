@@ -4,12 +4,22 @@ import ./catalog { Feature, Line }
 import ./examples
 import ./intake { Intake }
 import ./language { Language }
-import ./scheme { Fill, Limit, Role, rgb }
+import ./scheme { Fill, Limit, Role, Scheme, plain_scheme, rgb }
 import ./template { Part }
 
 // The values of a test's parameters lean toward small numbers, so they're scattered over the
 // colors.
 pub fn scattered(seed: u32) -> scheme.Solid { rgb((seed *% 2654435761) >> 8) }
+
+// Every color is scattered, and both inks follow.
+pub fn scattered_scheme(seed: u32) -> Scheme {
+  var colors = plain_scheme
+  for index, role in plain_scheme.own_roles() {
+    colors.set_color(role, scattered(seed +% u32(index) *% 7919))
+  }
+
+  colors
+}
 
 pub type Entry =
   | name(Text)

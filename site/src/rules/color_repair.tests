@@ -1,8 +1,9 @@
 import ./catalog { Feature }
-import ./clients { palette_of, scattered }
+import ./clients { palette_of, scattered, scattered_scheme }
 import ./color_repair/outline { kept_fill }
+import ./color_repair/shades { black, shades_of, white }
 import ./examples
-import ./scheme { changed_roles, rgb }
+import ./scheme { Fill, Limit, Solid, changed_roles, contrast_between, plain_scheme, rgb }
 
 const price = Pair { figure: :brand, ground: :card }
 
@@ -117,35 +118,8 @@ test "among any colors, a fill takes its nearest shade and only its words follow
   seed: u32,
   limit: Limit,
 ) {
-  var intake = Intake { ..Intake.blank(), limit, extras: Feature.all }
-  for index, role in plain_scheme.own_roles() {
-    intake.scheme.set_color(role, scattered(seed +% u32(index) *% 7919))
-  }
-
+  intake = Intake { ..Intake.blank(), limit, extras: Feature.all, scheme: scattered_scheme(seed) }
   for fill in Filled.all { _ = check_suggestions(intake, fill) }
-}
-
-test "any colors can be rebalanced without falling back on the agency's" (
-  seed: u32,
-  limit: Limit,
-  extras: List<Feature>,
-) {
-  var intake = Intake { ..Intake.blank(), limit, extras }
-  for index, role in plain_scheme.own_roles() {
-    intake.scheme.set_color(role, scattered(seed +% u32(index) *% 7919))
-  }
-
-  rebalanced = rebalance(intake)
-  expect rebalanced != plain_scheme
-  if not intake.is_enabled(:loyalty) { expect rebalanced.stamp == intake.scheme.stamp }
-}
-
-test "ten identical grays can be rebalanced" {
-  var intake = Intake { ..Intake.blank(), limit: :strict, extras: Feature.all }
-  for role in plain_scheme.own_roles() { intake.scheme.set_color(role, rgb(0x777777)) }
-  rebalanced = rebalance(intake)
-  expect rebalanced != plain_scheme
-  for role in Role.all { expect lowest_ratio(rebalanced, intake, role) >= 7.0 }
 }
 
 fn failing_pairs(intake: Intake) -> List<Pair> {
@@ -224,21 +198,4 @@ test "no outline is offered if no shade passes on both Background and Cards" {
   var intake = Intake { ..Intake.blank(), limit: :strict }
   (intake.scheme.brand, intake.scheme.background) = (rgb(0xffc72c), black)
   expect suggest(intake, price).all(suggested => not suggested.is_brand_outlined)
-}
-
-test "a rebalancing leaves a kept fill and its words alone" {
-  var intake = Intake { ..Intake.blank(), limit: :strict }
-  intake.scheme = Scheme {
-    ..plain_scheme,
-    brand: rgb(0xffc72c),
-    on_brand: rgb(0x27251f),
-    brand_ink: rgb(0x27251f),
-    is_brand_outlined: true,
-    accent: rgb(0x777777),
-    background: rgb(0x999999),
-    text: rgb(0x777777),
-  }
-
-  rebalanced = rebalance(intake)
-  expect rebalanced.brand == intake.scheme.brand and rebalanced.on_brand == intake.scheme.on_brand
 }

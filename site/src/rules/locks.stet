@@ -1,7 +1,10 @@
 // Holds color repairs to the client's locks. The search knows nothing of them, and they only rule
 // out some of what it finds. So it can be said which locks are in the way.
-import ./color_repair { alternatives, can_be_plain, has_passing_shade, makes_plain, suggest }
+import ./color_repair { suggest }
+import ./color_repair/alternatives { alternatives }
+import ./color_repair/nearest_shade { has_passing_shade }
 import ./color_repair/outline { faint_fill, has_passing_ink, has_shade_for_ink, keeps_fill }
+import ./color_repair/plain_words { can_be_plain, makes_plain }
 import ./color_repair/soundness { is_repair }
 import ./intake { Intake }
 import ./scheme { Fill, Pair, Role, Scheme, changed_roles }
