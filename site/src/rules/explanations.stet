@@ -1,5 +1,6 @@
 // Says what each problem is, in a client's words.
 import ./catalog { Line }
+import ./faults { Fault }
 import ./intake { Intake }
 import ./layout { Words }
 import ./places { spoiled_spots }
@@ -7,7 +8,6 @@ import ./problems { Problem, widest_text }
 import ./scheme { write_ratio }
 import ./screens { tightest_slot }
 import ./standard
-import ./template { Fault }
 
 pub fn headline(problem: Problem) -> Text {
   match problem {

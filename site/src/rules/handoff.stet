@@ -1,12 +1,13 @@
 // The finished branding. Only `finish` can make one, so whatever the page exports has been checked.
 import ./catalog { Feature, Line, Message }
+import ./currency { doubles_currency, has_currency_after_total }
+import ./faults { is_exact }
 import ./intake { Intake }
 import ./language { Language, cldr_form }
 import ./names { has_letter_or_digit }
 import ./problems { fits, is_ready, is_used, problems_in, used_lines, used_pairs }
 import ./scheme { Limit, Pair, Role, Scheme }
 import ./screens { meetings }
-import ./template { doubles_currency, has_currency_after_total, is_exact }
 
 pub type Handoff {
   pub readonly name: Text,

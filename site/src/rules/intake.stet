@@ -5,7 +5,7 @@ import ./language { Language }
 import ./layout { Piece }
 import ./scheme { Fill, Limit, Pair, Role, Scheme, plain_scheme }
 import ./standard
-import ./template { looks_blank, tidy }
+import ./unseen { looks_blank, tidy }
 
 // How many characters a field takes.
 pub const max_typed = 200

@@ -1,6 +1,6 @@
 // What makes some text a name.
 import unicode
-import ./template { is_invisible }
+import ./unseen { is_invisible }
 
 // A letter or a digit that can be seen, in any alphabet.
 pub fn is_letter_or_digit(c: Char) -> Bool {

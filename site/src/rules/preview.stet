@@ -4,7 +4,7 @@ import ./intake { Intake }
 import ./language { Count, Language, cldr_form }
 import ./layout { Label, Words }
 import ./standard
-import ./template { looks_blank }
+import ./unseen { looks_blank }
 
 // The customer whose phone is being shown: the language that they read, and how many they have of
 // everything that's counted.

@@ -1,5 +1,7 @@
 // Finds all that stands between an intake and its handoff.
 import ./catalog { Feature, Line, Message }
+import ./currency { doubles_currency }
+import ./faults { Fault, fault_in, has_fault, is_exact }
 import ./intake { Intake }
 import ./language { Language }
 import ./layout { Words }
@@ -7,7 +9,6 @@ import ./names { has_letter_or_digit }
 import ./scheme { Pair, Scheme }
 import ./screens { Meeting, meetings, slots }
 import ./standard
-import ./template { Fault, doubles_currency, fault_in, has_fault, is_exact }
 
 pub type Problem = no_name | long_name | low_contrast(Pair) | faulty(Line, Fault) | too_wide(Line)
 

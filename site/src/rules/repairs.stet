@@ -2,6 +2,8 @@
 import unicode
 import ./catalog { Line, Message }
 import ./color_repair/soundness { changes_pass, mends_pair }
+import ./currency { doubles_currency, has_currency_after_total }
+import ./faults { fault_in, is_exact }
 import ./intake { Intake }
 import ./locks { allowed_suggestions, keeps_locked_colors, must_have_repair }
 import ./names { first_letter_or_digit, has_letter_or_digit, has_lettered_ends, is_letter_or_digit }
@@ -11,9 +13,7 @@ import ./problems {
 }
 import ./rewording { keeps_counted }
 import ./scheme { Pair, Scheme }
-import ./template {
-  doubles_currency, fault_in, has_currency_after_total, is_exact, looks_blank, tidy,
-}
+import ./unseen { is_space_or_zero_width, looks_blank, tidy }
 
 pub type Repair = rename(Text) | recolor(Scheme) | reword(Line, Text) | use_standard(Line)
 
@@ -203,8 +203,9 @@ fn shorter_names(name: Str) -> List<Text> {
   if not found.is_empty() { return found }
 
   // No whole word fits, so one is cut. The marks before its first letter go too, if they must.
+  from_visible = unicode.split_prefix_where(name, is_space_or_zero_width).1
   from_letter = unicode.split_prefix_where(name, c => not is_letter_or_digit(c)).1
-  for rest in [template.without_leading_space(name), from_letter] {
+  for rest in [from_visible, from_letter] {
     for letters in reverse 1..=60 {
       start = tidy(unicode.first_graphemes(rest, letters))
       if is_good_name(start) { return [start] }

@@ -1,7 +1,9 @@
 // Proposes better wording. Nothing here has to be right, since repairs.stet checks each proposal.
 import unicode
+import ./currency { without_doubled_currency }
 import ./names { with_lettered_ends }
-import ./template { Part, Placeholder, after_currency, parse, spell, tidy }
+import ./template { Part, Placeholder, parse, spell }
+import ./unseen { tidy }
 
 // Puts back the placeholders that the client probably meant, and takes out any others.
 pub fn with_placeholders(wording: Str, required: [Placeholder]) -> Text {
@@ -55,15 +57,6 @@ fn after_number(text: Str) -> Str {
 }
 
 fn is_in_numbers(c: Char) -> Bool { c is ',' | '.' | ':' | '/' | '-' | '–' }
-
-// The total brings its own currency, however it came to be in the wording.
-fn without_doubled_currency(text: Str) -> Text {
-  total = Placeholder.total.spelling()
-  (before, some(after)) = text.cut_text(total) else return text
-  var rest = after
-  while after_currency(rest) is some(shorter) { rest = shorter }
-  "{before}{total}{rest}"
-}
 
 // "{count", "count}" and "{ Count }" all become "{count}".
 fn close_braces(wording: Str, required: [Placeholder]) -> List<Part> {

@@ -1,10 +1,11 @@
 import ./catalog { Message }
+import ./faults { fault_in }
 
 test "the standard wording has every form, with exactly the required placeholders" {
   message = each(Message.all)
   for language in Language.all {
     for line in message.lines(language) {
-      expect template.fault_in(wording(line), message.placeholders) is none
+      expect fault_in(wording(line), message.placeholders) is none
     }
   }
 }

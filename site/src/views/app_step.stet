@@ -7,7 +7,7 @@ import ../rules/intake { max_typed }
 import ../rules/language { Language }
 import ../rules/places { Field }
 import ../rules/problems { name_problem, waiting_in }
-import ../rules/template { without_direction_controls }
+import ../rules/unseen { without_direction_controls }
 import ../viewing
 import ./problem_note { ProblemNote }
 import ./room_meter { RoomMeter }

@@ -5,7 +5,7 @@ import ../draft
 import ../draft_files
 import ../rules/earlier_drafts { max_kept }
 import ../rules/examples
-import ../rules/template { looks_blank }
+import ../rules/unseen { looks_blank }
 
 pub view DraftMenu() {
   <menus.Popover class="ghost" popup_label="Draft">

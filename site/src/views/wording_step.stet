@@ -7,7 +7,7 @@ import ../rules/language { Language }
 import ../rules/places { Field }
 import ../rules/problems { widest_text, wording_problem }
 import ../rules/standard
-import ../rules/template { looks_blank, without_direction_controls }
+import ../rules/unseen { looks_blank, without_direction_controls }
 import ../viewing
 import ./problem_note { ProblemNote }
 import ./room_meter { RoomMeter }
