@@ -1,19 +1,19 @@
 // What the page offers to do about each problem.
-import unicode
 import ./catalog { Line, Message }
 import ./color_repair/soundness { changes_pass, mends_pair }
 import ./currency { doubles_currency, has_currency_after_total }
 import ./faults { fault_in, is_exact }
 import ./intake { Intake }
 import ./locks { allowed_suggestions, keeps_locked_colors, must_have_repair }
-import ./names { first_letter_or_digit, has_letter_or_digit, has_lettered_ends, is_letter_or_digit }
+import ./name_repair { has_lettered_ends, is_each_letter_a_good_name, shorter_names }
+import ./names { has_letter_or_digit }
 import ./polish_nouns
 import ./problems {
   Problem, fits, has_problem, is_sound, is_standard_sound, is_used, name_problem, wording_problem,
 }
 import ./rewording { keeps_counted }
 import ./scheme { Pair, Scheme }
-import ./unseen { is_space_or_zero_width, looks_blank, tidy }
+import ./unseen { looks_blank, tidy }
 
 pub type Repair = rename(Text) | recolor(Scheme) | reword(Line, Text) | use_standard(Line)
 
@@ -167,54 +167,10 @@ pub proof fn no_repair_changes_what_is_locked(intake: Intake, problem: Problem, 
   }
 }
 
-fn is_good_name(name: Str) -> Bool {
-  tidy(name) == name and name_problem(name) is none and has_lettered_ends(name)
-}
-
-// Like `is_standard_sound`, claims suppose this, and a test tries every character.
-spec fn is_each_letter_a_good_name() -> Bool {
-  every c: Char {
-    if is_letter_or_digit(c) { is_good_name("{c}") }
-  }
-}
-
 fn is_good_wording(line: Line, wording: Str) -> Bool {
   claim result == (tidy(wording) == wording and is_sound(line, wording))
 
   tidy(wording) == wording and wording_problem(line, wording) is none
-}
-
-fn shorter_names(name: Str) -> List<Text> {
-  claim every shorter in result {
-    tidy(shorter) == shorter
-      and name_problem(shorter) is none
-      and fits(:app_name, shorter)
-      and has_lettered_ends(shorter)
-  }
-
-  claim if has_letter_or_digit(name) and is_each_letter_a_good_name() { not result.is_empty() }
-
-  var found = List<Text>()
-  for proposals in [rewording.name_endings(name), rewording.name_beginnings(name)] {
-    shorter = proposals.first_where(is_good_name) else continue
-    if not found.has(shorter) { found.push(shorter) }
-  }
-
-  if not found.is_empty() { return found }
-
-  // No whole word fits, so one is cut. The marks before its first letter go too, if they must.
-  from_visible = unicode.split_prefix_where(name, is_space_or_zero_width).1
-  from_letter = unicode.split_prefix_where(name, c => not is_letter_or_digit(c)).1
-  for rest in [from_visible, from_letter] {
-    for letters in reverse 1..=60 {
-      start = tidy(unicode.first_graphemes(rest, letters))
-      if is_good_name(start) { return [start] }
-    }
-  }
-
-  // Even one letter can be too wide, if it's many characters joined together.
-  first = "{first_letter_or_digit(name) else return []}"
-  if is_good_name(first) { [first] } else { [] }
 }
 
 fn rewordings(intake: Intake, line: Line) -> List<Text> {

@@ -1,7 +1,6 @@
 // Proposes better wording. Nothing here has to be right, since repairs.stet checks each proposal.
 import unicode
 import ./currency { without_doubled_currency }
-import ./names { with_lettered_ends }
 import ./template { Part, Placeholder, parse, spell }
 import ./unseen { tidy }
 
@@ -134,7 +133,7 @@ fn begins_with_thousands(words: [Text]) -> Bool {
     and unicode.split_prefix_where(second, unicode.is_digit).0.size == 3
 }
 
-fn words_of(text: Str) -> List<Text> { text.words().list().map(word => Text(word)) }
+pub fn words_of(text: Str) -> List<Text> { text.words().list().map(word => Text(word)) }
 
 const possessives: [Str] = [
   "twój", "twoja", "twoje", "mój", "moja", "moje", "nasz", "nasza", "nasze", "your", "my", "our",
@@ -188,21 +187,7 @@ fn without_trailing_marks(text: Str) -> Text {
   unicode.split_suffix_where(text, c => c is ',' | ':' | '-' | '–' | ' ').0
 }
 
-// A name such as "Pierogarnia u Babci Zosi" is known by its end, so this drops words from its
-// start.
-pub fn name_endings(name: Str) -> List<Text> {
-  words = words_of(name)
-  var found = List<Text>()
-  for first in 1..words.size {
-    found.push(capitalized(with_lettered_ends(words[first..].join(" "))))
-  }
-
-  found
-}
-
-pub fn name_beginnings(name: Str) -> List<Text> { shortenings(name).map(with_lettered_ends) }
-
-fn capitalized(text: Str) -> Text {
+pub fn capitalized(text: Str) -> Text {
   first = unicode.first_graphemes(text, 1)
   unicode.upper(first) + text[first.size..]
 }
