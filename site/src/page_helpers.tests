@@ -124,11 +124,6 @@ pub fn handed_over(tab: BrowserTab) -> json.Doc {
   json.parse(tab.downloads()[0].text())
 }
 
-// The Polish wording that branding.json has for a message with no count.
-pub fn polish_wording(file: json.Doc, message: Str) -> Text? {
-  file.at("messages").at("pl").at(message).at("other").text()
-}
-
 // Each row of branding.json's contrast report, such as "text card 17.23:1".
 pub fn contrast_rows(file: json.Doc) -> List<Text> {
   file.at("contrast").decode<List<Map<Text, Text>>>().map(row => row.values().join(" "))

@@ -1,9 +1,12 @@
-// Generated clients, for the tests of the other rules.
+// What the tests of the rules share: generated clients, and ways to fill in and finish one.
+import json
 import random
-import ./catalog { Feature, Line }
+import ./catalog { Feature, Line, Message }
 import ./examples
+import ./handoff { finish }
+import ./handoff_file { write }
 import ./intake { Intake }
-import ./language { Language }
+import ./language { Form, Language }
 import ./scheme { Fill, Limit, Role, Scheme, plain_scheme, rgb }
 import ./template { Part }
 
@@ -69,4 +72,18 @@ pub fn palette_of(seed: u64) -> Intake {
   }
 
   intake
+}
+
+pub fn polish(message: Message, form: Form = :other) -> Line {
+  Line { message, language: :polish, form }
+}
+
+// The client's branding.json.
+pub fn file_for(intake: Intake) -> json.Doc {
+  json.parse(write(finish(intake) else panic("the intake isn't ready")))
+}
+
+// The Polish wording that branding.json has for a message with no count.
+pub fn polish_wording(file: json.Doc, message: Str) -> Text? {
+  file.at("messages").at("pl").at(message).at("other").text()
 }

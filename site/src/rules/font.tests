@@ -1,4 +1,4 @@
-import ./alphabets { written_characters }
+import ./characters { characters_with, written_characters }
 
 // Arial's published widths, in thousandths of an em, are 222 for "i", 944 for "W" and 556 for a
 // digit.
@@ -41,10 +41,8 @@ expect regular(10).width("®\u{fe0f}") == 13
 expect regular(10).width(each("1\u{fe0f}\u{20e3}", "1\u{20e3}")) == 13
 
 test "whatever Unicode lets be drawn as an emoji takes an emoji's room when it is" {
-  for range in (unicode.property_ranges("Emoji") else panic("no such property")).chunks(2) {
-    for code in range[0]..=range[1] {
-      for font in [regular(10), bold(10)] { expect font.width("{Char(code)}\u{fe0f}") == 13 }
-    }
+  for c in characters_with("Emoji") {
+    for font in [regular(10), bold(10)] { expect font.width("{c}\u{fe0f}") == 13 }
   }
 }
 
@@ -56,16 +54,6 @@ test "text is cut only when it has to be" {
 test "cut text fits" (text: Text, spare: u8) {
   room = 12 + Int(spare)
   expect bold(12).width(bold(12).cut_to(room, text)) <= room
-}
-
-fn characters_with(property: Str) -> List<Char> {
-  ranges = unicode.property_ranges(property) else panic("no such property")
-  var found = List<Char>()
-  for range in ranges.chunks(2) {
-    for code in range[0]..=range[1] { found.push(Char(code)) }
-  }
-
-  found
 }
 
 test "every flag, every emoji with a skin tone and every joined emoji counts as one" {

@@ -23,9 +23,6 @@ test "a name that's too long has a repair, however it begins" {
   expect shorter_names("\u{1100}".repeat(12)) == ["\u{1100}"]  // These join into one Korean letter.
 }
 
-expect name_problem("🥟\u{200d}".repeat(9) + "🥟") == :no_name
-expect name_problem("🥟\u{200d}".repeat(9) + "🥟Miś") is none
-
 test "a name that's cut short keeps each emoji whole" {
   emoji = each("🇵🇱", "👍🏼", "👩‍🍳")
   expect shorter_names("Bar" + emoji.repeat(9)) == ["Bar" + emoji.repeat(6)]

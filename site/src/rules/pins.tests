@@ -1,5 +1,6 @@
 import random
 import ./catalog { Feature, Line, Message }
+import ./clients { polish }
 import ./language { Language }
 import ./layout { screen_height }
 import ./problems { problems_in }
@@ -68,14 +69,8 @@ test "when every color is the same, the pins are still apart and on the screen" 
 test "pins that crowd the tab bar stay on the screen" {
   var intake = Intake { ..Intake.blank(), name: "Bar Miś" }
   intake.scheme.muted = rgb(0x999999)
-  intake.type_in(
-    Line { message: :basket_title, language: :polish, form: :other },
-    "Twoje zamówienie",
-  )
-  intake.type_in(
-    Line { message: :account_tab, language: :polish, form: :other },
-    "Moje konto klienta",
-  )
+  intake.type_in(polish(:basket_title), "Twoje zamówienie")
+  intake.type_in(polish(:account_tab), "Moje konto klienta")
   preview = Preview { language: :polish, count: :whole(5) }
   pins = pins_on(:menu, intake, problems_in(intake), preview)
   expect pins.size == 4

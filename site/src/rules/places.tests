@@ -1,4 +1,4 @@
-import ./clients { Entry, intake_of }
+import ./clients { Entry, intake_of, polish }
 import ./language { Count, Language }
 import ./problems { problems_in }
 
@@ -19,7 +19,7 @@ test "a problem spoils something that's on show, and can be brought into view" (
 }
 
 test "a label spoils only the places that are too small for it" {
-  line = Line { message: :basket_title, language: :polish, form: :other }
+  line = polish(:basket_title)
   var intake = Intake.blank()
   intake.type_in(line, "Twoje zamówienie")
   expect spots_showing(:message(:basket_title)).map(spot => spot.screen) == [:menu, :basket]

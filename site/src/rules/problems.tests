@@ -1,13 +1,8 @@
-import ./clients { Entry, intake_of }
+import ./clients { Entry, intake_of, polish }
 import ./intake { Languages }
-import ./language { Form }
 import ./scheme { rgb }
 
 fn named() -> Intake { Intake { ..Intake.blank(), name: "Bar Mleczny" } }
-
-fn polish(message: Message, form: Form = :other) -> Line {
-  Line { message, language: :polish, form }
-}
 
 test "only a name is needed, with every feature and language at the strictest limit" {
   everything = Intake { ..named(), extras: Feature.all, languages: Language.all, limit: :strict }

@@ -1,13 +1,13 @@
 import sim
 import ./catalog { Feature }
-import ./clients { Entry, intake_of }
+import ./clients { Entry, intake_of, polish }
 import ./language { Form, Language }
 import ./problems { problems_in }
 import ./standard
 
 // What's offered in place of this wording, besides the standard.
 fn offered(message: Message, wording: Str) -> List<Text> {
-  line = Line { message, language: :polish, form: :other }
+  line = polish(message)
   var intake = Intake.blank()
   intake.type_in(line, wording)
   rewordings(intake, line)

@@ -1,6 +1,6 @@
 import test_tabs { css, open_tab }
 import ../page_helpers { open_form }
-import ../rules/alphabets { written_characters }
+import ../rules/characters { written_characters }
 import ../rules/font
 
 with test_tabs

@@ -1,8 +1,8 @@
 import test_tabs { css, wait }
 import ../page_helpers {
-  handed_over, headlines, labels_on, open_example, open_form, open_step, polish_wording, verdict,
-  write_wording_in,
+  handed_over, headlines, labels_on, open_example, open_form, open_step, verdict, write_wording_in,
 }
+import ../rules/clients { polish_wording }
 
 with test_tabs
 
