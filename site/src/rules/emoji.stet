@@ -1,5 +1,8 @@
-// Tells when a character only adds to the emoji before it, as in a flag, a skin tone or a family.
+// How much room emoji take. A flag, a skin tone or a family is several characters drawn as one.
 import unicode
+
+// This is 1.3 em in the font's units, which is wider than any letter.
+pub const emoji_width = 2662
 
 const pictures = ranges_of("Extended_Pictographic")
 const pictures_with_skin = ranges_of("Emoji_Modifier_Base")
@@ -15,20 +18,34 @@ fn is_in(ranges: [Int], c: Char) -> Bool {
 }
 
 // What the text so far ends with. A joiner counts only if it follows an emoji.
-pub type Ending = other | half_flag | emoji | emoji_with_skin | joiner
+pub type Ending = plain(width: Int) | half_flag | emoji | emoji_with_skin | joiner
 
-// The ending once `c` is added, and whether `c` is drawn as a part of the emoji that was there.
-pub fn Ending.followed_by(self, c: Char) -> (Ending, Bool) {
-  is_emoji = self is :emoji | :emoji_with_skin
-  match c {
+// Moves on to `c`, which takes `width` by itself, and says how much wider the text then is.
+pub fn Ending.add(edit self, c: Char, width: Int) -> Int {
+  (ending, added): (Ending, Int) = match c {
     // Unicode lists "©", "®" and "™" as pictures, but they're drawn as letters are.
-    '\u{0}'..='\u{200c}' | '™' => (:other, false)
-    '\u{200d}' if is_emoji => (:joiner, false)
-    '\u{fe0f}' if is_emoji => (self, false)
-    '🇦'..='🇿' => if self == :half_flag { (:other, true) } else { (:half_flag, false) }
-    '🏻'..='🏿' if self == :emoji_with_skin => (:emoji, true)
-    _ if is_in(pictures_with_skin, c) => (:emoji_with_skin, self == :joiner)
-    _ if is_in(pictures, c) => (:emoji, self == :joiner)
-    else => (:other, false)
+    '\u{0}'..='\u{200c}' | '™' => (:plain(width), width)
+    '\u{200d}' if @is_emoji() => (:joiner, 0)
+
+    // These two have the character before them, such as "®" or "1", drawn as an emoji.
+    '\u{fe0f}' | '\u{20e3}' => match self {
+      :plain(before) if before > 0 => (:plain(0), emoji_width - before)
+      _ if @is_emoji() and c == '\u{fe0f}' => (self, 0)
+      else => (:plain(0), 0)
+    }
+    '🇦'..='🇿' => if self is :half_flag { (:plain(0), 0) } else { (:half_flag, emoji_width) }
+    '🏻'..='🏿' if self is :emoji_with_skin => (:emoji, 0)
+    _ if is_in(pictures_with_skin, c) => (:emoji_with_skin, @room_for_picture())
+    _ if is_in(pictures, c) => (:emoji, @room_for_picture())
+    else => (:plain(width), width)
   }
+
+  self = ending
+  added
+}
+
+fn Ending.is_emoji(self) -> Bool { self is :emoji | :emoji_with_skin }
+
+fn Ending.room_for_picture(self) -> Int {
+  if self is :joiner { 0 } else { emoji_width }
 }

@@ -2,12 +2,9 @@
 // The widths come from a table and not from the browser, so the client and the agency always get
 // the same answer.
 import unicode
-import ./emoji { Ending }
+import ./emoji { Ending, emoji_width }
 
 const units_per_em = 2048
-
-// A character that isn't in the table, such as an emoji, is taken to be wider than any letter.
-const unknown_width = 2662
 
 const width_table: Str = embed "font_widths.tsv"
 const widths = read_widths(width_table)
@@ -34,33 +31,20 @@ pub data Font { size: Int, is_bold: Bool }
 pub fn regular(size: Int) -> Font { Font { size, is_bold: false } }
 pub fn bold(size: Int) -> Font { Font { size, is_bold: true } }
 
+// A character that isn't in the table is taken to be as wide as an emoji, if it takes any room.
 fn Font.units(self, character: Char) -> Int {
   if widths.get(character) is some(found) {
     return if @is_bold { found.bold } else { found.regular }
   }
 
   is_accent = character is '\u{300}'..='\u{36f}'
-  if is_accent or unicode.is_default_ignorable(character) { 0 } else { unknown_width }
+  if is_accent or unicode.is_default_ignorable(character) { 0 } else { emoji_width }
 }
 
 // In pixels of the sample screens, rounded up.
 pub fn Font.width(self, text: Str) -> Int {
-  var units = 0, last = 0, ending = Ending.other
-  for character in text.chars {
-    (next, is_joined) = ending.followed_by(character)
-    ending = next
-    if is_joined { continue }
-
-    // These two have the character before them, such as "®" or "1", drawn as an emoji.
-    if character is '\u{fe0f}' | '\u{20e3}' {
-      if last > 0 { units += unknown_width - last }
-      last = 0
-    } else {
-      last = @units(character)
-      units += last
-    }
-  }
-
+  var units = 0, ending = Ending.plain(0)
+  for character in text.chars { units += ending.add(character, @units(character)) }
   (units * @size).ceil_div(units_per_em)
 }
 
