@@ -1,5 +1,6 @@
 import ./catalog { Feature, Message }
 import ./clients { Entry, file_for, intake_of, polish }
+import ./color_typing { read_color }
 import ./examples
 import ./handoff { finish }
 import ./intake { Intake }
@@ -7,7 +8,7 @@ import ./language { Language }
 import ./locks { locks_in_the_way }
 import ./problems { problems_in }
 import ./repairs { repairs_for }
-import ./scheme { Fill, Limit, Role, read_color }
+import ./scheme { Fill, Limit, Role }
 
 fn branding_of(intake: Intake) -> Branding { file_for(intake).root().decode<Branding>() }
 

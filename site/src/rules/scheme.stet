@@ -1,7 +1,6 @@
 // A brand's colors, and the contrast that's asked of them.
 import colors { Color }
 import json { Json }
-import unicode
 
 // The app is designed in two tones, and a deep color only ever has to stand out from a pale one. A
 // dark theme swaps the two. That's why there's always a scheme that passes.
@@ -226,14 +225,6 @@ pub fn Scheme.passes_all(self, pairs: [Pair], limit: Limit) -> Bool {
 
 // This rounds down, so that a pair which fails 4.5:1 is never said to have it.
 pub fn write_ratio(ratio: F64) -> Text { "{((ratio * 100.0).floor() / 100.0).to_fixed(2)}:1" }
-
-// Reads a color as a client might paste it from a brand book, with or without its "#".
-pub fn read_color(text: Str) -> Solid? {
-  code = unicode.trim(text)
-  is_pantone_number = code.size == 3 and code.bytes.all(byte => byte.is_digit())
-  if is_pantone_number { return none }
-  Solid.of(colors.parse(code) else try colors.parse("#{code}"))
-}
 
 pub fn rgb(value: u32) -> Solid {
   colors.rgb(u8.wrap(value >> 16), u8.wrap(value >> 8), u8.wrap(value))

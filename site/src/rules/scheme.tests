@@ -74,37 +74,4 @@ test "colors within a hair of a limit fall on the right side of it" {
   expect_wcag(figure, ground)
 }
 
-test "a color can be written in several ways" {
-  expect read_color(each("#ff6347", "FF6347", " tomato ", "rgb(255, 99, 71)")) == rgb(0xff6347)
-  expect read_color("#f00") == rgb(0xff0000)
-}
-
-expect read_color(each("\u{a0}#ff6347", "FF6347\u{a0}")) == rgb(0xff6347)
-
-test "a color that's unfinished or see-through is refused" {
-  expect read_color(each("", "#ff", "#ff634", "#ff634780", "transparent", "czerwony")) is none
-}
-
-test "every short code is a color, unless it's a number with no #" {
-  for code in 0..0x1000 {
-    digits = code.hex(3)
-    color = rgb(u32((code >> 8) * 0x110000 + ((code >> 4) & 15) * 0x1100 + (code & 15) * 0x11))
-    is_number = digits.to_int() is not none
-    for space in ["", " ", "\u{a0}"] {
-      expect read_color("{space}#{digits}{space}") == color
-      expect read_color("{space}{digits}{space}") == if is_number { none } else { some(color) }
-    }
-  }
-}
-
-test "no Pantone number is a color, with or without the letter for its paper" {
-  for number in 0..10000 {
-    for paper in ["", "C", " C", "U"] { expect read_color("{number.zero_pad(3)}{paper}") is none }
-  }
-}
-
-test "a color reads back from its hex code" (value: u32) {
-  expect read_color(hex(rgb(value))) == rgb(value)
-}
-
 expect hex(rgb(0x00a0ff)) == "#00A0FF"

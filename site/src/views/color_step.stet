@@ -1,13 +1,11 @@
 // The second step: the contrast limit, and each color beside those that it meets.
-import browser
 import icons { Icon }
-import unicode
-import widgets/toasts
 import ../draft
 import ../rules/places { Field }
 import ../rules/problems { used_pairs }
-import ../rules/scheme { Fill, Limit, Pair, Role, Solid, hex, read_color, write_ratio }
+import ../rules/scheme { Fill, Limit, Pair, Role, write_ratio }
 import ../viewing
+import ./color_inputs { ColorCode, ColorPicker }
 
 pub view ColorStep() {
   live pairs = used_pairs(draft.intake)
@@ -31,81 +29,14 @@ pub view ColorStep() {
   </div>
   <div>
     for role in Role.all {
-      <ColorField role={role} pairs={@pairs.filter(pair => pair.has(role))}/>
+      <ColorRow role={role} pairs={@pairs.filter(pair => pair.has(role))}/>
     }
   </div>
 }
 
-fn set_color(role: Role, color: Solid) {
-  draft.change(intake => intake.scheme.set_color(role, color), field: :color(role))
-}
-
-// A field keeps the cursor while the client is in another tab or window.
-fn has_cursor(role: Role) -> Bool {
-  Window.find("#{Field.color(role).id()}", "id").any(((_, is_focused)) => is_focused)
-}
-
-fn is_browser_undo(handle: EventHandle) -> Bool {
-  browser.event_of(handle)?.as<InputEvent>()?.input_type is some("historyUndo" | "historyRedo")
-}
-
-// A short code waits until the field is left, since "#EE6" is also the start of "#EE6C4D".
-fn read_full_code(text: Str) -> Solid? {
-  if unicode.trim(text).replace("#", "").size == 6 { read_color(text) } else { none }
-}
-
-view ColorField(role: Role, pairs: List<Pair>) {
-  // This is none for an ink that follows.
-  live own_color = draft.intake.scheme.own_color(role)
-
-  // What's in the field while it's being typed in.
-  var typed: Text? = none
-
-  // The color from before the typing began, which comes back if the text is refused, and the color
-  // as the last key left it.
-  var color_before: Solid? = none
-  var color_after: Solid? = none
-
-  live shown = @typed else hex(draft.intake.scheme.color(role))
-
-  // Another tab may change the color while the typing waits. That change stands, and replaces a
-  // code that had already been taken.
-  task give_way {
-    run while @typed is not none and @own_color != @color_after
-
-    if @typed is some(text) and read_full_code(text) is not none { @typed = none }
-    (@color_before, @color_after) = (@own_color, @own_color)
-  }
-
-  fn keep_typing(text: Str) {
-    if @typed is none { @color_before = @own_color }
-    @typed = text
-    if read_full_code(text) is some(found) { set_color(role, found) }
-    @color_after = @own_color
-  }
-
-  fn finish_typing() {
-    text = @typed.take() else return
-    if read_color(text) is some(found) { return set_color(role, found) }
-    if @color_before is some(color) {
-      set_color(role, color)
-    } else if role.inked_fill() is some(fill) {
-      draft.change(intake => intake.set_following(fill), field: :color(role))
-    }
-
-    toasts.show(
-      "“{text}” isn’t a solid color, so {role.title} is still {hex(draft.intake.scheme.color(role))}.",
-      kind: :warning,
-    )
-  }
-
+view ColorRow(role: Role, pairs: List<Pair>) {
   <div class="color" id="role-{role.name}">
-    <input
-      type="color"
-      aria-label="Pick {role.title}"
-      value={hex(draft.intake.scheme.color(role)).lower_ascii()}
-      on.input={if read_color(value) is some(picked) { set_color(role, picked) }}
-    />
+    <ColorPicker role={role}/>
     <label for={Field.color(role).id()}>
       <b>{role.title}</b>
       <small>
@@ -116,24 +47,9 @@ view ColorField(role: Role, pairs: List<Pair>) {
         }
       </small>
     </label>
-    <input
-      class="code"
-      id={Field.color(role).id()}
-      aria-label="{role.title} color"
-      autocomplete="off"
-      spellcheck="false"
-      value={@shown}
-      aria-invalid={pairs.any(pair => not draft.intake.passes(pair))}
-      on.input={
-        // The browser's undo reports to the field that was last typed in, even if nothing in it
-        // changes, or it has been left and so will get no blur.
-        if value == @shown and is_browser_undo(event.handle) { return }
-        keep_typing(value)
-        if not has_cursor(role) { finish_typing() }
-      }
-      on.focus={viewing.enter_field(:color(role))}
-      on.blur={if not has_cursor(role) { finish_typing() }}
-      on.keydown.enter={finish_typing()}
+    <ColorCode
+      role={role}
+      is_too_faint={not draft.intake.scheme.passes_all(pairs, draft.intake.limit)}
     />
     <LockButton role={role}/>
     <div class="options">
