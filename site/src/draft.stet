@@ -10,7 +10,7 @@ import ./rules/places { Field }
 import ./rules/problems { Problem, problems_in }
 
 // Replacing the draft changes the earlier ones too, so Undo has to put back both.
-data Version { intake: Intake, earlier: EarlierDrafts }
+data Version { intake: Intake, earlier_drafts: EarlierDrafts }
 
 var history = undo.History<Version>.new(max_steps: 200)
 
@@ -18,22 +18,27 @@ var history = undo.History<Version>.new(max_steps: 200)
 var field_being_changed: Field? = none
 
 // After another tab's change, undoing would erase its work.
-live saved = storage.slot("intake", examples.pierogi_shop(), on.outside_change: forget_history())
-live kept = storage.slot("earlier_drafts", EarlierDrafts {}, on.outside_change: forget_history())
-live version = Version { intake: @intake, earlier: @kept.value }
+live stored_intake =
+  storage.slot("intake", examples.pierogi_shop(), on.outside_change: forget_history())
 
-pub live intake = @saved.value
+live stored_earlier_drafts =
+  storage.slot("earlier_drafts", EarlierDrafts {}, on.outside_change: forget_history())
+
+live version = Version { intake: @intake, earlier_drafts: @stored_earlier_drafts.value }
+
+pub live intake = @stored_intake.value
 pub live problems = problems_in(@intake)
 pub live can_undo = @history.can_undo()
 pub live can_redo = @history.can_redo()
 
-// One that's just like the open draft is only hidden, since the next key may set them apart.
-pub live earlier = @kept.value.drafts.filter(other => other != @intake)
-pub live is_earlier_unreadable = @kept.is_unreadable
+// The earlier drafts that can be brought back. One that's just like the open draft is only hidden,
+// since the next key may set them apart.
+pub live drafts_on_offer = @stored_earlier_drafts.value.drafts.filter(other => other != @intake)
+pub live are_earlier_drafts_unreadable = @stored_earlier_drafts.is_unreadable
 
 // Any change to the draft stops this, even one that can't be saved, and the toast goes with it.
 task tell_of_unreadable_draft {
-  run while @saved.is_unreadable and @saved.found is none
+  run while @stored_intake.is_unreadable and @stored_intake.found is none
 
   notice = "Your saved draft couldn’t be read, so this is an example."
   _ = await toasts.show_with_button(notice, "OK", kind: :warning, duration: 0s)
@@ -50,11 +55,13 @@ pub fn change(make_change: fn(edit Intake), field: Field? = none) {
   save(changed)
 }
 
-pub fn replace_with(start: Intake) {
+// Opening the draft that's already open does nothing, and has no notice.
+pub fn replace_with(start: Intake, notice: Str) {
   replaced = copy @intake
   if start == replaced { return }
+  toasts.show("{notice} Undo brings back what you had.")
   @history.record(@version)
-  @kept.change(it => it.swap(replaced, start))
+  @stored_earlier_drafts.change(it => it.swap(replaced, start))
   save(start)
   leave_field()
 }
@@ -74,16 +81,20 @@ pub fn redo_change() {
 }
 
 fn restore(wanted: Version) {
-  if wanted.earlier != @kept.value { @kept.set(wanted.earlier) }
+  if wanted.earlier_drafts != @stored_earlier_drafts.value {
+    @stored_earlier_drafts.set(wanted.earlier_drafts)
+  }
+
   save(wanted.intake)
 }
 
 fn save(changed: Intake) {
-  @saved.set(changed)
+  @stored_intake.set(changed)
 
-  // This may have overwritten a draft that a full storage kept out of the earlier ones.
-  if @kept.has_failed {
-    @kept.change(_ => {})
+  // A full storage may have refused the earlier drafts, and then the one that was replaced is
+  // stored nowhere. A change that changes nothing tries that save again.
+  if @stored_earlier_drafts.has_failed {
+    @stored_earlier_drafts.change(_ => {})
   }
 }
 

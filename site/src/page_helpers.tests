@@ -57,6 +57,12 @@ pub fn choose_in_draft_menu(tab: BrowserTab, choice: Str) {
   tab.click(choice)
 }
 
+pub fn open_file(tab: BrowserTab, name: Str, contents: [u8]) {
+  tab.add_file(name, "application/json", contents)
+  tab.click("Draft")
+  tab.type(css("input[type=file]"), name)
+}
+
 pub fn choose_strict_limit(tab: BrowserTab) {
   tab.click(css(".limits button", text: "7:1 WCAG AAA"))
 }

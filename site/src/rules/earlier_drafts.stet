@@ -10,9 +10,7 @@ pub const max_kept = 10
 pub data EarlierDrafts is Json { drafts: List<Intake> = [] }
 
 // A blank form or an untouched example is nobody's work, and can be had again anyway.
-fn is_own_work(draft: Intake) -> Bool {
-  draft != Intake.blank() and draft != examples.pierogi_shop() and draft != examples.ramen_bar()
-}
+fn is_own_work(draft: Intake) -> Bool { draft != Intake.blank() and not examples.all.has(draft) }
 
 // `opened` takes the place of `replaced` in the form. If it's one of these, it's being brought
 // back.

@@ -4,6 +4,8 @@ import ./intake { Intake }
 import ./language { Language }
 import ./scheme { Scheme, rgb }
 
+pub const all: List<Intake> = [pierogi_shop(), ramen_bar()]
+
 fn write(edit intake: Intake, message: Message, language: Language, forms: [Str]) {
   lines = message.lines(language)
   for index, wording in forms { intake.type_in(lines[index], wording) }
@@ -68,5 +70,3 @@ pub fn ramen_bar() -> Intake {
   write(edit intake, :pay_button, :english, ["Slurp now for"])
   intake
 }
-
-pub const names: List<Text> = [pierogi_shop().name, ramen_bar().name]

@@ -1,6 +1,6 @@
 // The first step: the app's name, its features and its languages.
 import ../draft
-import ../draft_files
+import ../replacing
 import ../rules/catalog { Feature }
 import ../rules/examples
 import ../rules/intake { max_typed }
@@ -17,10 +17,10 @@ pub view AppStep() {
     <h2>"Make the app yours"</h2>
     <p>"Everything you enter shows on the sample screens at once, and is checked there."</p>
   </hgroup>
-  if examples.names.has(draft.intake.name) {
+  if examples.all.any(example => example.name == draft.intake.name) {
     <p class="example">
       "This is an example client, to try things on. "
-      <button class="link" on.click={draft_files.start_blank()}>"Start your own"</button>
+      <button class="link" on.click={replacing.start_blank()}>"Start your own"</button>
     </p>
   }
   <label>

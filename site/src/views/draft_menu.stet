@@ -3,6 +3,7 @@ import uploads
 import widgets/menus
 import ../draft
 import ../draft_files
+import ../replacing
 import ../rules/earlier_drafts { max_kept }
 import ../rules/examples
 import ../rules/unseen { looks_blank }
@@ -15,7 +16,7 @@ pub view DraftMenu() {
         class="ghost"
         on.click={
           menus.close_popover()
-          draft_files.start_blank()
+          replacing.start_blank()
         }
       >
         <Icon name={icons.file_plus}/>"Start a blank form"
@@ -41,12 +42,12 @@ pub view DraftMenu() {
         <Icon name={icons.folder_open}/>"Open a saved draft"
       </uploads.FileButton>
       <small>"Examples"</small>
-      for example in [examples.pierogi_shop(), examples.ramen_bar()] key example.name {
+      for example in examples.all key example.name {
         <button
           class="ghost"
           on.click={
             menus.close_popover()
-            draft_files.start_from(example, "Here’s {example.name}.")
+            replacing.start_from(example, "Here’s {example.name}.")
           }
         >
           <i style.background-color={example.scheme.brand}></i>{example.name}
@@ -58,15 +59,15 @@ pub view DraftMenu() {
 }
 
 view EarlierChoices() {
-  if draft.is_earlier_unreadable { <small>"Your earlier drafts couldn’t be read."</small> }
-  if not draft.earlier.is_empty() { <small>"Earlier drafts (the last {max_kept})"</small> }
-  for index, earlier in draft.earlier key index {
+  if draft.are_earlier_drafts_unreadable { <small>"Your earlier drafts couldn’t be read."</small> }
+  if not draft.drafts_on_offer.is_empty() { <small>"Earlier drafts (the last {max_kept})"</small> }
+  for index, earlier in draft.drafts_on_offer key index {
     name = if looks_blank(earlier.name) { "a draft with no name" } else { earlier.app_name() }
     <button
       class="ghost"
       on.click={
         menus.close_popover()
-        draft_files.start_from(earlier, "Here’s {name}.")
+        replacing.start_from(earlier, "Here’s {name}.")
       }
     >
       <i style.background-color={earlier.scheme.brand}></i><span>"Bring back {name}"</span>
