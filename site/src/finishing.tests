@@ -2,7 +2,8 @@ import json
 import test_tabs { BrowserTab, css, open_tab }
 import ./page_helpers {
   contrast_rows, faint_pairs, handed_over, open_dark_theme, open_form, open_step, open_yellow,
-  reopen_form, show_screens_in, take_first_repair, take_last_repair, write_wording_in,
+  reopen_form, repairs_of, show_screens_in, take_first_repair, take_last_repair, verdict,
+  write_wording_in,
 }
 import ./rules/catalog { Feature, Message }
 import ./rules/intake { Intake }
@@ -52,6 +53,28 @@ test "the handoff is finished despite a disabled feature's problem, and the file
   expect file.at("colors").at("brand").text() == "#B65139"
   expect file.at("messages").at("pl").at("dish_count").at("many").text() == `{count} pierogów`
   expect download.text().contains("pay_button") and not download.text().contains("book_button")
+}
+
+test "README.md's example runs as shown" {
+  tab = open_tab("/")
+  for offered in [
+    "Keep Brand #EE6C4D and outline it",
+    "Make Button text #000000",
+    `Use “{count} pierogów”`,
+    "Use “Dodaj”",
+    `Use “Będziemy o {time}”`,
+  ] {
+    expect repairs_of(tab, 1)[0].starts_with(offered)
+    take_first_repair(tab)
+  }
+
+  expect verdict(tab) == "No problems"
+  file = handed_over(tab)
+  expect file.at("app_name").text() == "Pierogarnia Zosi"
+  expect file.at("colors").decode<Map<Text, Text>>().values()[..3]
+    == ["#EE6C4D", "#000000", "#B65139"]
+  expect file.at("messages").at("pl").at("dish_count").decode<Map<Text, Text>>().values()
+    == [`{count} pieróg`, `{count} pierogi`, `{count} pierogów`, `{count} pieroga`]
 }
 
 test "switching off the one feature that has problems lets the client finish" {
