@@ -17,35 +17,42 @@ fn is_in(ranges: [Int], c: Char) -> Bool {
   next % 2 == 1 or ranges.get(next) == Int(c)
 }
 
-// What the text so far ends with. A joiner counts only if it follows an emoji.
-pub type Ending = plain(width: Int) | half_flag | emoji | emoji_with_skin | joiner
+// A joiner counts only if it follows an emoji.
+type Ending = other | half_flag | emoji | emoji_with_skin | joiner
 
-// Moves on to `c`, which takes `width` by itself, and says how much wider the text then is.
-pub fn Ending.add(edit self, c: Char, width: Int) -> Int {
-  (ending, added): (Ending, Int) = match c {
+// Adds up the width of a text, a character at a time. `last` is the room that the latest one took.
+pub type Ruler { pub readonly units: Int = 0, ending: Ending = :other, last: Int = 0 }
+
+pub fn Ruler.new() -> Ruler { Ruler {} }
+
+// `width` is what `c` would take by itself.
+pub fn Ruler.add(edit self, c: Char, width: Int) {
+  is_emoji = @ending is :emoji | :emoji_with_skin
+  match c {
     // Unicode lists "©", "®" and "™" as pictures, but they're drawn as letters are.
-    '\u{0}'..='\u{200c}' | '™' => (:plain(width), width)
-    '\u{200d}' if @is_emoji() => (:joiner, 0)
+    '\u{0}'..='\u{200c}' | '™' => @advance(:other, width)
+    '\u{200d}' if is_emoji => @advance(:joiner, 0)
 
     // These two have the character before them, such as "®" or "1", drawn as an emoji.
-    '\u{fe0f}' | '\u{20e3}' => match self {
-      :plain(before) if before > 0 => (:plain(0), emoji_width - before)
-      _ if @is_emoji() and c == '\u{fe0f}' => (self, 0)
-      else => (:plain(0), 0)
+    '\u{fe0f}' | '\u{20e3}' => {
+      if @last > 0 { @units += emoji_width - @last }
+      @advance(if is_emoji and c == '\u{fe0f}' { @ending } else { :other }, 0)
     }
-    '🇦'..='🇿' => if self is :half_flag { (:plain(0), 0) } else { (:half_flag, emoji_width) }
-    '🏻'..='🏿' if self is :emoji_with_skin => (:emoji, 0)
-    _ if is_in(pictures_with_skin, c) => (:emoji_with_skin, @room_for_picture())
-    _ if is_in(pictures, c) => (:emoji, @room_for_picture())
-    else => (:plain(width), width)
+    '🇦'..='🇿' if @ending == :half_flag => @advance(:other, 0)
+    '🇦'..='🇿' => @advance(:half_flag, emoji_width)
+    '🏻'..='🏿' if @ending == :emoji_with_skin => @advance(:emoji, 0)
+    _ if is_in(pictures_with_skin, c) => @add_picture(:emoji_with_skin)
+    _ if is_in(pictures, c) => @add_picture(:emoji)
+    else => @advance(:other, width)
   }
-
-  self = ending
-  added
 }
 
-fn Ending.is_emoji(self) -> Bool { self is :emoji | :emoji_with_skin }
+fn Ruler.add_picture(edit self, ending: Ending) {
+  @advance(ending, if @ending == :joiner { 0 } else { emoji_width })
+}
 
-fn Ending.room_for_picture(self) -> Int {
-  if self is :joiner { 0 } else { emoji_width }
+fn Ruler.advance(edit self, ending: Ending, room: Int) {
+  @units += room
+  @ending = ending
+  @last = room
 }

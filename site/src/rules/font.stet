@@ -2,7 +2,7 @@
 // The widths come from a table and not from the browser, so the client and the agency always get
 // the same answer.
 import unicode
-import ./emoji { Ending, emoji_width }
+import ./emoji { Ruler, emoji_width }
 
 const units_per_em = 2048
 
@@ -43,9 +43,9 @@ fn Font.units(self, character: Char) -> Int {
 
 // In pixels of the sample screens, rounded up.
 pub fn Font.width(self, text: Str) -> Int {
-  var units = 0, ending = Ending.plain(0)
-  for character in text.chars { units += ending.add(character, @units(character)) }
-  (units * @size).ceil_div(units_per_em)
+  var ruler = Ruler()
+  for character in text.chars { ruler.add(character, @units(character)) }
+  (ruler.units * @size).ceil_div(units_per_em)
 }
 
 // What the app shows when it has only so much room.
