@@ -29,5 +29,6 @@ pub fn EarlierDrafts.swap(edit self, replaced: Intake, opened: Intake) {
   @drafts.retain(draft => draft != opened)
   if not is_own_work(replaced) { return }
   @drafts = [replaced] + @drafts.filter(draft => draft != replaced)
+  prove every draft in old @drafts { draft == opened or @drafts.has(draft) }
   if not is_brought_back { @drafts.truncate(max_kept) }
 }
